@@ -1,0 +1,42 @@
+import ./fixtures { feed_of }
+
+fn names_in(stops: Str) -> List<Text> {
+  var names = List<Text>()
+  feed_of([("stops.txt", stops)]).each_row("stops.txt", row => names.push(row.required("name")))
+  names
+}
+
+fn problem_in(stops: Str) -> Text {
+  _ = names_in(stops) catch e { return "{e}" }
+  "none"
+}
+
+test "cells are found by their column's name" {
+  expect names_in("\u{feff}id, name\r\n1,\"Park, North\"\r\n\r\n2,Quay") == ["Park, North", "Quay"]
+}
+
+test "an empty file or a missing one has no rows" {
+  expect names_in("").is_empty()
+  expect feed_of([]).columns("stops.txt").is_empty()
+}
+
+test "a problem names its file and line" {
+  expect problem_in("id,name\n1,Park\n2,\n") == "stops.txt line 3: name is missing"
+  expect problem_in("id\n1\n") == "stops.txt line 2: name is missing"
+  expect problem_in("id,name\n1,\"Park\n") == "stops.txt line 2: a quote isn't closed"
+}
+
+test "a file that isn't UTF-8 is refused" {
+  var feed = feed_of([])
+  feed.files["stops.txt"] = [0xff]
+  expect feed.columns("stops.txt") fails FeedError { message: "it isn't UTF-8", .. }
+}
+
+test "a number has to be in its range" {
+  feed_of([("a.txt", "good,high,word,blank\n 3,4,x,\n")]).each_row("a.txt", row => {
+    expect row.number("good", 0, 3) == 3
+    expect row.number("blank", 0, 3) is none
+    expect row.required_number("blank", 0, 3) fails FeedError { message: "blank is missing", .. }
+    expect row.number(each("high", "word"), 0, 3) fails FeedError { line: 2, .. }
+  })
+}
