@@ -1,0 +1,179 @@
+// What a feed says about where and when vehicles run.
+import time { Date }
+import ./calendar { Service }
+import ./feed { Feed, FeedError, Row }
+import ./references
+import ./service_time { ServiceTime }
+
+pub data Timetable {
+  stops: List<Stop> = [],
+  stop_ids: Map<Text, StopId> = Map(),
+  route_names: Map<Text, Text> = Map(),
+  services: Map<Text, Service> = Map(),
+  trips: Map<Text, Trip> = Map(),
+}
+
+pub type StopId = index of Timetable.stops
+
+// Vehicles call only at platforms, which include plain bus stops. `station` is a platform's parent,
+// or the stop itself if it has none.
+pub data Stop { id: Text, name: Text, is_platform: Bool, station: StopId }
+
+// A trip with headways is a template, which is repeated through each of them.
+pub data Trip {
+  route: Text,
+  service: Text,
+  block: Text = "",
+  calls: List<Call> = [],
+  headways: List<Headway> = [],
+}
+
+// `stop` is none for on-demand service, and `times` where the feed leaves them to be estimated.
+pub data Call { sequence: Int, stop: StopId?, times: Times?, picks_up: Bool, drops_off: Bool }
+
+pub data Times { arrival: ServiceTime, departure: ServiceTime }
+
+pub data Headway { start: ServiceTime, end: ServiceTime, interval: Interval, is_exact: Bool }
+pub type Interval = ServiceTime where it > 0
+
+pub fn Timetable.runs_on(self, trip: Trip, date: Date) -> Bool {
+  @services.get(trip.service) is some(service) and service.runs_on(date)
+}
+
+// Whether `stop` is `place`, or one of its platforms.
+pub fn Timetable.is_at(self, stop: StopId, place: StopId) -> Bool {
+  stop == place or @stops[stop].station == place
+}
+
+const required_files = ["agency.txt", "stops.txt", "routes.txt", "trips.txt", "stop_times.txt"]
+
+pub fn read_timetable(feed: Feed) -> Timetable {
+  claim if succeeds { references.check_references(feed) returned _ }
+
+  for file in required_files {
+    if not feed.files.has(file) { fail FeedError { file, line: none, message: "it's missing" } }
+  }
+
+  references.check_references(feed)
+  var timetable = Timetable { services: calendar.read_services(feed) }
+  timetable.read_stops(feed)
+  feed.each_row("routes.txt", row => timetable.add_route(row))
+  feed.each_row("trips.txt", row => timetable.add_trip(row))
+  feed.each_row("stop_times.txt", row => timetable.add_call(row))
+  feed.each_row("frequencies.txt", row => timetable.add_headway(row))
+  for id, edit trip in timetable.trips {
+    trip.calls.sort_by(call => call.sequence)
+    check_order(id, trip.calls)
+  }
+
+  timetable
+}
+
+// Returns the stop that a row names in `column`, or none if that cell is empty.
+pub fn Timetable.stop_in(self, row: Row, column: Str) -> StopId? {
+  id = row.cell(column)
+  if id.is_empty() { return none }
+  @stop_ids.get(id) else panic("the feed's references have been checked")
+}
+
+fn Timetable.trip_in(self, row: Row) -> edit Trip fails FeedError {
+  @trips.get(row.required("trip_id")) else panic("the feed's references have been checked")
+}
+
+fn Timetable.read_stops(edit self, feed: Feed) {
+  // A station may come after its platforms, so every stop is numbered first.
+  feed.each_row("stops.txt", row => {
+    id = row.required("stop_id")
+    if @stop_ids.has(id) { fail row.invalid("stop_id", "unique") }
+    @stop_ids[id] = StopId(@stop_ids.size)
+  })
+
+  feed.each_row("stops.txt", row => {
+    is_platform = (row.number("location_type", 0, 4) else 0) == 0
+    parent = if is_platform { @stop_in(row, "parent_station") } else { none }
+    station = parent else StopId(@stops.size)
+    @stops.push(Stop { id: row.cell("stop_id"), name: row.cell("stop_name"), is_platform, station })
+  })
+}
+
+fn Timetable.add_route(edit self, row: Row) {
+  id = row.required("route_id")
+  if @route_names.has(id) { fail row.invalid("route_id", "unique") }
+  names = [row.cell("route_short_name"), row.cell("route_long_name")]
+  @route_names[id] = names.first_where(name => not name.is_blank()) else id
+}
+
+fn Timetable.add_trip(edit self, row: Row) {
+  id = row.required("trip_id")
+  if @trips.has(id) { fail row.invalid("trip_id", "unique") }
+  @trips[id] = Trip {
+    route: row.required("route_id"),
+    service: row.required("service_id"),
+    block: row.cell("block_id"),
+  }
+}
+
+// The value of pickup_type or drop_off_type for a stop that isn't served.
+pub const not_served = 1
+
+fn Timetable.add_call(edit self, row: Row) {
+  is_on_demand = not row.cell("start_pickup_drop_off_window").is_blank()
+  call = Call {
+    sequence: read_sequence(row),
+    stop: if is_on_demand { none } else { @stop_in(row, "stop_id") },
+    times: read_times(row),
+    picks_up: row.number("pickup_type", 0, 3) != not_served,
+    drops_off: row.number("drop_off_type", 0, 3) != not_served,
+  }
+
+  @trip_in(row).calls.push(call)
+}
+
+pub fn read_sequence(row: Row) -> Int { row.required_number("stop_sequence", 0, Int.max_value()) }
+
+// If only one of the two times is given, it stands for both.
+fn read_times(row: Row) -> Times? {
+  arrival = read_time(row, "arrival_time")
+  departure = read_time(row, "departure_time")
+  Times { arrival: try (arrival else departure), departure: try (departure else arrival) }
+}
+
+fn read_time(row: Row, column: Str) -> ServiceTime? {
+  text = row.cell(column).trim()
+  if text.is_empty() { return none }
+  service_time.parse(text) else fail row.invalid(column, "a time such as 25:10:00")
+}
+
+fn Timetable.add_headway(edit self, row: Row) {
+  headway = Headway {
+    start: read_time(row, "start_time") else fail row.error("start_time is missing"),
+    end: read_time(row, "end_time") else fail row.error("end_time is missing"),
+    interval: Interval.of(row.required_number("headway_secs", 1, Int.max_value()))
+      else fail row.invalid("headway_secs", "under 1,000 hours"),
+    is_exact: row.number("exact_times", 0, 1) == 1,
+  }
+
+  @trip_in(row).headways.push(headway)
+}
+
+// A feed that wraps 24:10 to 00:10 is caught here, as a trip that goes back in time.
+fn check_order(trip: Str, calls: [Call]) {
+  var latest = 0
+  for index, call in calls {
+    if index > 0 and calls[index - 1].sequence == call.sequence {
+      fail call_error(trip, call, "has two rows for")
+    }
+
+    times = call.times else continue
+    if not latest <= times.arrival <= times.departure {
+      fail call_error(trip, call, "goes back in time at")
+    }
+
+    latest = times.departure
+  }
+}
+
+fn call_error(trip: Str, call: Call, problem: Str) -> FeedError {
+  message = "trip \"{trip}\" {problem} stop_sequence {call.sequence}"
+  FeedError { file: "stop_times.txt", line: none, message }
+}

@@ -1,0 +1,61 @@
+import ./fixtures { riverton }
+
+fn with_calls(rows: Str) -> Timetable {
+  header = "trip_id,arrival_time,departure_time,stop_id,stop_sequence,pickup_type\n"
+  read_timetable(riverton([("stop_times.txt", header + rows)]))
+}
+
+fn problem_with_calls(rows: Str) -> Text {
+  _ = with_calls(rows) catch e { return "{e}" }
+  "none"
+}
+
+test "a platform belongs to its station" {
+  timetable = read_timetable(riverton())
+  central = timetable.stop_ids["CENTRAL"]
+  expect timetable.is_at(timetable.stop_ids["CENTRAL_R"], central)
+  expect not timetable.is_at(timetable.stop_ids["COACH"], central)
+  expect not timetable.stops[central].is_platform
+}
+
+test "a route goes by its short name if it has one" {
+  expect read_timetable(riverton()).route_names.values() == ["M1", "Airport Line", "42"]
+}
+
+test "calls are put in sequence, and keep their times after midnight" {
+  rows = "R-2350,24:05:00,,AIRPORT,10,1\nR-2350,,,MILLBROOK,9,\nR-2350,23:49:00,23:50:00,GATE,0,0\n"
+  calls = with_calls(rows).trips["R-2350"].calls
+  expect calls.map(call => call.picks_up) == [true, true, false]
+  expect calls[0].times == Times { arrival: 85_740, departure: 85_800 }
+  expect calls[1].times is none
+  expect calls[2].times == Times { arrival: 86_700, departure: 86_700 }
+}
+
+test "a trip has to move forward" {
+  expect problem_with_calls("R-2350,23:50:00,23:50:00,GATE,1,\nR-2350,0:05:00,0:05:00,COACH,2,\n")
+    == `stop_times.txt: trip "R-2350" goes back in time at stop_sequence 2`
+  expect problem_with_calls("R-2350,23:51:00,23:50:00,GATE,1,\n").contains("goes back in time")
+  expect problem_with_calls("R-2350,,,GATE,1,\nR-2350,,,COACH,1,\n").contains("has two rows for")
+  expect problem_with_calls("R-2350,late,,GATE,1,\n")
+    == `stop_times.txt line 2: arrival_time "late" isn't a time such as 25:10:00`
+}
+
+test "a required file has to be there" {
+  var feed = riverton()
+  file = required_files[each(0..5)]
+  _ = feed.files.swap_remove(file)
+  expect read_timetable(feed) fails FeedError { message: "it's missing", .. }
+}
+
+test "an id can't be used twice" {
+  var feed = riverton()
+  file = each("stops.txt", "routes.txt", "trips.txt", "calendar.txt")
+  first_row = feed.files[file].utf8_lossy().lines()[1] + "\n"
+  feed.files[file].extend(first_row)
+  expect read_timetable(feed) fails FeedError { message, .. } and message.ends_with("isn't unique")
+}
+
+test "a headway can't be zero" {
+  rows = "trip_id,start_time,end_time,headway_secs\nM1-2210,22:00:00,23:00:00,0\n"
+  expect read_timetable(riverton([("frequencies.txt", rows)])) fails FeedError { line: 2, .. }
+}
