@@ -36,6 +36,15 @@ pub fn Row.required_number(self, column: Str, low: Int, high: Int) -> Int {
   @number(column, low, high) else fail @error("{column} is missing")
 }
 
+// A row's cells by their columns' names, to be changed and added as a new row.
+pub type Record = Map<Text, Text>
+
+pub fn Row.record(self) -> Record {
+  var record = Record()
+  for index, name in @reader.names { record[name] = @reader.row[index] }
+  record
+}
+
 pub fn Row.error(self, message: Str) -> FeedError {
   FeedError { file: @file, line: @reader.line, message }
 }
@@ -51,6 +60,53 @@ pub fn Feed.each_row<E>(self, file: Str, visit: fn(Row) fails E | FeedError) fai
 }
 
 pub fn Feed.columns(self, file: Str) -> List<Text> { open_table(file, @text_of(file)).names }
+
+pub fn Feed.has_column(self, file: Str, column: Str) -> Bool {
+  @columns(file).any(name => name == column)
+}
+
+// Adds rows at the end of a file, or creates it. What was there stays the same, byte for byte.
+pub fn Feed.append(edit self, file: Str, records: [Record]) {
+  first = records.first() else return
+  text = @text_of(file)
+  line_ending: csv.LineEnding = if text.cut('\n').0.ends_with("\r") { :crlf } else { :lf }
+  var columns = @columns(file), added = ""
+  if columns.is_empty() {
+    columns = first.keys()
+    csv.add_exact_row(edit added, columns, ',', line_ending)
+  } else if not text.ends_with("\n") {
+    added.add(line_ending.text())
+  }
+
+  for record in records {
+    for column, value in record {
+      if not value.is_empty() and not columns.has(column) {
+        fail FeedError { file, line: none, message: "it has no column {column}" }
+      }
+    }
+
+    csv.add_exact_row(edit added, columns.map(name => record.get(name) else ""), ',', line_ending)
+  }
+
+  @files.get_or_insert(file, []).extend(added)
+}
+
+// Sets `column` in each row whose `key_column` is a key of `values`. No other byte changes.
+pub fn Feed.set_cells(edit self, file: Str, key_column: Str, column: Str, values: Map<Text, Text>) {
+  var changes = List<csv.Change>()
+  @each_row(file, row => {
+    value = values.get(row.cell(key_column)) else return
+    position =
+      row.reader.names.find_where(name => name == column) else fail row.error("{column} is missing")
+    changes.push(:set(row.reader.row_number, position, value))
+  })
+
+  changed = csv.with_changes(@text_of(file), csv.Writer.for_programs(','), changes) catch e {
+    panic("these rows have just been read: {e}")
+  }
+
+  @files[file] = changed.into_bytes()
+}
 
 fn Feed.text_of(self, file: Str) -> Str {
   contents = @files.get(file) else return ""

@@ -40,3 +40,25 @@ test "a number has to be in its range" {
     expect row.number(each("high", "word"), 0, 3) fails FeedError { line: 2, .. }
   })
 }
+
+fn after_append(text: Str) -> Text {
+  var feed = feed_of([("a.txt", text)])
+  feed.append("a.txt", [Map.of_pairs([("id", "7"), ("name", "Park, North")])])
+  feed.text_of("a.txt")
+}
+
+test "a new row follows the file's columns and line endings" {
+  expect after_append("name,note,id\n") == "name,note,id\n\"Park, North\",,7\n"
+  expect after_append("id,name\r\n1,\"a\"") == "id,name\r\n1,\"a\"\r\n7,\"Park, North\"\r\n"
+  expect after_append("") == "id,name\n7,\"Park, North\"\n"
+}
+
+test "a new row's cell is never dropped" {
+  expect after_append("id\n") fails FeedError { message: "it has no column name", .. }
+}
+
+test "setting a cell leaves every other byte alone" {
+  var feed = feed_of([("a.txt", "\u{feff}id,name,note\r\n\"1\",a,\"x\ny\"\r\n\r\n2,b,\"z\"")])
+  feed.set_cells("a.txt", "id", "name", Map.of_pairs([("2", "c")]))
+  expect feed.text_of("a.txt") == "\u{feff}id,name,note\r\n\"1\",a,\"x\ny\"\r\n\r\n2,c,\"z\""
+}
