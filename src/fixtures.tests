@@ -1,5 +1,6 @@
 // Feeds and helpers that several modules' tests share.
 import ./feed { Feed }
+import ./plan { Plan, read_plan }
 
 pub fn feed_of(files: [(Str, Str)]) -> Feed {
   var feed = Feed { files: Map() }
@@ -16,3 +17,6 @@ pub fn riverton(files: [(Str, Str)] = []) -> Feed {
   for name, contents in feed_of(files).files { feed.files[name] = contents }
   feed
 }
+
+// A plan for Tuesday 16 March 2027, with these fields as well.
+pub fn plan_with(fields: Str) -> Plan { read_plan(`{"date":"2027-03-16",` + fields + "}") }

@@ -1,0 +1,92 @@
+// Turns a plan into the trips that have to be added to the feed.
+import time { Date }
+import ./calendar
+import ./plan { Delay, Plan, PlanError, find_stop }
+import ./retiming
+import ./service_time { minute }
+import ./timetable { Call, Timetable, Trip }
+
+pub data Changes { date: Date, trips: List<NewTrip> = [] }
+
+// A trip that runs on match night alone.
+pub data NewTrip { id: Text, source: Source, calls: List<Call> }
+
+pub type Source =
+  | delayed(original: Text)  // It runs in place of the original.
+
+pub fn changes_for(plan: Plan, timetable: Timetable) -> Changes {
+  var changes = Changes { date: plan.date }
+  for delay in plan.delays { changes.add_delay(delay, timetable) }
+  changes
+}
+
+// Returns the trip that runs in place of `original` on match night, if it's delayed.
+pub fn Changes.replacement(self, original: Str) -> read NewTrip? {
+  @trips.first_where(trip => trip.source is :delayed(id) and id == original)
+}
+
+fn Changes.add_delay(edit self, delay: Delay, timetable: Timetable) {
+  trip = find_trip(timetable, delay.trip)
+  if not timetable.runs_on(trip, @date) {
+    fail trip_error(delay.trip, "doesn't belong to the service day {@date}")
+  }
+
+  if not trip.headways.is_empty() {
+    fail trip_error(delay.trip, "repeats by frequencies.txt, so it has no one departure to delay")
+  }
+
+  if @replacement(delay.trip) is not none { fail trip_error(delay.trip, "is delayed twice") }
+  hold = find_departure(timetable, delay.trip, delay.at)
+  calls = retiming.held(trip.calls, hold, delay.minutes * minute)
+    else fail trip_error(delay.trip, out_of_range)
+  @add_trip(delay.trip, :delayed(delay.trip), calls, timetable)
+}
+
+const out_of_range = "would have a time before 00:00 or after 999:59"
+
+fn Changes.add_trip(edit self, stem: Str, source: Source, calls: [Call], timetable: Timetable) {
+  id = @fresh_id(stem, id => timetable.trips.has(id) or @trips.any(trip => trip.id == id))
+  @trips.push(NewTrip { id, source, calls })
+}
+
+// Names something new after `stem` and the date, and numbers it if that name is taken.
+pub fn Changes.fresh_id(self, stem: Str, is_taken: fn(Str) -> Bool) -> Text {
+  plain = "{stem}_{calendar.date_for_feed(@date)}"
+  var id = plain, number = 1
+  while is_taken(id) {
+    number += 1
+    id = "{plain}_{number}"
+  }
+
+  id
+}
+
+fn find_trip(timetable: Timetable, id: Str) -> read Trip {
+  trip = timetable.trips.get(id) else fail trip_error(id, "isn't in the feed")
+  if trip.calls.any(call => call.stop is none) { fail trip_error(id, "runs on demand") }
+  trip
+}
+
+// Returns the position of the call at which a trip leaves `at`, or else its first stop. If it
+// leaves there more than once, as a loop may, that's the last time.
+fn find_departure(timetable: Timetable, id: Str, at: Text?) -> Size {
+  calls = timetable.trips[id].calls
+  if calls.size < 2 { fail trip_error(id, "has fewer than two stops") }
+  var position = 0
+  if at is some(name) {
+    place = find_stop(timetable, name)
+    position = calls[..calls.size - 1].find_last_where(call => {
+      call.stop is some(stop) and timetable.is_at(stop, place)
+    }) else fail trip_error(id, "doesn't leave from \"{name}\"")
+  }
+
+  if calls[position].times is none {
+    fail trip_error(id, "has no time at stop_sequence {calls[position].sequence}")
+  }
+
+  position
+}
+
+fn trip_error(id: Str, problem: Str) -> PlanError {
+  PlanError { message: "trip \"{id}\" {problem}" }
+}

@@ -1,0 +1,70 @@
+import ./fixtures { plan_with, riverton }
+import ./service_time
+import ./timetable { read_timetable }
+
+// Each new trip's id and departures, or else what's wrong with the plan.
+fn outcome(fields: Str, files: [(Str, Str)] = []) -> Text {
+  changes = changes_for(plan_with(fields), read_timetable(riverton(files))) catch PlanError(e) {
+    return e.message
+  }
+
+  changes.trips
+    .map(trip => {
+      times = trip.calls.filter_map(call => call.times)
+      "{trip.id} {times.map(each => service_time.for_people(each.departure)).join(" ")}"
+    })
+    .join(", ")
+}
+
+fn delaying(trip: Str, at: Str, files: [(Str, Str)] = []) -> Text {
+  outcome(`"delays":[{"minutes":30,"trip":"` + trip + `","at":"` + at + `"}]`, files)
+}
+
+const calls_header = "trip_id,arrival_time,departure_time,stop_id,stop_sequence\n"
+
+test "a trip is held at its first stop, or at the stop or station that's named" {
+  expect outcome(`"delays":[{"trip":"R-2350","minutes":20}]`) == "R-2350_20270316 24:10 24:25"
+  expect delaying("M1-2230", each("CENTRAL", "CENTRAL_M"))
+    == "M1-2230_20270316 22:30 22:35 23:13 23:25"
+}
+
+test "a loop is held the last time that it leaves the stop" {
+  rows = """
+    R-2350,23:00:00,,GATE,1
+    R-2350,23:10:00,,GATE,2
+    R-2350,23:20:00,,GATE,3
+    """
+  expect delaying("R-2350", "GATE", [("stop_times.txt", calls_header + rows)])
+    == "R-2350_20270316 23:00 23:40 23:50"
+}
+
+test "a new id isn't one that the feed has" {
+  trips = "route_id,service_id,trip_id\nBUS,DAILY,A\nBUS,DAILY,A_20270316\n"
+  calls = calls_header + "A,23:00:00,,GATE,1\nA,23:10:00,,COACH,2\n"
+  expect delaying("A", "GATE", [("trips.txt", trips), ("stop_times.txt", calls)])
+    == "A_20270316_2 23:30 23:40"
+}
+
+test "a delay that can't be made is refused" {
+  expect delaying("X", "GATE") == `trip "X" isn't in the feed`
+  expect delaying("R-2350", "MOON") == `stop "MOON" isn't in the feed`
+  expect delaying("R-2350", "MILLBROOK") == `trip "R-2350" doesn't leave from "MILLBROOK"`
+  expect outcome(`"delays":[{"trip":"R-2350","minutes":1},{"trip":"R-2350","minutes":2}]`)
+    == `trip "R-2350" is delayed twice`
+  expect outcome(`"delays":[{"trip":"R-2350","minutes":59999}]`).ends_with("after 999:59")
+}
+
+test "only one timed departure of match night can be delayed" {
+  holiday = ("calendar_dates.txt", "service_id,date,exception_type\nWEEKDAY,20270316,2\n")
+  expect delaying("R-2350", "CENTRAL", [holiday])
+    == `trip "R-2350" doesn't belong to the service day 2027-03-16`
+  repeats = "trip_id,start_time,end_time,headway_secs\nR-2350,22:00:00,23:00:00,600\n"
+  expect delaying("R-2350", "CENTRAL", [("frequencies.txt", repeats)]).contains("frequencies.txt")
+  for (rows, problem) in [
+    ("R-2350,,,GATE,1\nR-2350,23:00:00,,COACH,2\n", "has no time at stop_sequence 1"),
+    ("R-2350,23:00:00,,GATE,1\nR-2350,,,,2\n", "runs on demand"),
+    ("", "has fewer than two stops"),
+  ] {
+    expect delaying("R-2350", "GATE", [("stop_times.txt", calls_header + rows)]).ends_with(problem)
+  }
+}
