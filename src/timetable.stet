@@ -119,7 +119,7 @@ pub const not_served = 1
 fn Timetable.add_call(edit self, row: Row) {
   is_on_demand = not row.cell("start_pickup_drop_off_window").is_blank()
   call = Call {
-    sequence: read_sequence(row),
+    sequence: row.required_number("stop_sequence", 0, Int.max_value()),
     stop: if is_on_demand { none } else { @stop_in(row, "stop_id") },
     times: read_times(row),
     picks_up: row.number("pickup_type", 0, 3) != not_served,
@@ -128,8 +128,6 @@ fn Timetable.add_call(edit self, row: Row) {
 
   @trip_in(row).calls.push(call)
 }
-
-pub fn read_sequence(row: Row) -> Int { row.required_number("stop_sequence", 0, Int.max_value()) }
 
 // If only one of the two times is given, it stands for both.
 fn read_times(row: Row) -> Times? {

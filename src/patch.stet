@@ -1,0 +1,132 @@
+// Writes a plan's changes into a copy of the feed.
+//
+// A delayed trip's original moves to a copy of its service that skips match night, so that the
+// other trips of that service aren't touched. Every new trip joins a service that runs on that date
+// alone.
+import ./calendar { date_for_feed }
+import ./changes { Changes }
+import ./feed { Feed, Record }
+import ./references
+import ./service_time
+import ./timetable { Timetable }
+
+pub fn patched_files(original: Feed, timetable: Timetable, changes: Changes) -> Feed {
+  var feed = copy original
+  if changes.trips.is_empty() { return feed }
+
+  var service_ids = references.ids_of(original, :service)
+  night_service = new_service_id(edit service_ids, "match_night", changes)
+  feed.append("calendar_dates.txt", [exception(night_service, changes, calendar.added)])
+  withdraw_delayed_trips(edit feed, edit service_ids, timetable, changes)
+  feed.append("trips.txt", trip_records(original, changes, night_service))
+  feed.append("stop_times.txt", call_records(original, changes))
+  feed
+}
+
+fn new_service_id(edit taken: Set<Text>, stem: Str, changes: Changes) -> Text {
+  id = changes.fresh_id(stem, id => taken.has(id))
+  taken.add(id)
+  id
+}
+
+fn exception(service: Str, changes: Changes, exception_type: Int) -> Record {
+  Map.of_pairs([
+    ("service_id", service),
+    ("date", date_for_feed(changes.date)),
+    ("exception_type", "{exception_type}"),
+  ])
+}
+
+fn withdraw_delayed_trips(
+  edit feed: Feed,
+  edit service_ids: Set<Text>,
+  timetable: Timetable,
+  changes: Changes,
+) {
+  var copy_of_service = Map<Text, Text>(), service_of_trip = Map<Text, Text>()
+  for trip in changes.trips {
+    :delayed(original) = trip.source else continue
+    service = timetable.trips[original].service
+    if not copy_of_service.has(service) {
+      copy_of_service[service] = new_service_id(edit service_ids, "{service}_except", changes)
+      add_service_without_date(edit feed, service, copy_of_service[service], changes)
+    }
+
+    service_of_trip[original] = copy_of_service[service]
+  }
+
+  feed.set_cells("trips.txt", "trip_id", "service_id", service_of_trip)
+}
+
+fn add_service_without_date(edit feed: Feed, service: Str, id: Str, changes: Changes) {
+  for file in ["calendar.txt", "calendar_dates.txt"] {
+    var records = List<Record>()
+    feed.each_row(file, row => {
+      if row.cell("service_id") != service { return }
+      if file == "calendar_dates.txt" and calendar.read_date(row, "date") == changes.date { return }
+      var record = row.record()
+      record["service_id"] = id
+      records.push(record)
+    })
+
+    feed.append(file, records)
+  }
+
+  feed.append("calendar_dates.txt", [exception(id, changes, calendar.removed)])
+}
+
+// Returns the rows of `file` for each trip that's copied.
+fn rows_to_copy(feed: Feed, file: Str, changes: Changes) -> Map<Text, List<Record>> {
+  var rows = Map<Text, List<Record>>()
+  for trip in changes.trips {
+    :delayed(original) = trip.source
+    rows[original] = []
+  }
+
+  feed.each_row(file, row => {
+    if edit rows.get(row.cell("trip_id")) is some(records) { records.push(row.record()) }
+  })
+
+  rows
+}
+
+fn trip_records(feed: Feed, changes: Changes, service: Str) -> List<Record> {
+  originals = rows_to_copy(feed, "trips.txt", changes)
+  changes.trips.map(trip => {
+    var record = match trip.source {
+      :delayed(original) => copy originals[original][0]
+    }
+
+    record["trip_id"] = trip.id
+    record["service_id"] = service
+    record
+  })
+}
+
+fn call_records(feed: Feed, changes: Changes) -> List<Record> {
+  var originals = rows_to_copy(feed, "stop_times.txt", changes), records = List<Record>()
+
+  // This puts each trip's rows in the order of its calls.
+  for _, edit rows in originals { rows.sort_by(row => sequence_of(row)) }
+  for trip in changes.trips {
+    for index, call in trip.calls {
+      var record = match trip.source {
+        :delayed(original) => copy originals[original][index]
+      }
+
+      record["trip_id"] = trip.id
+      if call.times is some(times) {
+        record["arrival_time"] = service_time.for_feed(times.arrival)
+        record["departure_time"] = service_time.for_feed(times.departure)
+      }
+
+      records.push(record)
+    }
+  }
+
+  records
+}
+
+fn sequence_of(call: Record) -> Int {
+  call["stop_sequence"].trim().to_int() else panic("the timetable was read from these rows")
+}

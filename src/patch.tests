@@ -1,0 +1,69 @@
+import ./changes { changes_for }
+import ./fixtures { plan_with, riverton }
+import ./timetable { read_timetable }
+
+fn patched(feed: Feed, fields: Str) -> Feed {
+  timetable = read_timetable(feed)
+  patched_files(feed, timetable, changes_for(plan_with(fields), timetable))
+}
+
+// The lines of a file that the patch has added or changed.
+fn new_lines(feed: Feed, fields: Str, file: Str) -> List<Text> {
+  before = (feed.files.get(file) else []).utf8_lossy()
+  after = patched(feed, fields).files[file].utf8_lossy()
+  after.lines().filter(line => not before.lines().has(line)).map(line => Text(line))
+}
+
+const late_train = `"delays":[{"trip":"R-2350","minutes":20}]`
+
+test "a plan with no changes leaves the feed as it is" {
+  expect patched(riverton(), `"delays":[]`) == riverton()
+}
+
+test "a delayed trip is copied, and its original skips match night" {
+  expect new_lines(riverton(), late_train, "trips.txt") == [
+    "RAIL,WEEKDAY_except_20270316,R-2350,Millbrook",
+    "RAIL,match_night_20270316,R-2350_20270316,Millbrook",
+  ]
+  expect new_lines(riverton(), late_train, "calendar.txt")
+    == ["WEEKDAY_except_20270316,1,1,1,1,1,0,0,20270101,20271231"]
+  expect new_lines(riverton(), late_train, "calendar_dates.txt") == [
+    "match_night_20270316,20270316,1",
+    "WEEKDAY_except_20270316,20270326,2",
+    "WEEKDAY_except_20270316,20270316,2",
+  ]
+  expect new_lines(riverton(), late_train, "stop_times.txt") == [
+    "R-2350_20270316,23:50:00,24:10:00,CENTRAL_R,1",
+    "R-2350_20270316,24:25:00,24:25:00,MILLBROOK,2",
+  ]
+}
+
+test "calendar_dates.txt is made if the feed has none" {
+  var feed = riverton()
+  _ = feed.files.swap_remove("calendar_dates.txt")
+  expect new_lines(feed, late_train, "calendar_dates.txt")[0] == "service_id,date,exception_type"
+}
+
+test "a service that's only a list of dates keeps its other dates" {
+  dates =
+    "service_id,date,exception_type\nDAILY,20270316,1\nWEEKDAY,20270316,1\nWEEKDAY,20270317,1\n"
+  var feed = riverton([("calendar_dates.txt", dates)])
+  _ = feed.files.swap_remove("calendar.txt")
+  expect not patched(feed, late_train).files.has("calendar.txt")
+  expect new_lines(feed, late_train, "calendar_dates.txt")[1..]
+    == ["WEEKDAY_except_20270316,20270317,1", "WEEKDAY_except_20270316,20270316,2"]
+}
+
+test "a copy keeps its other cells, and its stops without times" {
+  calls = """
+    trip_id,arrival_time,departure_time,stop_id,stop_sequence,note
+    R-2350,24:00:00,24:00:00,AIRPORT,10,"a, b"
+    R-2350,,,MILLBROOK,9,c
+    R-2350,23:50:00,23:50:00,CENTRAL_R,1,d
+    """
+  expect new_lines(riverton([("stop_times.txt", calls)]), late_train, "stop_times.txt") == [
+    "R-2350_20270316,23:50:00,24:10:00,CENTRAL_R,1,d",
+    "R-2350_20270316,,,MILLBROOK,9,c",
+    "R-2350_20270316,24:20:00,24:20:00,AIRPORT,10,\"a, b\"",
+  ]
+}
