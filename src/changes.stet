@@ -1,7 +1,7 @@
 // Turns a plan into the trips that have to be added to the feed.
 import time { Date }
 import ./calendar
-import ./plan { Delay, Plan, PlanError, find_stop }
+import ./plan { Delay, ExtraTrips, Plan, PlanError, PlanTime, find_stop }
 import ./retiming
 import ./service_time { minute }
 import ./timetable { Call, Timetable, Trip }
@@ -13,10 +13,12 @@ pub data NewTrip { id: Text, source: Source, calls: List<Call> }
 
 pub type Source =
   | delayed(original: Text)  // It runs in place of the original.
+  | extra(original: Text)    // It runs as well as the original.
 
 pub fn changes_for(plan: Plan, timetable: Timetable) -> Changes {
   var changes = Changes { date: plan.date }
   for delay in plan.delays { changes.add_delay(delay, timetable) }
+  for extra in plan.extra_trips { changes.add_extra_trips(extra, timetable) }
   changes
 }
 
@@ -41,6 +43,19 @@ fn Changes.add_delay(edit self, delay: Delay, timetable: Timetable) {
     else fail trip_error(delay.trip, out_of_range)
   @add_trip(delay.trip, :delayed(delay.trip), calls, timetable)
 }
+
+// The original can belong to any service, so a Saturday's late trip can be run on a Tuesday.
+fn Changes.add_extra_trips(edit self, extra: ExtraTrips, timetable: Timetable) {
+  trip = find_trip(timetable, extra.like)
+  anchor = find_departure(timetable, extra.like, extra.at)
+  for departure in extra.departures {
+    calls = retiming.leaving_at(trip.calls, anchor, departure.seconds)
+      else fail trip_error(extra.like, out_of_range)
+    @add_trip(timed_stem(extra.like, departure), :extra(extra.like), calls, timetable)
+  }
+}
+
+fn timed_stem(name: Str, departure: PlanTime) -> Text { name + "_{departure}".replace(":", "") }
 
 const out_of_range = "would have a time before 00:00 or after 999:59"
 

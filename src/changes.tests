@@ -68,3 +68,15 @@ test "only one timed departure of match night can be delayed" {
     expect delaying("R-2350", "GATE", [("stop_times.txt", calls_header + rows)]).ends_with(problem)
   }
 }
+
+test "extra trips leave the first stop, or the one that's named, at the given times" {
+  expect outcome(`"extra_trips":[{"like":"R-2350","departures":["23:55","24:30"]}]`)
+    == "R-2350_2355_20270316 23:55 24:10, R-2350_2430_20270316 24:30 24:45"
+  expect outcome(`"extra_trips":[{"like":"R-2255","at":"MILLBROOK","departures":["24:00"]}]`)
+    == "R-2255_2400_20270316 23:44 24:00 24:14"
+}
+
+test "two vehicles can leave together" {
+  expect outcome(`"extra_trips":[{"like":"R-2350","departures":["23:55","23:55"]}]`)
+    == "R-2350_2355_20270316 23:55 24:10, R-2350_2355_20270316_2 23:55 24:10"
+}

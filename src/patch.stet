@@ -79,8 +79,9 @@ fn add_service_without_date(edit feed: Feed, service: Str, id: Str, changes: Cha
 fn rows_to_copy(feed: Feed, file: Str, changes: Changes) -> Map<Text, List<Record>> {
   var rows = Map<Text, List<Record>>()
   for trip in changes.trips {
-    :delayed(original) = trip.source
-    rows[original] = []
+    match trip.source {
+      :delayed(original) | :extra(original) => rows[original] = []
+    }
   }
 
   feed.each_row(file, row => {
@@ -95,12 +96,20 @@ fn trip_records(feed: Feed, changes: Changes, service: Str) -> List<Record> {
   changes.trips.map(trip => {
     var record = match trip.source {
       :delayed(original) => copy originals[original][0]
+
+      // It's another vehicle, and a trip_short_name such as a train's number is unique in its day.
+      :extra(original) => without(originals[original][0], ["block_id", "trip_short_name"])
     }
 
     record["trip_id"] = trip.id
     record["service_id"] = service
     record
   })
+}
+
+fn without(take record: Record, columns: [Str]) -> Record {
+  record.retain((column, _) => not columns.has(column))
+  record
 }
 
 fn call_records(feed: Feed, changes: Changes) -> List<Record> {
@@ -111,7 +120,7 @@ fn call_records(feed: Feed, changes: Changes) -> List<Record> {
   for trip in changes.trips {
     for index, call in trip.calls {
       var record = match trip.source {
-        :delayed(original) => copy originals[original][index]
+        :delayed(original) | :extra(original) => copy originals[original][index]
       }
 
       record["trip_id"] = trip.id

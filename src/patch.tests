@@ -67,3 +67,18 @@ test "a copy keeps its other cells, and its stops without times" {
     "R-2350_20270316,24:20:00,24:20:00,AIRPORT,10,\"a, b\"",
   ]
 }
+
+test "an extra trip is another vehicle, and its original isn't touched" {
+  feed = riverton([
+    ("trips.txt", "route_id,service_id,trip_id,trip_short_name,block_id\nRAIL,DAILY,A,901,B1\n"),
+    (
+      "stop_times.txt",
+      "trip_id,arrival_time,departure_time,stop_id,stop_sequence\nA,9:00:00,,GATE,1\nA,9:10:00,,COACH,2\n",
+    ),
+  ])
+  fields = `"extra_trips":[{"like":"A","departures":["23:55"]}]`
+  expect new_lines(feed, fields, "trips.txt") == ["RAIL,match_night_20270316,A_2355_20270316,,"]
+  expect new_lines(feed, fields, "calendar_dates.txt") == ["match_night_20270316,20270316,1"]
+  expect new_lines(feed, fields, "stop_times.txt")
+    == ["A_2355_20270316,23:55:00,23:55:00,GATE,1", "A_2355_20270316,24:05:00,24:05:00,COACH,2"]
+}

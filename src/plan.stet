@@ -1,16 +1,39 @@
 // What the planner asks for, as it's written in the plan's file. README.md describes each field.
 import json { Json }
 import time { Date }
-import ./service_time { minute }
+import ./service_time { ServiceTime, hour, minute }
 import ./timetable { StopId, Timetable }
 
-pub data Plan is Json { date: Date, delays: List<Delay> = [] }
+pub data Plan is Json { date: Date, delays: List<Delay> = [], extra_trips: List<ExtraTrips> = [] }
 
 pub data Delay is Json { trip: Text, at: Text?, minutes: Minutes }
   where minutes > 0, "a delay has to be at least a minute"
 
+pub data ExtraTrips is Json { like: Text, at: Text?, departures: Departures }
+
+pub type Departures = List<PlanTime> where it.size > 0, "needs at least one time"
+
+// A time on match night's clock. Someone who writes 00:15 means 24:15, but GTFS would run that trip
+// a day early, so the small hours are refused.
+pub data PlanTime { seconds: ServiceTime }
+
+const earliest_plan_time = 6 * hour
+
+pub PlanTime is Shown {
+  fn text(self) -> Text { service_time.for_people(@seconds) }
+}
+
+pub PlanTime is FromText {
+  misfit = "must be a time from 06:00 on, such as 22:45. After midnight, write 24:15"
+
+  fn read(text: Str) -> PlanTime? {
+    seconds = try service_time.parse(text)
+    if seconds >= earliest_plan_time { PlanTime { seconds } } else { none }
+  }
+}
+
 // Any more would take a time past the end of ServiceTime.
-pub type Minutes = Int where 0 <= it < 1000 * service_time.hour / minute
+pub type Minutes = Int where 0 <= it < 1000 * hour / minute
 
 // The plan can't be read, or asks for something that its feed doesn't allow.
 pub data PlanError { message: Text }

@@ -12,3 +12,10 @@ test "a mistake in a plan is reported with its place" {
   expect problem_with(`"delays":[{"trip":"a","minutes":-5}]`)
     == `"delays[0].minutes": must be 0 to 59999`
 }
+
+test "a time after midnight has to be written as one" {
+  expect PlanTime.read("24:15") == PlanTime { seconds: 87_300 }
+  expect PlanTime.read("06:00") is not none and PlanTime.read("05:59:59") is none
+  expect problem_with(`"extra_trips":[{"like":"a","departures":["00:15"]}]`)
+    .ends_with("After midnight, write 24:15")
+}
