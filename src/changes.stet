@@ -1,12 +1,14 @@
 // Turns a plan into the trips that have to be added to the feed.
 import time { Date }
 import ./calendar
-import ./plan { Delay, ExtraTrips, Plan, PlanError, PlanTime, find_stop }
+import ./plan { Delay, ExtraTrips, Plan, PlanError, PlanTime, Shuttle, find_stop }
 import ./retiming
 import ./service_time { minute }
-import ./timetable { Call, Timetable, Trip }
+import ./timetable { Call, Times, Timetable, Trip }
 
-pub data Changes { date: Date, trips: List<NewTrip> = [] }
+pub data Changes { date: Date, routes: List<NewRoute> = [], trips: List<NewTrip> = [] }
+
+pub data NewRoute { id: Text, name: Text, agency: Text }
 
 // A trip that runs on match night alone.
 pub data NewTrip { id: Text, source: Source, calls: List<Call> }
@@ -14,11 +16,13 @@ pub data NewTrip { id: Text, source: Source, calls: List<Call> }
 pub type Source =
   | delayed(original: Text)  // It runs in place of the original.
   | extra(original: Text)    // It runs as well as the original.
+  | shuttle(route: Text)
 
 pub fn changes_for(plan: Plan, timetable: Timetable) -> Changes {
   var changes = Changes { date: plan.date }
   for delay in plan.delays { changes.add_delay(delay, timetable) }
   for extra in plan.extra_trips { changes.add_extra_trips(extra, timetable) }
+  for shuttle in plan.shuttles { changes.add_shuttle(shuttle, timetable) }
   changes
 }
 
@@ -53,6 +57,59 @@ fn Changes.add_extra_trips(edit self, extra: ExtraTrips, timetable: Timetable) {
       else fail trip_error(extra.like, out_of_range)
     @add_trip(timed_stem(extra.like, departure), :extra(extra.like), calls, timetable)
   }
+}
+
+fn Changes.add_shuttle(edit self, shuttle: Shuttle, timetable: Timetable) {
+  route = @fresh_id("shuttle", id => {
+    timetable.route_names.has(id) or @routes.any(added => added.id == id)
+  })
+
+  @routes.push(NewRoute { id: route, name: shuttle.name, agency: find_agency(timetable, shuttle) })
+  pattern = shuttle_pattern(timetable, shuttle)
+  for departure in shuttle.departures {
+    calls = retiming.leaving_at(pattern, 0, departure.seconds)
+      else fail shuttle_error(shuttle, out_of_range)
+    @add_trip(timed_stem("shuttle", departure), :shuttle(route), calls, timetable)
+  }
+}
+
+fn find_agency(timetable: Timetable, shuttle: Shuttle) -> Text {
+  if shuttle.agency is some(id) {
+    if timetable.agency_ids.has(id) { return id }
+    fail shuttle_error(shuttle, "has the agency \"{id}\", which isn't in the feed")
+  }
+
+  [only] = timetable.agency_ids
+    else fail shuttle_error(shuttle, "needs an \"agency\", since the feed has several")
+  only
+}
+
+// The calls of a shuttle that would leave at 00:00.
+fn shuttle_pattern(timetable: Timetable, shuttle: Shuttle) -> List<Call> {
+  minutes = shuttle.stops.map(stop => stop.minutes)
+  if minutes[0] != 0 or not minutes.is_sorted() {
+    fail shuttle_error(shuttle, "needs minutes that start at 0 and never go down")
+  }
+
+  var calls = List<Call>()
+  for index, planned in shuttle.stops {
+    stop = find_stop(timetable, planned.stop)
+    if not timetable.stops[stop].is_platform {
+      fail shuttle_error(
+        shuttle,
+        "can't call at \"{planned.stop}\", which isn't a stop or platform",
+      )
+    }
+
+    times = Times { arrival: planned.minutes * minute, departure: planned.minutes * minute }
+    calls.push(Call { sequence: index + 1, stop, times, picks_up: true, drops_off: true })
+  }
+
+  calls
+}
+
+fn shuttle_error(shuttle: Shuttle, problem: Str) -> PlanError {
+  PlanError { message: "shuttle \"{shuttle.name}\" {problem}" }
 }
 
 fn timed_stem(name: Str, departure: PlanTime) -> Text { name + "_{departure}".replace(":", "") }

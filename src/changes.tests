@@ -80,3 +80,26 @@ test "two vehicles can leave together" {
   expect outcome(`"extra_trips":[{"like":"R-2350","departures":["23:55","23:55"]}]`)
     == "R-2350_2355_20270316 23:55 24:10, R-2350_2355_20270316_2 23:55 24:10"
 }
+
+fn shuttle_to(stop: Str, minutes: Int, more: Str = "", files: [(Str, Str)] = []) -> Text {
+  stops = `"stops":[{"stop":"GATE","minutes":0},{"stop":"MARKET","minutes":5},`
+    + "\{\"stop\":\"{stop}\",\"minutes\":{minutes}}]"
+  outcome(`"shuttles":[{"name":"S","departures":["23:50"],` + stops + more + "}]", files)
+}
+
+test "a shuttle's minutes count from its departure" {
+  expect shuttle_to("PARKWAY", 15) == "shuttle_2350_20270316 23:50 23:55 24:05"
+  expect shuttle_to("PARKWAY", 4) == `shuttle "S" needs minutes that start at 0 and never go down`
+}
+
+test "a shuttle can't call at a whole station" {
+  expect shuttle_to("CENTRAL", 15)
+    == `shuttle "S" can't call at "CENTRAL", which isn't a stop or platform`
+}
+
+test "a shuttle names its agency if the feed has several" {
+  two = ("agency.txt", "agency_id,agency_timezone\nRT,Europe/London\nCC,Europe/London\n")
+  expect shuttle_to("PARKWAY", 15, files: [two]).ends_with("since the feed has several")
+  expect shuttle_to("PARKWAY", 15, `,"agency":"CC"`, [two]).starts_with("shuttle_2350")
+  expect shuttle_to("PARKWAY", 15, `,"agency":"CC"`).ends_with("which isn't in the feed")
+}

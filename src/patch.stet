@@ -4,11 +4,11 @@
 // other trips of that service aren't touched. Every new trip joins a service that runs on that date
 // alone.
 import ./calendar { date_for_feed }
-import ./changes { Changes }
+import ./changes { Changes, NewRoute }
 import ./feed { Feed, Record }
 import ./references
 import ./service_time
-import ./timetable { Timetable }
+import ./timetable { Call, Timetable }
 
 pub fn patched_files(original: Feed, timetable: Timetable, changes: Changes) -> Feed {
   var feed = copy original
@@ -18,8 +18,9 @@ pub fn patched_files(original: Feed, timetable: Timetable, changes: Changes) -> 
   night_service = new_service_id(edit service_ids, "match_night", changes)
   feed.append("calendar_dates.txt", [exception(night_service, changes, calendar.added)])
   withdraw_delayed_trips(edit feed, edit service_ids, timetable, changes)
+  feed.append("routes.txt", changes.routes.map(route => route_record(original, route)))
   feed.append("trips.txt", trip_records(original, changes, night_service))
-  feed.append("stop_times.txt", call_records(original, changes))
+  feed.append("stop_times.txt", call_records(original, timetable, changes))
   feed
 }
 
@@ -75,12 +76,26 @@ fn add_service_without_date(edit feed: Feed, service: Str, id: Str, changes: Cha
   feed.append("calendar_dates.txt", [exception(id, changes, calendar.removed)])
 }
 
+const bus_route_type = "3"
+
+// A feed needs only one of the two name columns, and no agency_id if it has one agency.
+fn route_record(feed: Feed, route: NewRoute) -> Record {
+  var record = Record()
+  record["route_id"] = route.id
+  record["route_type"] = bus_route_type
+  has_long_names = feed.has_column("routes.txt", "route_long_name")
+  record[if has_long_names { "route_long_name" } else { "route_short_name" }] = route.name
+  if feed.has_column("routes.txt", "agency_id") { record["agency_id"] = route.agency }
+  record
+}
+
 // Returns the rows of `file` for each trip that's copied.
 fn rows_to_copy(feed: Feed, file: Str, changes: Changes) -> Map<Text, List<Record>> {
   var rows = Map<Text, List<Record>>()
   for trip in changes.trips {
     match trip.source {
       :delayed(original) | :extra(original) => rows[original] = []
+      :shuttle(_) => {}
     }
   }
 
@@ -94,11 +109,12 @@ fn rows_to_copy(feed: Feed, file: Str, changes: Changes) -> Map<Text, List<Recor
 fn trip_records(feed: Feed, changes: Changes, service: Str) -> List<Record> {
   originals = rows_to_copy(feed, "trips.txt", changes)
   changes.trips.map(trip => {
-    var record = match trip.source {
+    var record: Record = match trip.source {
       :delayed(original) => copy originals[original][0]
 
       // It's another vehicle, and a trip_short_name such as a train's number is unique in its day.
       :extra(original) => without(originals[original][0], ["block_id", "trip_short_name"])
+      :shuttle(route) => Map.of_pairs([("route_id", route)])
     }
 
     record["trip_id"] = trip.id
@@ -112,15 +128,16 @@ fn without(take record: Record, columns: [Str]) -> Record {
   record
 }
 
-fn call_records(feed: Feed, changes: Changes) -> List<Record> {
+fn call_records(feed: Feed, timetable: Timetable, changes: Changes) -> List<Record> {
   var originals = rows_to_copy(feed, "stop_times.txt", changes), records = List<Record>()
 
   // This puts each trip's rows in the order of its calls.
   for _, edit rows in originals { rows.sort_by(row => sequence_of(row)) }
   for trip in changes.trips {
     for index, call in trip.calls {
-      var record = match trip.source {
+      var record: Record = match trip.source {
         :delayed(original) | :extra(original) => copy originals[original][index]
+        :shuttle(_) => shuttle_call_record(timetable, call)
       }
 
       record["trip_id"] = trip.id
@@ -134,6 +151,11 @@ fn call_records(feed: Feed, changes: Changes) -> List<Record> {
   }
 
   records
+}
+
+fn shuttle_call_record(timetable: Timetable, call: Call) -> Record {
+  stop = call.stop else panic("a shuttle calls at stops")
+  Map.of_pairs([("stop_id", timetable.stops[stop].id), ("stop_sequence", "{call.sequence}")])
 }
 
 fn sequence_of(call: Record) -> Int {

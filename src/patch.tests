@@ -82,3 +82,28 @@ test "an extra trip is another vehicle, and its original isn't touched" {
   expect new_lines(feed, fields, "stop_times.txt")
     == ["A_2355_20270316,23:55:00,23:55:00,GATE,1", "A_2355_20270316,24:05:00,24:05:00,COACH,2"]
 }
+
+const shuttle = `"shuttles":[{"name":"Park and Ride","departures":["23:50"],`
+  + `"stops":[{"stop":"GATE","minutes":0},{"stop":"PARKWAY","minutes":15}]}]`
+
+test "a shuttle gets a bus route of its own" {
+  expect new_lines(riverton(), shuttle, "routes.txt") == ["shuttle_20270316,RT,,Park and Ride,3"]
+  expect new_lines(riverton(), shuttle, "trips.txt")
+    == ["shuttle_20270316,match_night_20270316,shuttle_2350_20270316,"]
+  expect new_lines(riverton(), shuttle, "stop_times.txt") == [
+    "shuttle_2350_20270316,23:50:00,23:50:00,GATE,1",
+    "shuttle_2350_20270316,24:05:00,24:05:00,PARKWAY,2",
+  ]
+}
+
+test "a shuttle's route uses the columns that the feed has" {
+  routes = "route_id,route_short_name,route_type\nMETRO,M,1\nRAIL,R,2\nBUS,B,3\n"
+  expect new_lines(riverton([("routes.txt", routes)]), shuttle, "routes.txt")
+    == ["shuttle_20270316,Park and Ride,3"]
+}
+
+test "a feed can be patched again for the same night" {
+  once = patched(riverton(), shuttle)
+  expect new_lines(once, shuttle, "trips.txt")
+    == ["shuttle_20270316_2,match_night_20270316_2,shuttle_2350_20270316_2,"]
+}

@@ -4,13 +4,30 @@ import time { Date }
 import ./service_time { ServiceTime, hour, minute }
 import ./timetable { StopId, Timetable }
 
-pub data Plan is Json { date: Date, delays: List<Delay> = [], extra_trips: List<ExtraTrips> = [] }
+pub data Plan is Json {
+  date: Date,
+  delays: List<Delay> = [],
+  extra_trips: List<ExtraTrips> = [],
+  shuttles: List<Shuttle> = [],
+}
 
 pub data Delay is Json { trip: Text, at: Text?, minutes: Minutes }
   where minutes > 0, "a delay has to be at least a minute"
 
 pub data ExtraTrips is Json { like: Text, at: Text?, departures: Departures }
 
+// A new bus route.
+pub data Shuttle is Json {
+  name: Name,
+  agency: Text?,
+  stops: List<ShuttleStop>,
+  departures: Departures,
+} where stops.size >= 2, "a shuttle needs at least two stops"
+
+// `minutes` counts from the shuttle's departure.
+pub data ShuttleStop is Json { stop: Text, minutes: Minutes }
+
+pub type Name = Text where not it.is_blank(), "can't be blank"
 pub type Departures = List<PlanTime> where it.size > 0, "needs at least one time"
 
 // A time on match night's clock. Someone who writes 00:15 means 24:15, but GTFS would run that trip

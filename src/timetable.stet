@@ -6,6 +6,7 @@ import ./references
 import ./service_time { ServiceTime }
 
 pub data Timetable {
+  agency_ids: List<Text> = [],
   stops: List<Stop> = [],
   stop_ids: Map<Text, StopId> = Map(),
   route_names: Map<Text, Text> = Map(),
@@ -56,6 +57,7 @@ pub fn read_timetable(feed: Feed) -> Timetable {
 
   references.check_references(feed)
   var timetable = Timetable { services: calendar.read_services(feed) }
+  feed.each_row("agency.txt", row => timetable.agency_ids.push(row.cell("agency_id")))
   timetable.read_stops(feed)
   feed.each_row("routes.txt", row => timetable.add_route(row))
   feed.each_row("trips.txt", row => timetable.add_trip(row))
