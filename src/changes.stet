@@ -10,8 +10,9 @@ pub data Changes { date: Date, routes: List<NewRoute> = [], trips: List<NewTrip>
 
 pub data NewRoute { id: Text, name: Text, agency: Text }
 
-// A trip that runs on match night alone.
-pub data NewTrip { id: Text, source: Source, calls: List<Call> }
+// A trip that runs on match night alone. A delayed one leaves its block if its vehicle would be
+// late for another trip, since a block's trips can't overlap.
+pub data NewTrip { id: Text, source: Source, calls: List<Call>, leaves_block: Bool = false }
 
 pub type Source =
   | delayed(original: Text)  // It runs in place of the original.
@@ -21,9 +22,14 @@ pub type Source =
 pub fn changes_for(plan: Plan, timetable: Timetable) -> Changes {
   var changes = Changes { date: plan.date }
   for delay in plan.delays { changes.add_delay(delay, timetable) }
+  changes.release_late_vehicles(timetable)
   for extra in plan.extra_trips { changes.add_extra_trips(extra, timetable) }
   for shuttle in plan.shuttles { changes.add_shuttle(shuttle, timetable) }
   changes
+}
+
+pub fn NewTrip.is_copy_of(self, id: Str) -> Bool {
+  @source is :delayed(original) | :extra(original) and original == id
 }
 
 // Returns the trip that runs in place of `original` on match night, if it's delayed.
@@ -46,6 +52,38 @@ fn Changes.add_delay(edit self, delay: Delay, timetable: Timetable) {
   calls = retiming.held(trip.calls, hold, delay.minutes * minute)
     else fail trip_error(delay.trip, out_of_range)
   @add_trip(delay.trip, :delayed(delay.trip), calls, timetable)
+}
+
+fn Changes.release_late_vehicles(edit self, timetable: Timetable) {
+  for index in 0..@trips.size {
+    :delayed(id) = @trips[index].source else continue
+    original = timetable.trips[id]
+    if original.block.is_empty() { continue }
+    is_late = timetable.trips.any((next_id, next) => {
+      if next_id == id or next.block != original.block { return false }
+      next_calls = @replacement(next_id)?.calls else next.calls
+      timetable.runs_on(next, @date)
+        and is_handover_broken(original.calls, next.calls, @trips[index].calls, next_calls)
+    })
+
+    @trips[index].leaves_block = is_late
+  }
+}
+
+// Whether one vehicle could run two trips in a row at their old times, but can't at their new ones.
+pub fn is_handover_broken(
+  first: [Call],
+  second: [Call],
+  new_first: [Call],
+  new_second: [Call],
+) -> Bool {
+  can_follow(first, second) and not can_follow(new_first, new_second)
+}
+
+fn can_follow(first: [Call], second: [Call]) -> Bool {
+  end = first.last()?.times else return false
+  start = second.first()?.times else return false
+  end.arrival <= start.departure
 }
 
 // The original can belong to any service, so a Saturday's late trip can be run on a Tuesday.

@@ -9,6 +9,7 @@ import ./feed { Feed, Record }
 import ./references
 import ./service_time
 import ./timetable { Call, Timetable }
+import ./trip_details { copy_trip_details }
 
 pub fn patched_files(original: Feed, timetable: Timetable, changes: Changes) -> Feed {
   var feed = copy original
@@ -21,6 +22,7 @@ pub fn patched_files(original: Feed, timetable: Timetable, changes: Changes) -> 
   feed.append("routes.txt", changes.routes.map(route => route_record(original, route)))
   feed.append("trips.txt", trip_records(original, changes, night_service))
   feed.append("stop_times.txt", call_records(original, timetable, changes))
+  copy_trip_details(edit feed, timetable, changes)
   feed
 }
 
@@ -110,6 +112,7 @@ fn trip_records(feed: Feed, changes: Changes, service: Str) -> List<Record> {
   originals = rows_to_copy(feed, "trips.txt", changes)
   changes.trips.map(trip => {
     var record: Record = match trip.source {
+      :delayed(original) if trip.leaves_block => without(originals[original][0], ["block_id"])
       :delayed(original) => copy originals[original][0]
 
       // It's another vehicle, and a trip_short_name such as a train's number is unique in its day.

@@ -107,3 +107,69 @@ test "a feed can be patched again for the same night" {
   expect new_lines(once, shuttle, "trips.txt")
     == ["shuttle_20270316_2,match_night_20270316_2,shuttle_2350_20270316_2,"]
 }
+
+test "a copy keeps its translations and attributions" {
+  translations = """
+    table_name,field_name,translation,record_id,record_sub_id
+    trips,trip_short_name,Neun,R-2350,
+    stop_times,stop_headsign,Bach,R-2350,1
+    trips,trip_headsign,Flughafen,R-2255,
+    """
+  attributions = "attribution_id,trip_id,organization_name\n1,R-2350,Rail Co\n2,,City\n"
+  feed = riverton([("translations.txt", translations), ("attributions.txt", attributions)])
+  fields = late_train + `,"extra_trips":[{"like":"R-2350","departures":["24:30"]}]`
+  expect new_lines(feed, fields, "translations.txt") == [
+    "trips,trip_short_name,Neun,R-2350_20270316,",
+    "stop_times,stop_headsign,Bach,R-2350_20270316,1",
+    "stop_times,stop_headsign,Bach,R-2350_2430_20270316,1",
+  ]
+  expect new_lines(feed, fields, "attributions.txt")
+    == [",R-2350_20270316,Rail Co", ",R-2350_2430_20270316,Rail Co"]
+}
+
+test "a delayed trip keeps its transfer rules" {
+  header = "from_stop_id,to_stop_id,from_trip_id,to_trip_id,transfer_type\n"
+  feed = riverton([
+    ("transfers.txt", header + "CENTRAL,CENTRAL,M1-2230,R-2350,3\nGATE,GATE,,R-2350,1\n"),
+  ])
+  fields = `"delays":[{"trip":"R-2350","minutes":20},{"trip":"M1-2230","minutes":5}]`
+  expect new_lines(feed, fields, "transfers.txt") == [
+    "CENTRAL,CENTRAL,M1-2230,R-2350_20270316,3",
+    "CENTRAL,CENTRAL,M1-2230_20270316,R-2350,3",
+    "CENTRAL,CENTRAL,M1-2230_20270316,R-2350_20270316,3",
+    "GATE,GATE,,R-2350_20270316,1",
+  ]
+}
+
+// One vehicle ends trip A at 23:10, and begins trip B at 23:20.
+fn one_vehicle(service_of_b: Str) -> Feed {
+  calls = """
+    trip_id,arrival_time,departure_time,stop_id,stop_sequence
+    A,23:00:00,,GATE,1
+    A,23:10:00,,COACH,2
+    B,23:20:00,,COACH,1
+    B,23:30:00,,GATE,2
+    """
+  riverton([
+    ("trips.txt", "route_id,service_id,trip_id,block_id\nBUS,DAILY,A,V\nBUS,{service_of_b},B,V\n"),
+    ("stop_times.txt", calls),
+    ("transfers.txt", "from_trip_id,to_trip_id,transfer_type\nA,B,4\n"),
+    ("calendar_dates.txt", "service_id,date,exception_type\nWEEKDAY,20270316,2\n"),
+  ])
+}
+
+test "a delayed trip stays with its vehicle unless that would be late for its next trip" {
+  kept = "BUS,match_night_20270316,A_20270316,V"
+  just_fits = `"delays":[{"trip":"A","minutes":10}]`
+  expect new_lines(one_vehicle("DAILY"), just_fits, "trips.txt").has(kept)
+  expect new_lines(one_vehicle("DAILY"), just_fits, "transfers.txt") == ["A_20270316,B,4"]
+
+  too_late = `"delays":[{"trip":"A","minutes":11}]`
+  expect new_lines(one_vehicle("DAILY"), too_late, "trips.txt").has(kept.trim_suffix("V"))
+  expect new_lines(one_vehicle("DAILY"), too_late, "transfers.txt").is_empty()
+  expect new_lines(one_vehicle("WEEKDAY"), too_late, "trips.txt").has(kept)
+
+  both = `"delays":[{"trip":"A","minutes":11},{"trip":"B","minutes":1}]`
+  expect new_lines(one_vehicle("DAILY"), both, "trips.txt").has(kept)
+  expect new_lines(one_vehicle("DAILY"), both, "transfers.txt").has("A_20270316,B_20270316,4")
+}

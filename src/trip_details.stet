@@ -1,0 +1,75 @@
+// Gives each copied trip the rows that other files hold about its original.
+import ./changes { Changes, is_handover_broken }
+import ./feed { Feed, Record }
+import ./timetable { Call, Timetable }
+
+pub fn copy_trip_details(edit feed: Feed, timetable: Timetable, changes: Changes) {
+  feed.append("attributions.txt", attributions(feed, changes))
+  feed.append("translations.txt", translations(feed, changes))
+  feed.append("transfers.txt", transfers(feed, timetable, changes))
+}
+
+fn attributions(feed: Feed, changes: Changes) -> List<Record> {
+  var records = List<Record>()
+  feed.each_row("attributions.txt", row => {
+    for trip in changes.trips {
+      if not trip.is_copy_of(row.cell("trip_id")) { continue }
+      var record = row.record()
+      record["trip_id"] = trip.id
+      record["attribution_id"] = ""  // It's optional, but has to be unique.
+      records.push(record)
+    }
+  })
+
+  records
+}
+
+fn translations(feed: Feed, changes: Changes) -> List<Record> {
+  var records = List<Record>()
+  feed.each_row("translations.txt", row => {
+    if row.cell("table_name") is not "trips" | "stop_times" { return }
+    for trip in changes.trips {
+      if not trip.is_copy_of(row.cell("record_id")) { continue }
+      if trip.source is :extra(_) and row.cell("field_name") == "trip_short_name" { continue }
+      var record = row.record()
+      record["record_id"] = trip.id
+      records.push(record)
+    }
+  })
+
+  records
+}
+
+// A delayed trip inherits its original's transfer rules. An extra trip doesn't, since a connection
+// that's promised to one departure isn't promised to another.
+fn transfers(feed: Feed, timetable: Timetable, changes: Changes) -> List<Record> {
+  var records = List<Record>()
+  feed.each_row("transfers.txt", row => {
+    from = versions(row.cell("from_trip_id"), timetable, changes)
+    to = versions(row.cell("to_trip_id"), timetable, changes)
+    is_same_vehicle = row.cell("transfer_type").trim() is "4" | "5"
+    for i, arriving in from {
+      for j, leaving in to {
+        if i == 0 and j == 0 { continue }  // That's the row itself.
+        is_broken = is_handover_broken(from[0].calls, to[0].calls, arriving.calls, leaving.calls)
+        if is_same_vehicle and is_broken { continue }
+        var record = row.record()
+        record["from_trip_id"] = arriving.id
+        record["to_trip_id"] = leaving.id
+        records.push(record)
+      }
+    }
+  })
+
+  records
+}
+
+type Version { id: Str, calls: [Call] }
+
+// The trip that a rule names, if it names one, and then its delayed copy, if it has one.
+fn versions(id: Str, timetable: Timetable, changes: Changes) -> List<Version> {
+  trip = timetable.trips.get(id) else return [Version { id, calls: [] }]
+  original = Version { id, calls: trip.calls }
+  late = changes.replacement(id) else return [original]
+  [original, Version { id: late.id, calls: late.calls }]
+}
