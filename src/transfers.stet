@@ -1,0 +1,126 @@
+// How long it takes to change from one vehicle to another, by transfers.txt and the plan.
+import ./feed { Feed, Row }
+import ./timetable { Call, StopId, Timetable }
+
+// One of the two vehicles in a change, and where it's standing.
+pub data Vehicle { stop: StopId, station: StopId, route: Str, trip: Str }
+
+// One side of a rule. `place` is a stop or a station, and an empty route or trip stands for any.
+pub data Side { place: StopId, is_platform: Bool, route: Text, trip: Text }
+
+// `seconds` is none if the change isn't possible.
+pub data Rule { from: Side, to: Side, seconds: Size? }
+
+// `rules` is keyed by the stations that a rule leads from and to.
+pub data Transfers { usual_seconds: Size, rules: Map<(StopId, StopId), List<Rule>> = Map() }
+
+// Returns none if fans can't make this change, however long they have.
+pub fn Transfers.required_seconds(self, from: Vehicle, to: Vehicle) -> Size? {
+  spec rules = @rules_between(from.station, to.station)
+
+  // Without a rule, fans change only within a station, and in the usual time.
+  claim if not rules.any(rule => rule.applies(from, to)) {
+    result == if from.station == to.station { @usual_seconds } else { none }
+  }
+
+  // Otherwise a rule gives the answer, and no rule that applies outranks it.
+  claim if rules.any(rule => rule.applies(from, to)) {
+    any chosen in rules {
+      chosen.applies(from, to) and result == chosen.seconds and every other in rules {
+        if other.applies(from, to) { not other.outranks(chosen) }
+      }
+    }
+  }
+
+  var best: (read Rule)? = none
+  for at, rule in @rules_between(from.station, to.station) {
+    invariant if best is some(kept) { rules.has(kept) and kept.applies(from, to) }
+    invariant every seen in rules[..at] {
+      if seen.applies(from, to) { best is some(kept) and not seen.outranks(kept) }
+    }
+
+    if not rule.applies(from, to) { continue }
+    if best is some(so_far) and not rule.outranks(so_far) { continue }
+    best = rule
+  }
+
+  if best is some(rule) { return rule.seconds }
+  if from.station == to.station { @usual_seconds } else { none }
+}
+
+fn Transfers.rules_between(self, from: StopId, to: StopId) -> [Rule] {
+  @rules.get((from, to)) else []
+}
+
+fn Rule.applies(self, from: Vehicle, to: Vehicle) -> Bool {
+  @from.matches(from) and @to.matches(to)
+}
+
+fn Side.matches(self, vehicle: Vehicle) -> Bool {
+  (@place == vehicle.stop or @place == vehicle.station)
+    and (@route.is_empty() or @route == vehicle.route)
+    and (@trip.is_empty() or @trip == vehicle.trip)
+}
+
+// The more specific rule wins. GTFS doesn't settle a tie, so then it's the stricter one.
+fn Rule.outranks(self, other: Rule) -> Bool {
+  if @specificity() != other.specificity() { return @specificity() > other.specificity() }
+  other.seconds is some(theirs) and (@seconds is not some(ours) or ours > theirs)
+}
+
+fn Rule.specificity(self) -> Int { @from.specificity() + @to.specificity() }
+
+// The weights give GTFS's order: a trip outweighs two routes, and a route outweighs two platforms.
+fn Side.specificity(self) -> Int {
+  vehicles = if not @trip.is_empty() { 9 } else if not @route.is_empty() { 3 } else { 0 }
+  vehicles + if @is_platform { 1 } else { 0 }
+}
+
+// In the order of transfer_type's values.
+type Kind = recommended | timed | minimum_time | impossible | stay_seated | leave_seat
+
+pub fn read_transfers(feed: Feed, timetable: Timetable, usual_seconds: Size) -> Transfers {
+  var transfers = Transfers { usual_seconds }
+  feed.each_row("transfers.txt", row => {
+    rule = read_rule(row, timetable, usual_seconds) else return
+    from = timetable.stops[rule.from.place].station
+    to = timetable.stops[rule.to.place].station
+    transfers.rules.get_or_insert((from, to), []).push(rule)
+  })
+
+  transfers
+}
+
+// Returns none for a row that says nothing about the time that a change takes.
+fn read_rule(row: Row, timetable: Timetable, usual_seconds: Size) -> Rule? {
+  kind = Kind.all[row.number("transfer_type", 0, Kind.all.size - 1) else 0]
+  given = row.number("min_transfer_time", 0, Size.largest()).map(seconds => Size(seconds))
+  seconds: Size? = match kind {
+    :recommended | :minimum_time => given else usual_seconds
+    :timed | :stay_seated => given else 0
+    :impossible => none
+    :leave_seat => return none
+  }
+
+  var from = timetable.stop_in(row, "from_stop_id"), to = timetable.stop_in(row, "to_stop_id")
+  if kind is :stay_seated {
+    from = from else calls_of(timetable, row, "from_trip_id").last()?.stop
+    to = to else calls_of(timetable, row, "to_trip_id").first()?.stop
+  } else if kind is not :recommended and (from is none or to is none) {
+    fail row.error("this transfer_type needs from_stop_id and to_stop_id")
+  }
+
+  Rule {
+    from: side(timetable, try from, row.cell("from_route_id"), row.cell("from_trip_id")),
+    to: side(timetable, try to, row.cell("to_route_id"), row.cell("to_trip_id")),
+    seconds,
+  }
+}
+
+fn calls_of(timetable: Timetable, row: Row, column: Str) -> [Call] {
+  timetable.trips[row.required(column)].calls
+}
+
+fn side(timetable: Timetable, place: StopId, route: Str, trip: Str) -> Side {
+  Side { place, is_platform: timetable.stops[place].is_platform, route, trip }
+}

@@ -1,0 +1,79 @@
+import ./feed { FeedError }
+import ./fixtures { riverton }
+import ./timetable { read_timetable }
+
+const header = "from_stop_id,to_stop_id,transfer_type,min_transfer_time,"
+  + "from_route_id,to_route_id,from_trip_id,to_trip_id\n"
+
+// The time for a change from the last metro to the last train, as if they stood at these stops.
+fn required(rows: Str, from: Str = "CENTRAL_M", to: Str = "CENTRAL_R") -> Size? {
+  feed = riverton([("transfers.txt", header + rows)])
+  timetable = read_timetable(feed)
+  (arriving, leaving) = (timetable.stop_ids[from], timetable.stop_ids[to])
+  read_transfers(feed, timetable, 180).required_seconds(
+    Vehicle {
+      stop: arriving,
+      station: timetable.stops[arriving].station,
+      route: "METRO",
+      trip: "M1-2230",
+    },
+    Vehicle {
+      stop: leaving,
+      station: timetable.stops[leaving].station,
+      route: "RAIL",
+      trip: "R-2350",
+    },
+  )
+}
+
+test "without a rule, fans change within a stop or a station" {
+  expect required("") == 180
+  expect required("", "COACH", "COACH") == 180
+  expect required("", "CENTRAL_M", "COACH") is none
+}
+
+test "each type of rule gives its time" {
+  expect required("CENTRAL_M,CENTRAL_R,,,,,,") == 180
+  expect required("CENTRAL_M,CENTRAL_R,1,,,,,") == 0
+  expect required("CENTRAL_M,CENTRAL_R,2,60,,,,") == 60
+  expect required("CENTRAL_M,CENTRAL_R,2,,,,,") == 180
+  expect required("CENTRAL_M,CENTRAL_R,3,,,,,") is none
+  expect required(",,4,,,,M1-2230,R-2350", "HARBOUR") == 0
+  expect required(",,5,,,,M1-2230,R-2350", "HARBOUR") is none
+}
+
+test "a rule leads one way, and covers a station's platforms" {
+  expect required("CENTRAL,COACH,2,480,,,,", "CENTRAL_R", "COACH") == 480
+  expect required("CENTRAL,COACH,2,480,,,,", "COACH", "CENTRAL_R") is none
+}
+
+test "a rule for another platform, route or trip doesn't apply" {
+  rule =
+    each("CENTRAL_R,CENTRAL_R,3,,,,,", "CENTRAL,CENTRAL,3,,BUS,,,", "CENTRAL,CENTRAL,3,,,,,R-2255")
+  expect required(rule) == 180
+}
+
+test "the more specific rule wins, in either order" {
+  rules = [
+    "CENTRAL,CENTRAL,3,,,,,\n",
+    "CENTRAL_M,CENTRAL_R,2,6,,,,\n",
+    "CENTRAL,CENTRAL,2,5,METRO,,,\n",
+    "CENTRAL_M,CENTRAL_R,2,4,METRO,RAIL,,\n",
+    "CENTRAL,CENTRAL,2,3,,,,R-2350\n",
+    "CENTRAL_M,CENTRAL_R,2,2,METRO,,,R-2350\n",
+    "CENTRAL,CENTRAL,2,1,,,M1-2230,R-2350\n",
+  ]
+  at = each(1..7)
+  expect required(rules[at - 1] + rules[at]) == 7 - at
+  expect required(rules[at] + rules[at - 1]) == 7 - at
+}
+
+test "the stricter rule wins a tie" {
+  expect required("CENTRAL,CENTRAL,2,60,METRO,,,\nCENTRAL,CENTRAL,2,90,,RAIL,,") == 90
+  expect required("CENTRAL,CENTRAL,3,,METRO,,,\nCENTRAL,CENTRAL,2,90,,RAIL,,") is none
+}
+
+test "a rule that can't be understood is refused" {
+  rule = each("GATE,GATE,6,,,,,", "GATE,GATE,2,-1,,,,", "GATE,,3,,,,,", ",,4,,,,M1-2230,")
+  expect required(rule) fails FeedError { file: "transfers.txt", line: 2, .. }
+}
