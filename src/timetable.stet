@@ -1,11 +1,14 @@
 // What a feed says about where and when vehicles run.
 import time { Date }
+import tzdata
+import zone { Zone }
 import ./calendar { Service }
 import ./feed { Feed, FeedError, Row }
 import ./references
 import ./service_time { ServiceTime }
 
 pub data Timetable {
+  zone: Zone,
   agency_ids: List<Text> = [],
   stops: List<Stop> = [],
   stop_ids: Map<Text, StopId> = Map(),
@@ -56,7 +59,7 @@ pub fn read_timetable(feed: Feed) -> Timetable {
   }
 
   references.check_references(feed)
-  var timetable = Timetable { services: calendar.read_services(feed) }
+  var timetable = Timetable { zone: read_zone(feed), services: calendar.read_services(feed) }
   feed.each_row("agency.txt", row => timetable.agency_ids.push(row.cell("agency_id")))
   timetable.read_stops(feed)
   feed.each_row("routes.txt", row => timetable.add_route(row))
@@ -69,6 +72,18 @@ pub fn read_timetable(feed: Feed) -> Timetable {
   }
 
   timetable
+}
+
+// GTFS requires all of a feed's agencies to be in one time zone.
+fn read_zone(feed: Feed) -> Zone {
+  var found: Zone? = none
+  feed.each_row("agency.txt", row => {
+    if found is not none { return }
+    found = tzdata.load(row.required("agency_timezone").trim())
+      else fail row.invalid("agency_timezone", "a time zone such as Europe/London")
+  })
+
+  found else fail FeedError { file: "agency.txt", line: none, message: "it has no agency" }
 }
 
 // Returns the stop that a row names in `column`, or none if that cell is empty.

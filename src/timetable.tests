@@ -59,3 +59,8 @@ test "a headway can't be zero" {
   rows = "trip_id,start_time,end_time,headway_secs\nM1-2210,22:00:00,23:00:00,0\n"
   expect read_timetable(riverton([("frequencies.txt", rows)])) fails FeedError { line: 2, .. }
 }
+
+test "the time zone has to be a known one" {
+  agency = "agency_id,agency_timezone\nRT,Europe/Riverton\n"
+  expect read_timetable(riverton([("agency.txt", agency)])) fails FeedError { line: 2, .. }
+}

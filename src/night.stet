@@ -1,0 +1,120 @@
+// Puts every vehicle that fans could board on one clock, that of match night's service day.
+import time { Date, TimeOfDay }
+import zone { LocalTime, Zone }
+import ./service_time { day }
+import ./timetable { StopId, Timetable, Trip }
+
+// One vehicle's pass along a trip.
+pub data Run { trip: Text, route: Text, visits: List<Visit> }
+
+// `arrival` is none if fans can't get off, and `departure` if they can't get on during the night.
+pub data Visit { stop: StopId, station: StopId, arrival: Int?, departure: Int? }
+
+// When vehicles can be boarded. It includes both ends.
+pub data Window { opens: Int, closes: Int }
+
+// Other service days count too, as the next one's 00:30 is on the road at this one's 24:30.
+pub fn runs_in(timetable: Timetable, date: Date, window: Window) -> List<Run> {
+  days = nearby_days(timetable, date, window)
+  var runs = List<Run>()
+  for id, trip in timetable.trips {
+    (first, last) = span(trip) else continue
+    for (service_day, day_offset) in days {
+      if not timetable.runs_on(trip, service_day) { continue }
+      for (start, lateness) in starts(trip, first) {
+        offset = day_offset + start - first
+        if last + offset < window.opens or first + offset > window.closes { continue }
+        visits = visits_of(timetable, trip, offset, lateness, window)
+        runs.push(Run { trip: id, route: trip.route, visits })
+      }
+    }
+  }
+
+  runs
+}
+
+// The service days that could have a vehicle in the window, each with the time at which it begins.
+fn nearby_days(timetable: Timetable, date: Date, window: Window) -> List<(Date, Int)> {
+  var latest = 0
+  for _, trip in timetable.trips {
+    (first, last) = span(trip) else continue
+    latest = max(latest, last)
+    for headway in trip.headways { latest = max(latest, headway.end + last - first) }
+  }
+
+  // There's a day to spare at each end, for a change of the clocks.
+  var days = List<(Date, Int)>()
+  for distance in (window.opens - latest) / day - 1..=window.closes / day + 1 {
+    other = date.plus_days(distance) else continue
+    days.push((other, (noon(timetable.zone, other) - noon(timetable.zone, date)).seconds()))
+  }
+
+  days
+}
+
+// GTFS counts a day's times from 12 hours before noon, so days are 23 or 25 hours apart when the
+// clocks change.
+fn noon(place: Zone, date: Date) -> Moment {
+  match place.to_moment(LocalTime {
+    date,
+    time: TimeOfDay { hour: 12, minute: 0, second: 0, ms: 0 },
+  }) {
+    :unique(moment) | :ambiguous(moment, _) | :skipped(moment, _) => moment
+  }
+}
+
+// A trip's first and last departure times.
+fn span(trip: Trip) -> (Int, Int)? {
+  first = try trip.calls.first_where(call => call.times is not none)?.times
+  last = try trip.calls.last_where(call => call.times is not none)?.times
+  (first.departure, last.departure)
+}
+
+// When each of a trip's vehicles starts, and how late it may be. Where the feed gives just a
+// headway, fans may have to wait for all of it.
+fn starts(trip: Trip, first_departure: Int) -> List<(Int, Int)> {
+  if trip.headways.is_empty() { return [(first_departure, 0)] }
+  var found = List<(Int, Int)>()
+  for headway in trip.headways {
+    lateness = if headway.is_exact { 0 } else { headway.interval }
+    for start in headway.start..headway.end by headway.interval { found.push((start, lateness)) }
+  }
+
+  found
+}
+
+// At a stop without times, fans are taken to need the worst case: the vehicle leaves as early as it
+// left the last timed stop, and arrives as late as it gets to the next.
+fn visits_of(
+  timetable: Timetable,
+  trip: Trip,
+  offset: Int,
+  lateness: Int,
+  window: Window,
+) -> List<Visit> {
+  var visits = List<Visit>()
+  for index, call in trip.calls {
+    stop = call.stop else continue
+    earliest = trip.calls[..index + 1].last_where(each => each.times is not none)?.times
+    latest = trip.calls[index..].first_where(each => each.times is not none)?.times
+    var visit = Visit {
+      stop,
+      station: timetable.stops[stop].station,
+      arrival: none,
+      departure: none,
+    }
+
+    if call.drops_off and latest is some(times) {
+      visit.arrival = times.arrival + offset + lateness
+    }
+
+    if call.picks_up and earliest is some(times) {
+      departure = times.departure + offset
+      if window.opens <= departure <= window.closes { visit.departure = departure }
+    }
+
+    visits.push(visit)
+  }
+
+  visits
+}

@@ -1,0 +1,75 @@
+import ./fixtures { riverton }
+import ./service_time { for_people, hour }
+import ./timetable { read_timetable }
+
+fn shown(time: Int?) -> Text {
+  if time is some(known) { for_people(known) } else { "-" }
+}
+
+// The runs from 22:00 to 28:00 of a feed that has just these calls, as "arrival/departure" for each
+// visit. Trip R-2350 runs on weekdays, and M1-2230 daily.
+fn runs_on(date: Str, calls: Str, headways: Str = "") -> List<Text> {
+  feed = riverton([
+    (
+      "stop_times.txt",
+      "trip_id,stop_sequence,stop_id,arrival_time,pickup_type,drop_off_type\n" + calls,
+    ),
+    ("frequencies.txt", "trip_id,start_time,end_time,headway_secs,exact_times\n" + headways),
+  ])
+  match_day = Date.read(date) else panic("a test's date is valid")
+  runs_in(read_timetable(feed), match_day, Window { opens: 22 * hour, closes: 28 * hour }).map(
+    run => run.visits.map(visit => "{shown(visit.arrival)}/{shown(visit.departure)}").join(" ")
+  )
+}
+
+fn train(leaves: Str, arrives: Str) -> Text {
+  "R-2350,1,GATE,{leaves}:00,,1\nR-2350,2,COACH,{arrives}:00,1,\n"
+}
+
+const friday = "2027-03-19"
+const saturday = "2027-03-20"
+const sunday = "2027-03-21"
+
+test "a time after midnight belongs to the day on which its service began" {
+  expect runs_on(friday, train("24:30", "24:50")) == ["-/24:30 24:50/-"]
+  expect runs_on(sunday, train("24:30", "24:50")).is_empty()
+}
+
+test "the next day's first trips are on the road that night" {
+  expect runs_on(sunday, train("00:30", "00:50")) == ["-/24:30 24:50/-"]
+  expect runs_on(friday, train("00:30", "00:50")).is_empty()
+}
+
+test "so is a long trip from an earlier day" {
+  expect runs_on(saturday, train("46:30", "47:00")) == ["-/22:30 23:00/-"]
+  expect runs_on(sunday, train("46:30", "47:00")).is_empty()
+  expect runs_on(sunday, train("70:30", "71:00")) == ["-/22:30 23:00/-"]
+}
+
+test "the next day begins an hour early or late when the clocks change" {
+  metro = train("02:30", "02:50").replace("R-2350", "M1-2230")
+  expect runs_on("2027-03-27", metro) == ["-/25:30 25:50/-"]
+  expect runs_on("2027-10-30", metro) == ["-/27:30 27:50/-"]
+}
+
+test "a vehicle has to be boarded within the window, but may arrive after it" {
+  expect runs_on(friday, train("28:00", "29:00")) == ["-/28:00 29:00/-"]
+  expect runs_on(friday, train("28:01", "29:00")).is_empty()
+  expect runs_on(friday, train("21:59", "23:00")) == ["-/- 23:00/-"]
+}
+
+test "a stop without times gets the worst case" {
+  calls = "R-2350,1,GATE,23:00:00,,\nR-2350,2,MARKET,,,\nR-2350,3,COACH,23:20:00,,\n"
+  expect runs_on(friday, calls) == ["23:00/23:00 23:20/23:00 23:20/23:20"]
+}
+
+test "a headway repeats its trip up to its end time, and an inexact one may be late" {
+  expect runs_on(friday, train("06:00", "06:20"), "R-2350,23:30:00,24:30:00,1800,1\n")
+    == ["-/23:30 23:50/-", "-/24:00 24:20/-"]
+  expect runs_on(friday, train("06:00", "06:20"), "R-2350,23:30:00,23:31:00,600,\n")
+    == ["-/23:30 24:00/-"]
+}
+
+test "the calendar's first and last dates have no neighbors" {
+  expect runs_on(each("0000-01-01", "9999-12-31"), train("23:00", "23:30")).is_empty()
+}
