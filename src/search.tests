@@ -1,0 +1,49 @@
+// Each stop is its own station, and stop 0 is at the stadium, 5 seconds' walk away. A change takes
+// 3 seconds. Each run is a list of stops and times.
+fn journeys(runs: [List<(Int, Int)>]) -> Map<StopId, Journey> {
+  last_journeys(Network {
+    runs: runs.map(calls => Run {
+      trip: "trip",
+      route: "route",
+      visits: calls.map(((stop, time)) => {
+        Visit { stop: StopId(stop), station: StopId(stop), arrival: time, departure: time }
+      }),
+    }),
+    transfers: Transfers { usual_seconds: 3 },
+    walks: Map.of_pairs([(StopId(0), Size(5))]),
+  })
+}
+
+test "a connection counts when the time fits exactly, and not a second sooner" {
+  expect journeys([[(0, 10), (1, 20)], [(1, 23), (2, 30)]])[StopId(2)] == Journey {
+    leave_by: 5,
+    legs: [Leg { run: 0, board: 0, alight: 1 }, Leg { run: 1, board: 0, alight: 1 }],
+    arrival: 30,
+  }
+
+  expect not journeys([[(0, 10), (1, 20)], [(1, 22), (2, 30)]]).has(StopId(2))
+}
+
+test "the last departure to a stop is the last that makes its connection" {
+  found = journeys([[(0, 10), (1, 20)], [(0, 40), (1, 50)], [(1, 25), (2, 30)]])
+  expect found[StopId(1)].leave_by == 35 and found[StopId(2)].leave_by == 5
+}
+
+test "staying on board takes no transfer time" {
+  expect journeys([[(0, 10), (1, 10), (2, 10)]])[StopId(2)].legs.size == 1
+}
+
+test "a vehicle doesn't take fans to the stops that it has passed" {
+  expect journeys([[(1, 5), (0, 10), (2, 20)]]).keys() == [StopId(2)]
+}
+
+test "an earlier departure can board the same vehicle further back" {
+  found = journeys([[(1, 20), (2, 30), (0, 40), (3, 50)], [(0, 10), (1, 15)]])
+  expect found[StopId(3)].leave_by == 35 and found[StopId(2)].leave_by == 5
+}
+
+test "of equally late journeys, the first to arrive is chosen" {
+  expect journeys([[(0, 10), (1, 20), (2, 90)], [(1, 25), (2, 30)]])[StopId(2)].arrival == 30
+}
+
+test "with no vehicles, nothing can be reached" { expect journeys([[]]).is_empty() }
