@@ -19,4 +19,7 @@ pub fn riverton(files: [(Str, Str)] = []) -> Feed {
 }
 
 // A plan for Tuesday 16 March 2027, with these fields as well.
-pub fn plan_with(fields: Str) -> Plan { read_plan(`{"date":"2027-03-16",` + fields + "}") }
+pub fn plan_with(fields: Str, walks: Str = `"STADIUM":10`) -> Plan {
+  night = `"date":"2027-03-16","whistles":{"normal":"21:50","extra":"22:30"},"transfer_minutes":3`
+  read_plan("\{{night},\"stadium_walk_minutes\":\{{walks}},{fields}}")
+}

@@ -6,9 +6,20 @@ import ./timetable { StopId, Timetable }
 
 pub data Plan is Json {
   date: Date,
+  whistles: Map<Name, PlanTime>,
+  stadium_walk_minutes: Map<Text, Minutes>,
+  transfer_minutes: Minutes,
+  night_ends: PlanTime = PlanTime { seconds: 28 * hour },
   delays: List<Delay> = [],
   extra_trips: List<ExtraTrips> = [],
   shuttles: List<Shuttle> = [],
+}
+  where whistles.size > 0, "whistles needs at least one time",
+    stadium_walk_minutes.size > 0, "stadium_walk_minutes needs at least one stop",
+    whistles.all((_, time) => time.seconds <= night_ends.seconds), "a whistle is after night_ends"
+
+pub fn Plan.first_whistle(self) -> Int {
+  @whistles.map((_, time) => time.seconds).min() else panic("a plan has a whistle")
 }
 
 pub data Delay is Json { trip: Text, at: Text?, minutes: Minutes }

@@ -19,3 +19,8 @@ test "a time after midnight has to be written as one" {
   expect problem_with(`"extra_trips":[{"like":"a","departures":["00:15"]}]`)
     .ends_with("After midnight, write 24:15")
 }
+
+test "a plan needs a stadium, and whistles within its night" {
+  expect plan_with(`"delays":[]`, walks: "") fails PlanError { .. }
+  expect problem_with(`"night_ends":"22:29"`).ends_with("a whistle is after night_ends")
+}

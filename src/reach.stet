@@ -1,0 +1,51 @@
+// Which stations fans can reach after a final whistle, on one feed.
+import ./feed { Feed }
+import ./night { Window, runs_in }
+import ./plan { Plan, PlanError, find_stop }
+import ./search { Journey, Network, last_journeys }
+import ./service_time { minute }
+import ./timetable { StopId, Timetable }
+import ./transfers { read_transfers }
+
+// The last journey to a station doesn't depend on the whistle, so one search serves them all.
+pub type Reach { pub readonly network: Network, journeys: Map<StopId, Journey> }
+
+pub fn Reach.new(feed: Feed, timetable: Timetable, plan: Plan) -> Reach {
+  window = Window { opens: plan.first_whistle(), closes: plan.night_ends.seconds }
+  network = Network {
+    runs: runs_in(timetable, plan.date, window),
+    transfers: read_transfers(feed, timetable, plan.transfer_minutes * minute),
+    walks: walks_from_stadium(timetable, plan),
+  }
+
+  // The stadium's own stations aren't destinations.
+  var journeys = last_journeys(network)
+  for platform, _ in network.walks { _ = journeys.swap_remove(timetable.stops[platform].station) }
+  Reach { network, journeys }
+}
+
+// Returns the last journey to a station, if fans who set off at `whistle` are in time for it.
+pub fn Reach.journey_to(self, station: StopId, whistle: Int) -> read Journey? {
+  journey = try @journeys.get(station)
+  if whistle <= journey.leave_by { journey } else { none }
+}
+
+// A platform's own walk overrides its station's.
+fn walks_from_stadium(timetable: Timetable, plan: Plan) -> Map<StopId, Size> {
+  var walks = Map<StopId, Size>()
+  for id, minutes in plan.stadium_walk_minutes {
+    place = find_stop(timetable, id)
+    var has_platform = false
+    for platform: StopId, stop in timetable.stops {
+      if not stop.is_platform or not timetable.is_at(platform, place) { continue }
+      has_platform = true
+      if platform == place or not walks.has(platform) { walks[platform] = minutes * minute }
+    }
+
+    if not has_platform {
+      fail PlanError { message: "stop \"{id}\" has nowhere to board" }
+    }
+  }
+
+  walks
+}
