@@ -9,10 +9,13 @@ import ./changes { changes_for }
 import ./feed { Feed, FeedError }
 import ./patch { patched_files }
 import ./plan { PlanError, read_plan }
+import ./reach { Reach }
+import ./report { Report }
 import ./safeguard { CheckedFeed, check_patch }
 import ./timetable { read_timetable }
 
-// Adds late trips to a GTFS feed for one match night.
+// Adds late trips to a GTFS feed for one match night, and lists the stops that fans can reach
+// after each final whistle.
 data Options {
   feed: cli.File,  // the folder of an unzipped GTFS feed
   plan: cli.File,  // a JSON file that describes the night
@@ -55,8 +58,20 @@ fn run(options: Options) {
 
   timetable = read_timetable(feed)
   changes = changes_for(plan, timetable)
+  unpatched = Reach(feed, timetable, plan)
   checked = check_patch(timetable, patched_files(feed, timetable, changes), plan.date)
+  reach = Reach(checked.feed, checked.timetable, plan)
+  report = Report { plan, changes, timetable: checked.timetable, reach, unpatched }.render()
+
+  // A day without service may be a holiday, but is more likely to be a slip.
+  if not timetable.trips.any((_, trip) => timetable.runs_on(trip, plan.date)) {
+    Log.line("matchnight: warning: the original feed has no service on {plan.date}")
+  }
+
   if options.out is some(out) { save_feed(out.path(), checked) }
+  io.with_stdout(add => add(report)) catch e {
+    fail OutputError { message: "the report is incomplete: {e}" }
+  }
 }
 
 fn report_error(exit_code: u8, message: Str) -> u8 {

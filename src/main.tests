@@ -2,9 +2,10 @@
 import server/scenarios {
   CommandResult, check_all_or_nothing, read_file, read_file_bytes, run_command, write_file,
 }
-import ./fixtures { example_files }
+import ./fixtures { example_files, riverton }
 
 const example_plan: [u8] = embed "../example/plan.json"
+const example_report: [u8] = embed "../example/report.txt"
 
 // The machine starts with the example in feed/ and plan.json.
 fn with_example(scene: fn()) {
@@ -16,6 +17,51 @@ fn with_example(scene: fn()) {
 
 fn failure(exit_code: Int, message: Str) -> CommandResult {
   CommandResult { exit_code, stderr: "matchnight: {message}\n" }
+}
+
+test "the example's report is the same with and without --out" with scenarios {
+  with_example(() => {
+    expect run_command("feed plan.json {each("", "--out new")}")
+      == CommandResult { stdout: example_report.utf8_lossy() }
+  })
+}
+
+test "a stop that a delay cuts off is named" with scenarios {
+  with_example(() => {
+    write_file("late.json", example_plan.replace("M1-2230", "M1-2210").replace("22:30", "22:05"))
+    report = run_command("feed late.json").stdout
+    expect report.count("Cut off by the plan") == 1
+    expect report.contains("Cut off by the plan: Hilltop [HILLTOP]\n")
+  })
+}
+
+test "a whistle after the last departure reaches nothing" with scenarios {
+  with_example(() => {
+    write_file("late.json", example_plan.replace("22:30", "24:30"))
+    expect run_command("feed late.json").stdout
+      .contains("(24:30), fans can reach 0 stops (0 without the plan)\nOnly after an earlier")
+  })
+}
+
+test "a date without service gets a warning" with scenarios {
+  with_example(() => {
+    write_file(
+      "wrong.json",
+      `{"date":"2072-03-16","whistles":{"full time":"21:50"},`
+        + `"stadium_walk_minutes":{"GATE":5},"transfer_minutes":3}`,
+    )
+    result = run_command("feed wrong.json")
+    expect result.exit_code == 0
+    expect result.stderr == "matchnight: warning: the original feed has no service on 2072-03-16\n"
+  })
+}
+
+test "a stop's name can't send commands to the terminal" with scenarios {
+  with_example(() => {
+    write_file("feed/stops.txt", riverton().files["stops.txt"].replace("Hilltop", "Hill\u{1b}[2J"))
+    report = run_command("feed plan.json").stdout
+    expect report.contains("[HILLTOP]") and not report.contains("\u{1b}")
+  })
 }
 
 test "the new feed has every file, and the original is left alone" with scenarios {

@@ -21,6 +21,7 @@ expect_text() {
 example=$(dirname "$0")/../example
 
 expect_exit 0 "$PROGRAM" "$example/feed" "$example/plan.json" --out new
+diff "$example/report.txt" out
 expect_text new/stop_times.txt 'M1-2230_20270316,22:30:00,22:45:00,STADIUM_1,1'
 cmp "$example/feed/stops.txt" new/stops.txt
 
