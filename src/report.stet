@@ -64,7 +64,7 @@ fn Report.section(self, name: Str, whistle: Int) -> Text {
   }
 
   var text = "\nAfter {printable(name)} ({for_people(whistle)}), fans can reach "
-    + "{rows.size.with_noun("stop", "stops")} ({count_before} without the plan)\n"
+    + "{rows.size.with_noun("stop", "stops")} ({count_before.with_commas()} without the plan)\n"
   if not rows.is_empty() {
     text.add(table_of(["Stop", "Leave by", "Departs", "Arrives", "Journey"], rows))
   }
