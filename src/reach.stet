@@ -9,6 +9,7 @@ import ./transfers { read_transfers }
 
 // The last journey to a station doesn't depend on the whistle, so one search serves them all.
 pub type Reach { pub readonly network: Network, journeys: Map<StopId, Journey> }
+  claim every station, journey in @journeys { @network.allows(journey, station) }
 
 pub fn Reach.new(feed: Feed, timetable: Timetable, plan: Plan) -> Reach {
   window = Window { opens: plan.first_whistle(), closes: plan.night_ends.seconds }
@@ -26,6 +27,10 @@ pub fn Reach.new(feed: Feed, timetable: Timetable, plan: Plan) -> Reach {
 
 // Returns the last journey to a station, if fans who set off at `whistle` are in time for it.
 pub fn Reach.journey_to(self, station: StopId, whistle: Int) -> read Journey? {
+  claim if result is some(found) {
+    whistle <= found.leave_by and @network.allows(found, station)
+  }
+
   journey = try @journeys.get(station)
   if whistle <= journey.leave_by { journey } else { none }
 }
