@@ -1,9 +1,11 @@
 // Turns a plan into the trips that have to be added to the feed.
 import time { Date }
 import ./calendar
-import ./plan { Delay, ExtraTrips, Plan, PlanError, PlanTime, Shuttle, find_stop }
+import ./plan {
+  Delay, ExtraTrips, Plan, PlanError, PlanTime, Shuttle, earliest_plan_time, find_stop,
+}
 import ./retiming
-import ./service_time { minute }
+import ./service_time { for_people, minute }
 import ./timetable { Call, Times, Timetable, Trip }
 
 pub data Changes { date: Date, routes: List<NewRoute> = [], trips: List<NewTrip> = [] }
@@ -49,6 +51,16 @@ fn Changes.add_delay(edit self, delay: Delay, timetable: Timetable) {
 
   if @replacement(delay.trip) is not none { fail trip_error(delay.trip, "is delayed twice") }
   hold = find_departure(timetable, delay.trip, delay.at)
+
+  // The report shows a daily 00:30 trip at 24:30, but that one belongs to the next service day.
+  if trip.calls[hold].times is some(times) and times.departure < earliest_plan_time {
+    fail trip_error(
+      delay.trip,
+      "leaves at {for_people(times.departure)}, on the morning before the match. "
+        + "That night it belongs to the next service day, so add an extra trip instead",
+    )
+  }
+
   calls = retiming.held(trip.calls, hold, delay.minutes * minute)
     else fail trip_error(delay.trip, out_of_range)
   @add_trip(delay.trip, :delayed(delay.trip), calls, timetable)

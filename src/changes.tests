@@ -103,3 +103,11 @@ test "a shuttle names its agency if the feed has several" {
   expect shuttle_to("PARKWAY", 15, `,"agency":"CC"`, [two]).starts_with("shuttle_2350")
   expect shuttle_to("PARKWAY", 15, `,"agency":"CC"`).ends_with("which isn't in the feed")
 }
+
+test "a trip in the small hours of match day isn't mistaken for that night's" {
+  rows = calls_header + "R-2350,00:30:00,,GATE,1\nR-2350,00:50:00,,COACH,2\n"
+  calls: (Str, Str) = ("stop_times.txt", rows)
+  expect delaying("R-2350", "GATE", [calls]).contains("at 00:30, on the morning before the match")
+  expect outcome(`"extra_trips":[{"like":"R-2350","departures":["24:45"]}]`, [calls])
+    == "R-2350_2445_20270316 24:45 25:05"
+}

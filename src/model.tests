@@ -51,7 +51,8 @@ fn random_town(edit rng: Rng) -> Town {
 
   for number in 0..14 {
     trip = Trip { number, service: rng.below(3), halts: random_halts(edit rng) }
-    if town.runs(trip, match_day) and rng.below(4) == 0 {
+    is_in_evening = trip.halts[0].departure > 12 * 60
+    if town.runs(trip, match_day) and is_in_evening and rng.below(4) == 0 {
       town.delays[number] = (rng.below(trip.halts.size - 1), 1 + rng.below(30))
     }
 

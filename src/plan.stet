@@ -45,7 +45,7 @@ pub type Departures = List<PlanTime> where it.size > 0, "needs at least one time
 // a day early, so the small hours are refused.
 pub data PlanTime { seconds: ServiceTime }
 
-const earliest_plan_time = 6 * hour
+pub const earliest_plan_time = 6 * hour
 
 pub PlanTime is Shown {
   fn text(self) -> Text { service_time.for_people(@seconds) }
