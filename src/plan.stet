@@ -38,7 +38,10 @@ pub data Shuttle is Json {
 // `minutes` counts from the shuttle's departure.
 pub data ShuttleStop is Json { stop: Text, minutes: Minutes }
 
-pub type Name = Text where not it.is_blank(), "can't be blank"
+// GTFS allows no tab or line break in a cell.
+pub type Name = Text
+  where not it.is_blank() and it.bytes.all(byte => byte >= ' '), "must be one line of text"
+
 pub type Departures = List<PlanTime> where it.size > 0, "needs at least one time"
 
 // A time on match night's clock. Someone who writes 00:15 means 24:15, but GTFS would run that trip

@@ -24,3 +24,8 @@ test "a plan needs a stadium, and whistles within its night" {
   expect plan_with(`"delays":[]`, walks: "") fails PlanError { .. }
   expect problem_with(`"night_ends":"22:29"`).ends_with("a whistle is after night_ends")
 }
+
+test "a shuttle's name has to fit in a feed" {
+  name = each("", " ", `a\nb`, `a\tb`)
+  expect problem_with(`"shuttles":[{"name":"` + name + `"}]`).ends_with("must be one line of text")
+}
