@@ -103,3 +103,15 @@ test "bad input is reported, and nothing is written" with scenarios {
     expect read_file("new/trips.txt") is none
   })
 }
+
+test "the report says what each new trip is, and when a vehicle would be late" with scenarios {
+  with_example(() => {
+    trips = riverton().files["trips.txt"].replace("trip_headsign", "block_id")
+    write_file("feed/trips.txt", trips.replace("R-2350,Millbrook", "R-2350,Harbour"))
+    extra = `"extra_trips":[{"like":"R-2255","departures":["24:30"]}],"delays"`
+    write_file("late.json", example_plan.replace(": 15", ": 56").replace(`"delays"`, extra))
+    report = run_command("feed late.json").stdout
+    expect report.contains("in place of M1-2230, and too late for its vehicle's next trip\n")
+    expect report.contains("25:00 Airport") and report.contains("as well as R-2255\n")
+  })
+}

@@ -64,3 +64,15 @@ test "the time zone has to be a known one" {
   agency = "agency_id,agency_timezone\nRT,Europe/Riverton\n"
   expect read_timetable(riverton([("agency.txt", agency)])) fails FeedError { line: 2, .. }
 }
+
+test "a stop with no location_type is a platform" {
+  var feed = riverton()
+  feed.files["stops.txt"].extend("NEW,New,53.4,-2.2,,\n")
+  timetable = read_timetable(feed)
+  expect timetable.stops[timetable.stop_ids["NEW"]].is_platform
+}
+
+test "a call with a booking window isn't a scheduled stop" {
+  rows = "trip_id,stop_id,stop_sequence,start_pickup_drop_off_window\nR-2350,GATE,1,22:00:00\n"
+  expect read_timetable(riverton([("stop_times.txt", rows)])).trips["R-2350"].calls[0].stop is none
+}
