@@ -18,3 +18,36 @@
 5. No reachable stop is left out, and no later departure gets there than the one that's listed.
 6. Every reference in the new feed resolves.
 7. The original feed is never changed, and the new one is written whole or not at all.
+
+## Other rules
+The report:
+- A station is listed once for all its platforms, and only if a vehicle lets fans off there. The
+  stadium's own stations aren't listed.
+- With several stadium stops, the last departure is the one that lets fans leave their seats latest.
+  Of those, the first to arrive is shown. A platform's walk overrides its station's.
+- Vehicles of other service days count, so the next day's 00:30 appears as 24:30. Times count elapsed
+  hours, so after a change of the clocks they're an hour off the wall clock.
+- Fans change within a stop or a station, or where transfers.txt links two stops. Coordinates and
+  pathways.txt aren't used.
+- The most specific transfer rule wins, and the stricter one wins a tie. A timed or in-seat transfer
+  needs no time unless it gives one. Sharing a block doesn't make a connection.
+- Fans board and alight unless pickup_type or drop_off_type is 1, even at an in-seat transfer.
+  On-demand service isn't counted.
+- At a stop without times, a vehicle is taken to leave as early, and arrive as late, as the timed
+  stops around it allow. One with an inexact headway is taken to arrive a whole headway late.
+- If the original feed has no service on the date, there's a warning, and the command goes on.
+
+The patch:
+- A trip can be delayed once, and only if it belongs to match day's service, leaves the stop where
+  it's held at 06:00 or later, and isn't repeated by frequencies.txt. An extra trip can copy a trip of
+  any day. Neither can be on demand.
+- If a trip leaves `at` more than once, the last time is meant. It has to have a time there.
+- A delayed trip keeps its transfer rules. If it would be late for its vehicle's next trip, it loses
+  its block and its link to that trip. The next trip isn't delayed.
+- An extra trip has no block, trip_short_name or transfer rules of its original's. Both kinds of copy
+  keep their translations and attributions.
+- A shuttle's route gets no fare rules or shape. feed_info.txt isn't changed.
+- New ids end with the date, and then a number if that id is taken.
+- Files that aren't part of GTFS are copied unchanged and aren't checked. Subfolders aren't copied.
+- A feed is refused if its CSV is malformed or isn't UTF-8, if a stop, route, trip or calendar id is
+  repeated, or if a trip goes back in time.
