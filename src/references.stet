@@ -13,6 +13,7 @@ pub table Kind   | column: Str          | files: [Str] {
   fare_product   | "fare_product_id"    | ["fare_products.txt"]
   leg_group      | "leg_group_id"       | ["fare_leg_rules.txt"]
   level          | "level_id"           | ["levels.txt"]
+  listed_network | "network_id"         | ["networks.txt"]
   location       | "id"                 | ["locations.geojson"]
   location_group | "location_group_id"  | ["location_groups.txt"]
   network        | "network_id"         | ["networks.txt", "routes.txt"]
@@ -100,7 +101,7 @@ const references: List<(Str, List<(Str, Kind)>)> = [
     ],
   ),
   ("stop_areas.txt", [("area_id", :area), ("stop_id", :stop)]),
-  ("route_networks.txt", [("network_id", :network), ("route_id", :route)]),
+  ("route_networks.txt", [("network_id", :listed_network), ("route_id", :route)]),
   ("location_group_stops.txt", [("location_group_id", :location_group), ("stop_id", :stop)]),
   ("booking_rules.txt", [("prior_notice_service_id", :service)]),
 ]
