@@ -1,7 +1,7 @@
 // Puts every vehicle that fans could board on one clock, that of match night's service day.
 import time { Date, TimeOfDay }
 import zone { LocalTime, Zone }
-import ./service_time { day }
+import ./service_time { ServiceTime, day }
 import ./timetable { StopId, Timetable, Trip }
 
 // One vehicle's pass along a trip.
@@ -35,21 +35,70 @@ pub fn runs_in(timetable: Timetable, date: Date, window: Window) -> List<Run> {
 
 // The service days that could have a vehicle in the window, each with the time at which it begins.
 fn nearby_days(timetable: Timetable, date: Date, window: Window) -> List<(Date, Int)> {
-  var latest = 0
-  for _, trip in timetable.trips {
-    (first, last) = span(trip) else continue
-    latest = max(latest, last)
-    for headway in trip.headways { latest = max(latest, headway.end + last - first) }
+  claim every (other, begins) in result { begins == day_start(timetable.zone, date, other) }
+
+  // No such day is missed, as long as the clocks haven't moved by more than a day.
+  claim every distance: Int {
+    if date.plus_days(distance) is some(other) {
+      begins = day_start(timetable.zone, date, other)
+      if (begins - distance * day).abs() <= day and has_vehicle_in(timetable, window, begins) {
+        result.has((other, begins))
+      }
+    }
   }
 
   // There's a day to spare at each end, for a change of the clocks.
   var days = List<(Date, Int)>()
-  for distance in (window.opens - latest) / day - 1..=window.closes / day + 1 {
+  for distance in (window.opens - latest_time(timetable)) / day - 1..window.closes / day + 2 {
     other = date.plus_days(distance) else continue
-    days.push((other, (noon(timetable.zone, other) - noon(timetable.zone, date)).seconds()))
+    days.push((other, day_start(timetable.zone, date, other)))
   }
 
   days
+}
+
+// Whether a service day that begins at this time would have a vehicle on the road in the window.
+spec fn has_vehicle_in(timetable: Timetable, window: Window, begins: Int) -> Bool {
+  any _, trip in timetable.trips {
+    span(trip) is some((first, last)) and any start: ServiceTime {
+      may_start(trip, first, start)
+        and begins + start <= window.closes
+        and window.opens <= begins + start + last - first
+    }
+  }
+}
+
+spec fn may_start(trip: Trip, first_departure: Int, start: Int) -> Bool {
+  if trip.headways.is_empty() { return start == first_departure }
+  any headway in trip.headways { headway.start <= start < headway.end }
+}
+
+// No vehicle leaves a stop later than this, on its own service day's clock.
+fn latest_time(timetable: Timetable) -> Int {
+  claim every _, trip in timetable.trips { is_over_by(trip, result) }
+
+  var latest = 0
+  for _, trip in timetable.trips { latest = max(latest, latest_time_of(trip)) }
+  latest
+}
+
+fn latest_time_of(trip: Trip) -> Int {
+  claim is_over_by(trip, result)
+
+  (first, last) = span(trip) else return 0
+  var latest = last
+  for headway in trip.headways { latest = max(latest, headway.end + last - first) }
+  latest
+}
+
+spec fn is_over_by(trip: Trip, time: Int) -> Bool {
+  (first, last) = span(trip) else return true
+  last <= time and every headway in trip.headways { headway.end + last - first <= time }
+}
+
+// When the service day `other` begins, on the clock of `date`.
+fn day_start(place: Zone, date: Date, other: Date) -> Int {
+  (noon(place, other) - noon(place, date)).seconds()
 }
 
 // GTFS counts a day's times from 12 hours before noon, so days are 23 or 25 hours apart when the

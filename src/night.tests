@@ -1,14 +1,14 @@
 import ./fixtures { riverton }
-import ./service_time { for_people, hour }
+import ./service_time { for_people, hour, minute }
 import ./timetable { read_timetable }
 
 fn shown(time: Int?) -> Text {
   if time is some(known) { for_people(known) } else { "-" }
 }
 
-// The runs from 22:00 to 28:00 of a feed that has just these calls, as "arrival/departure" for each
-// visit. Trip R-2350 runs on weekdays, and M1-2230 daily.
-fn runs_on(date: Str, calls: Str, headways: Str = "") -> List<Text> {
+// The runs from 22:00 to `closes` of a feed that has just these calls, as "arrival/departure" for
+// each visit. Trip R-2350 runs on weekdays, and M1-2230 daily.
+fn runs_on(date: Str, calls: Str, headways: Str = "", closes: Int = 28 * hour) -> List<Text> {
   feed = riverton([
     (
       "stop_times.txt",
@@ -17,7 +17,7 @@ fn runs_on(date: Str, calls: Str, headways: Str = "") -> List<Text> {
     ("frequencies.txt", "trip_id,start_time,end_time,headway_secs,exact_times\n" + headways),
   ])
   match_day = Date.read(date) else panic("a test's date is valid")
-  runs_in(read_timetable(feed), match_day, Window { opens: 22 * hour, closes: 28 * hour }).map(
+  runs_in(read_timetable(feed), match_day, Window { opens: 22 * hour, closes }).map(
     run => run.visits.map(visit => "{shown(visit.arrival)}/{shown(visit.departure)}").join(" ")
   )
 }
@@ -50,6 +50,19 @@ test "the next day begins an hour early or late when the clocks change" {
   metro = train("02:30", "02:50").replace("R-2350", "M1-2230")
   expect runs_on("2027-03-27", metro) == ["-/25:30 25:50/-"]
   expect runs_on("2027-10-30", metro) == ["-/27:30 27:50/-"]
+}
+
+test "a day that begins early counts even if the night ends before 24:00" {
+  metro = train("00:30", "00:50").replace("R-2350", "M1-2230")
+  expect runs_on("2027-03-27", metro, closes: 23 * hour + 30 * minute) == ["-/23:30 23:50/-"]
+  expect runs_on("2027-03-26", metro, closes: 23 * hour + 30 * minute).is_empty()
+}
+
+test "a headway from an earlier day counts for as long as it lasts" {
+  // It leaves every 32 hours, at 06:30, 38:30 and 70:30, so the last is two days later.
+  headway = "R-2350,06:30:00,71:00:00,115200,1\n"
+  expect runs_on(sunday, train("06:00", "06:20"), headway) == ["-/22:30 22:50/-"]
+  expect runs_on("2027-03-22", train("06:00", "06:20"), headway).is_empty()
 }
 
 test "a vehicle has to be boarded within the window, but may arrive after it" {
