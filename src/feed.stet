@@ -56,13 +56,27 @@ pub fn Row.invalid(self, column: Str, expected: Str) -> FeedError {
 // Calls `visit` for each row below the header. A file that the feed doesn't have has no rows.
 pub fn Feed.each_row<E>(self, file: Str, visit: fn(Row) fails E | FeedError) fails E | FeedError {
   var reader = open_table(file, @text_of(file))
-  while (reader.next() catch e { fail csv_error(file, e) }) { visit(Row { file, reader }) }
+  while next_row(file, edit reader) { visit(Row { file, reader }) }
 }
 
 pub fn Feed.columns(self, file: Str) -> List<Text> { open_table(file, @text_of(file)).names }
 
 pub fn Feed.has_column(self, file: Str, column: Str) -> Bool {
   @columns(file).any(name => name == column)
+}
+
+// Whether a file has the columns of `other`'s, and begins with its rows, apart from one column.
+pub fn Feed.starts_with_rows_of(self, other: Feed, file: Str, except: Str) -> Bool {
+  var ours = open_table(file, @text_of(file)), theirs = open_table(file, other.text_of(file))
+  if ours.names != theirs.names { return false }
+  while next_row(file, edit theirs) {
+    if not next_row(file, edit ours) { return false }
+    for index, name in ours.names {
+      if name != except and ours.row[index] != theirs.row[index] { return false }
+    }
+  }
+
+  true
 }
 
 // Adds rows at the end of a file, or creates it. What was there stays the same, byte for byte.
@@ -117,6 +131,10 @@ fn open_table(file: Str, text: Str) -> csv.Reader {
   var reader = csv.named_reader(text, ',') catch e { fail csv_error(file, e) }
   reader.rename_columns(name => name.trim()) catch e { fail csv_error(file, e) }
   reader
+}
+
+fn next_row(file: Str, edit reader: csv.Reader) -> Bool {
+  reader.next() catch e { fail csv_error(file, e) }
 }
 
 fn csv_error(file: Str, error: csv.ParseError) -> FeedError {

@@ -297,8 +297,12 @@ test "the new feed and the last journeys match the model's" (seed: u64) {
   town = random_town(edit rng)
   plan = read_plan(town.plan())
   before = read_timetable(town.feed())
-  after =
-    check_patch(before, patched_files(town.feed(), before, changes_for(plan, before)), plan.date)
+  after = check_patch(
+    town.feed(),
+    before,
+    patched_files(town.feed(), before, changes_for(plan, before)),
+    plan.date,
+  )
   for day in days {
     expect written_trips(after.timetable, day)
       == town.trips_on(day).map(trip => described(trip.halts)).sorted()

@@ -1,5 +1,6 @@
 // Reads a patched feed back from its bytes, and checks it before anyone can save it.
 import time { Date }
+import ./additions { keeps_bytes, overreaching_file }
 import ./calendar { Service }
 import ./feed { Feed }
 import ./timetable { Timetable, Trip, read_timetable }
@@ -7,17 +8,32 @@ import ./timetable { Timetable, Trip, read_timetable }
 // Only `check_patch` makes one.
 pub type CheckedFeed { pub readonly feed: Feed, pub readonly timetable: Timetable }
 
-pub fn check_patch(original: Timetable, take patched: Feed, date: Date) -> CheckedFeed {
+// `before` is the timetable of `original`.
+pub fn check_patch(
+  original: Feed,
+  before: Timetable,
+  take patched: Feed,
+  date: Date,
+) -> CheckedFeed {
   claim identical(result.feed, old patched)
+  claim read_timetable(result.feed) returns reread and identical(reread, result.timetable)
   claim every day: Date, id: Text {
     if day != date {
-      running(result.timetable, id, day) == running(original, id, day)
+      running(result.timetable, id, day) == running(before, id, day)
     }
   }
 
-  timetable = read_timetable(patched) catch e { panic("the patch broke the feed: {e}") }
-  if not is_same_except(original, timetable, date) { panic("the patch changed another date") }
-  CheckedFeed { feed: patched, timetable }
+  claim overreaching_file(original, before, result.feed) is none
+  claim keeps_bytes(original, result.feed)
+
+  after = read_timetable(patched) catch e { panic("the patch broke the feed: {e}") }
+  if not is_same_except(before, after, date) { panic("the patch changed another date") }
+  overreach = overreaching_file(original, before, patched) catch e {
+    panic("the patch broke the feed: {e}")
+  }
+
+  if overreach is some(file) { panic("the patch changed more than match night in {file}") }
+  CheckedFeed { feed: patched, timetable: after }
 }
 
 // What runs under this id on a service day, whatever its service is called.
