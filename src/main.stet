@@ -59,7 +59,7 @@ fn run(options: Options) {
   timetable = read_timetable(feed)
   changes = changes_for(plan, timetable)
   unpatched = Reach(feed, timetable, plan)
-  checked = check_patch(feed, timetable, patched_files(feed, timetable, changes), plan.date)
+  checked = check_patch(feed, timetable, patched_files(feed, timetable, changes), plan)
   reach = Reach(checked.feed, checked.timetable, plan)
   report = Report { plan, changes, timetable: checked.timetable, reach, unpatched }.render()
 

@@ -301,7 +301,7 @@ test "the new feed and the last journeys match the model's" (seed: u64) {
     town.feed(),
     before,
     patched_files(town.feed(), before, changes_for(plan, before)),
-    plan.date,
+    plan,
   )
   for day in days {
     expect written_trips(after.timetable, day)

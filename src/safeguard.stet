@@ -3,6 +3,8 @@ import time { Date }
 import ./additions { keeps_bytes, overreaching_file }
 import ./calendar { Service }
 import ./feed { Feed }
+import ./match_night { keeps_all_but_delayed, leaves_nobody_behind, runs_plan }
+import ./plan { Plan }
 import ./timetable { Timetable, Trip, read_timetable }
 
 // Only `check_patch` makes one.
@@ -13,40 +15,39 @@ pub fn check_patch(
   original: Feed,
   before: Timetable,
   take patched: Feed,
-  date: Date,
+  plan: Plan,
 ) -> CheckedFeed {
   claim identical(result.feed, old patched)
   claim read_timetable(result.feed) returns reread and identical(reread, result.timetable)
+
+  // Every other date stays the same.
   claim every day: Date, id: Text {
-    if day != date {
-      running(result.timetable, id, day) == running(before, id, day)
-    }
+    if day != plan.date { result.timetable.running(id, day) == before.running(id, day) }
   }
 
   claim overreaching_file(original, before, result.feed) is none
   claim keeps_bytes(original, result.feed)
 
+  // Match night runs what the plan says.
+  claim runs_plan(before, result.timetable, plan)
+  claim keeps_all_but_delayed(before, result.timetable, plan)
+  claim leaves_nobody_behind(before, result.timetable, plan.date)
+
   after = read_timetable(patched) catch e { panic("the patch broke the feed: {e}") }
-  if not is_same_except(before, after, date) { panic("the patch changed another date") }
+  if not is_same_except(before, after, plan.date) { panic("the patch changed another date") }
   overreach = overreaching_file(original, before, patched) catch e {
     panic("the patch broke the feed: {e}")
   }
 
   if overreach is some(file) { panic("the patch changed more than match night in {file}") }
+  if not runs_plan(before, after, plan) { panic("the patch doesn't run what the plan says") }
   CheckedFeed { feed: patched, timetable: after }
-}
-
-// What runs under this id on a service day, whatever its service is called.
-spec fn running(timetable: Timetable, id: Text, day: Date) -> Trip? {
-  trip = try timetable.trips.get(id)
-  service = try timetable.services.get(trip.service)
-  if service.runs_on(day) { Trip { ..trip, service: "" } } else { none }
 }
 
 fn is_same_except(before: Timetable, after: Timetable, date: Date) -> Bool {
   claim if result {
     every day: Date, id: Text {
-      if day != date { running(after, id, day) == running(before, id, day) }
+      if day != date { after.running(id, day) == before.running(id, day) }
     }
   }
 
@@ -58,7 +59,7 @@ fn is_same_except(before: Timetable, after: Timetable, date: Date) -> Bool {
 fn is_kept(before: Timetable, after: Timetable, id: Text, date: Date) -> Bool {
   claim if result {
     every day: Date {
-      if day != date { running(after, id, day) == running(before, id, day) }
+      if day != date { after.running(id, day) == before.running(id, day) }
     }
   }
 
@@ -72,7 +73,7 @@ fn is_kept(before: Timetable, after: Timetable, id: Text, date: Date) -> Bool {
 fn runs_only_on(timetable: Timetable, id: Text, date: Date) -> Bool {
   claim if result {
     every day: Date {
-      if day != date { running(timetable, id, day) is none }
+      if day != date { timetable.running(id, day) is none }
     }
   }
 

@@ -44,6 +44,13 @@ pub fn Timetable.runs_on(self, trip: Trip, date: Date) -> Bool {
   @services.get(trip.service) is some(service) and service.runs_on(date)
 }
 
+// What runs under this id on a service day, whatever its service is called.
+pub spec fn Timetable.running(self, id: Text, day: Date) -> Trip? {
+  trip = try @trips.get(id)
+  service = try @services.get(trip.service)
+  if service.runs_on(day) { Trip { ..trip, service: "" } } else { none }
+}
+
 // Whether `stop` is `place`, or one of its platforms.
 pub fn Timetable.is_at(self, stop: StopId, place: StopId) -> Bool {
   stop == place or @stops[stop].station == place

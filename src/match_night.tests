@@ -1,0 +1,68 @@
+import ./changes { changes_for }
+import ./fixtures { plan_with, riverton }
+import ./patch { patched_files }
+import ./timetable { read_timetable }
+
+const delay = `{"trip":"M1-2230","at":"CENTRAL","minutes":15}`
+
+const fields = `"delays":[`
+  + delay
+  + `],`
+  + `"extra_trips":[{"like":"R-2255","at":"MILLBROOK","departures":["24:00","24:40"]}],`
+  + `"shuttles":[{"name":" Park, \"Ride\"","departures":["23:50"],`
+  + `"stops":[{"stop":"GATE","minutes":0},{"stop":"PARKWAY","minutes":17}]}]`
+
+// Patches the example by `fields`, replaces some text in one of the new feed's files, and compares
+// it with the plan that `asked` gives.
+fn accepts(file: Str, text: Str, replacement: Str, asked: Str = fields) -> Bool {
+  before = read_timetable(riverton())
+  var feed = patched_files(riverton(), before, changes_for(plan_with(fields), before))
+  expect feed.files[file].contains(text)
+  feed.files[file] = feed.files[file].replace(text, replacement)
+  runs_plan(before, read_timetable(feed), plan_with(asked))
+}
+
+fn meets(asked: Str) -> Bool { accepts("trips.txt", "Harbour", "Harbour", asked) }
+
+test "the patch's own changes are accepted" { expect meets(fields) }
+
+test "a feed that runs anything else on match night is caught" {
+  (file, text, replacement) = each(
+    // The delayed trip runs twice, or not at all, or takes another trip off the road.
+    ("calendar_dates.txt", "DAILY_except_20270316,20270316,2\n", ""),
+    ("calendar_dates.txt", "match_night_20270316,20270316,1", "match_night_20270316,20270316,2"),
+    ("trips.txt", "DAILY,42-2405", "DAILY_except_20270316,42-2405"),
+    // A time is wrong before the hold, at it or after it, or is lost.
+    ("stop_times.txt", "20270316,22:35:00,22:35:00", "20270316,22:34:00,22:34:00"),
+    ("stop_times.txt", "22:42:00,22:58:00", "22:57:00,22:58:00"),
+    ("stop_times.txt", "22:42:00,22:58:00", "22:42:00,22:57:00"),
+    ("stop_times.txt", "23:10:00,23:10:00,HARBOUR", "23:09:00,23:10:00,HARBOUR"),
+    ("stop_times.txt", "23:10:00,23:10:00,HARBOUR", ",,HARBOUR"),
+    // A copy goes somewhere else, stops short or is on another route.
+    ("stop_times.txt", "23:10:00,HARBOUR", "23:10:00,HILLTOP"),
+    ("stop_times.txt", "R-2255_2440_20270316,24:54:00,24:54:00,AIRPORT,3\n", ""),
+    ("trips.txt", "RAIL,match_night", "BUS,match_night"),
+    // The shuttle has another stop, time or route.
+    ("stop_times.txt", "PARKWAY", "AIRPORT"),
+    ("stop_times.txt", "24:07:00,24:07:00", "24:07:00,24:08:00"),
+    ("trips.txt", "shuttle_20270316,match_night", "BUS,match_night"),
+  )
+  expect not accepts(file, text, replacement)
+}
+
+test "a feed that was patched for another plan is caught" {
+  (text, replacement) = each(
+    (delay, ""),
+    (`"minutes":15`, `"minutes":16`),
+    (`"at":"CENTRAL"`, `"at":"MARKET"`),
+    (`"at":"CENTRAL",`, ""),
+    (`"at":"MILLBROOK",`, ""),
+    (`"24:00","24:40"`, `"24:00"`),
+    (`"24:00","24:40"`, `"24:00","24:00"`),
+    (`"24:00","24:40"`, `"24:00","24:40","25:00"`),
+    ("23:50", "23:51"),
+    ("Park", "Walk"),
+    (`"minutes":17}`, `"minutes":17},{"stop":"COACH","minutes":20}`),
+  )
+  expect fields.contains(text) and not meets(fields.replace(text, replacement))
+}
