@@ -3,6 +3,8 @@
 // The departures from the stadium are tried from last to first, and each is followed through every
 // change that fits. What a later departure has reached isn't explored again, so the first journey
 // that's found to a station is the last one that gets there.
+part search_proof
+
 import ./night { Run, Visit }
 import ./timetable { StopId }
 import ./transfers { Transfers, Vehicle }
@@ -43,7 +45,7 @@ spec fn Network.allows_legs(self, leave_by: Int, legs: [Leg]) -> Bool {
       and if i == 0 {
         @can_walk_to(leave_by, legs[i].run, legs[i].board)
       } else {
-        @can_change_to(legs[i - 1], legs[i].run, legs[i].board)
+        @can_change(legs[i - 1].run, legs[i - 1].alight, legs[i].run, legs[i].board)
       }
   }
 }
@@ -59,19 +61,23 @@ spec fn Network.is_ride(self, leg: Leg) -> Bool {
 }
 
 spec fn Network.can_walk_to(self, leave_by: Int, run: Size, position: Size) -> Bool {
-  @has_visit(run, position)
-    and @runs[run].visits[position].departure is some(departure)
-    and @walks.get(@runs[run].visits[position].stop) is some(walk)
-    and leave_by + walk <= departure
+  @last_chance(run, position) is some(time) and leave_by <= time
 }
 
-spec fn Network.can_change_to(self, leg: Leg, run: Size, position: Size) -> Bool {
-  @has_visit(leg.run, leg.alight)
-    and @has_visit(run, position)
-    and @runs[leg.run].visits[leg.alight].arrival is some(arrival)
-    and @runs[run].visits[position].departure is some(departure)
-    and @transfers.required_seconds(@vehicle(leg.run, leg.alight), @vehicle(run, position))
-      is some(required)
+// The last time at which fans can set off on foot, and get on at a run's visit.
+spec fn Network.last_chance(self, run: Size, position: Size) -> Int? {
+  if not @has_visit(run, position) { return none }
+  visit = @runs[run].visits[position]
+  (try visit.departure) - (try @walks.get(visit.stop))
+}
+
+// Fans who get off one run have time to get on another.
+spec fn Network.can_change(self, from: Size, alight: Size, to: Size, board: Size) -> Bool {
+  @has_visit(from, alight)
+    and @has_visit(to, board)
+    and @runs[from].visits[alight].arrival is some(arrival)
+    and @runs[to].visits[board].departure is some(departure)
+    and @transfers.required_seconds(@vehicle(from, alight), @vehicle(to, board)) is some(required)
     and arrival + required <= departure
 }
 
@@ -79,10 +85,21 @@ spec fn Network.can_change_to(self, leg: Leg, run: Size, position: Size) -> Bool
 spec fn Network.can_board(self, leave_by: Int, earlier: [Leg], run: Size, position: Size) -> Bool {
   @allows_legs(leave_by, earlier)
     and if earlier.last() is some(leg) {
-      @can_change_to(leg, run, position)
+      @can_change(leg.run, leg.alight, run, position)
     } else {
       @can_walk_to(leave_by, run, position)
     }
+}
+
+// `found` has a journey to `station` that leaves later than this, or as late and arrives no later.
+pub spec fn has_as_good(
+  found: Map<StopId, Journey>,
+  station: StopId,
+  leave_by: Int,
+  arrival: Int,
+) -> Bool {
+  found.get(station) is some(best)
+    and (best.leave_by > leave_by or (best.leave_by == leave_by and best.arrival <= arrival))
 }
 
 // Returns a journey for each station that has one. Of those that leave equally late, it's the first
@@ -90,77 +107,157 @@ spec fn Network.can_board(self, leave_by: Int, earlier: [Leg], run: Size, positi
 pub fn last_journeys(network: Network) -> Map<StopId, Journey> {
   claim every station, journey in result { network.allows(journey, station) }
 
-  var search = Search.new(network)
-  for starts in stadium_departures(network).chunks_by(start => start.leave_by) {
-    for start in starts { search.board(start.leave_by, [], start.run, start.position) }
-    while search.rides.pop_front() is some(ride) { search.follow(ride) }
-  }
-
-  search.found
-}
-
-data Start { leave_by: Int, run: Size, position: Size }
-
-// The last comes first.
-fn stadium_departures(network: Network) -> List<Start> {
-  claim every start in result {
-    network.can_walk_to(start.leave_by, start.run, start.position)
-  }
-
-  var starts = List<Start>()
-  for run, each in network.runs {
-    for position, visit in each.visits {
-      departure = visit.departure else continue
-      walk = network.walks.get(visit.stop) else continue
-      starts.push(Start { leave_by: departure - walk, run, position })
+  // No station is left out, and no journey that fans could make is better than the one that's
+  // given.
+  claim every station: StopId, other: Journey {
+    if network.allows(other, station) {
+      has_as_good(result, station, other.leave_by, other.arrival)
     }
   }
 
-  starts.sorted_by(start => -start.leave_by)
+  var search = Search.new(network)
+  starts = stadium_departures(network)
+  times = starts.keys().sorted()
+  for at, leave_by in reverse times {
+    invariant identical(search.network, network) and search.rides.is_empty()
+    invariant every time in times[..at] { search.is_up_to_date(time) }
+    invariant every time in times[at..] { has_journeys_at(search.found, network, time) }
+
+    search.set_off(leave_by, starts[leave_by])
+  }
+
+  prove every time, _ in starts { has_journeys_at(search.found, network, time) }
+  proof finds_the_best(search.found, network)
+  search.found
+}
+
+data Start { run: Size, position: Size }
+
+// They're keyed by the last time to set off for them.
+fn stadium_departures(network: Network) -> Map<Int, List<Start>> {
+  claim every leave_by, starts in result { are_starts_at(starts, network, leave_by) }
+  claim every run: Size, position: Size {
+    if network.last_chance(run, position) is some(leave_by) { result.has(leave_by) }
+  }
+
+  var starts = Map<Int, List<Start>>()
+  for run, each in network.runs {
+    invariant has_starts_before(starts, network, run, 0)
+
+    for position, visit in each.visits {
+      invariant has_starts_before(starts, network, run, position)
+
+      departure = visit.departure else continue
+      walk = network.walks.get(visit.stop) else continue
+      starts.get_or_insert(departure - walk, []).push(Start { run, position })
+    }
+  }
+
+  starts
 }
 
 data Departure { time: Int, run: Size, position: Size }
+
+// Each station's departures, by time.
+fn departures_by_station(network: Network) -> Map<StopId, List<Departure>> {
+  claim every _, departures in result { is_by_time(departures) }
+  claim every run: Size, position: Size { is_waiting(result, network, run, position) }
+
+  var waiting = Map<StopId, List<Departure>>()
+  for run, each in network.runs {
+    invariant has_departures_before(waiting, network, run, 0)
+
+    for position, visit in each.visits {
+      invariant has_departures_before(waiting, network, run, position)
+
+      time = visit.departure else continue
+      waiting.get_or_insert(visit.station, []).push(Departure { time, run, position })
+    }
+  }
+
+  spec unsorted = waiting
+  for _, edit departures in waiting { departures.sort_by(departure => departure.time) }
+  prove every station, departures in unsorted {
+    waiting.get(station) is some(sorted) and every departure in departures { sorted.has(departure) }
+  }
+
+  waiting
+}
+
+// For each station, where else a rule lets fans change to.
+fn linked_stations(transfers: Transfers) -> Map<StopId, List<StopId>> {
+  claim has_every_link(result, transfers)
+
+  var linked = Map<StopId, List<StopId>>()
+  for (from, to), _ in transfers.rules {
+    if from != to { linked.get_or_insert(from, []).push(to) }
+  }
+
+  linked
+}
 
 // Fans who are on a vehicle. Its visits after `last` have been explored already.
 data Ride { leave_by: Int, earlier: List<Leg>, run: Size, board: Size, last: Size }
 
 type Search {
   network: read Network,
-  linked_stations: Map<StopId, List<StopId>>,  // Where else a rule lets fans change to.
-  waiting: Map<StopId, List<Departure>>,       // Each station's unexplored departures, by time.
-  explored_after: List<Size>,                  // For each run, the first visit that was boarded.
-  rides: Deque<Ride> = Deque(),                // Those with the fewest changes come first.
+  linked_stations: Map<StopId, List<StopId>>,
+  waiting: Map<StopId, List<Departure>>,  // It has at least the unexplored departures.
+  explored_after: List<Size>,             // For each run, the first visit that was boarded.
+  rides: Deque<Ride> = Deque(),           // Those with the fewest changes come first.
   found: Map<StopId, Journey> = Map(),
 }
+  claim @explored_after.size == @network.runs.size
+  claim has_every_link(@linked_stations, @network.transfers)
+  claim every _, departures in @waiting { is_by_time(departures) }
+  claim every run: Size, position: Size {
+    is_waiting(@waiting, @network, run, position) or has_boarded(@explored_after, run, position)
+  }
   claim every ride in @rides {
     @network.can_board(ride.leave_by, ride.earlier, ride.run, ride.board)
   }
   claim every station, journey in @found { @network.allows(journey, station) }
 
 fn Search.new(network: Network) -> Search {
-  var linked_stations = Map<StopId, List<StopId>>(), waiting = Map<StopId, List<Departure>>()
-  for (from, to), _ in network.transfers.rules {
-    if from != to { linked_stations.get_or_insert(from, []).push(to) }
-  }
-
-  for run, each in network.runs {
-    for position, visit in each.visits {
-      time = visit.departure else continue
-      waiting.get_or_insert(visit.station, []).push(Departure { time, run, position })
-    }
-  }
-
-  for _, edit departures in waiting { departures.sort_by(departure => departure.time) }
   Search {
     network,
-    linked_stations,
-    waiting,
+    linked_stations: linked_stations(network.transfers),
+    waiting: departures_by_station(network),
     explored_after: network.runs.map(run => run.visits.size),
   }
 }
 
+// Explores all that fans can reach if they leave their seats at this time.
+fn Search.set_off(edit self, leave_by: Int, starts: [Start]) {
+  proved require are_starts_at(starts, @network, leave_by)
+  proved require @rides.is_empty() and @is_up_to_date(leave_by)
+  claim @rides.is_empty() and @is_up_to_date(leave_by)
+  claim identical(@network, old @network) and is_no_worse(@found, old @found)
+  claim has_journeys_at(@found, @network, leave_by)
+
+  for at, start in starts {
+    invariant @builds_on(old self, leave_by)
+    invariant every done in starts[..at] { has_boarded(@explored_after, done.run, done.position) }
+
+    @board(leave_by, [], start.run, start.position)
+  }
+
+  spec boarded = @explored_after
+  while not @rides.is_empty() {
+    invariant identical(@network, old @network) and is_no_worse(@found, old @found)
+    invariant has_boarded_all(@explored_after, boarded)
+    invariant @is_up_to_date(leave_by) and every ride in @rides { ride.leave_by == leave_by }
+
+    @follow_first_ride(leave_by)
+  }
+
+  proof finds_every_journey(self, leave_by)
+}
+
 fn Search.board(edit self, leave_by: Int, earlier: [Leg], run: Size, position: Size) {
   proved require @network.can_board(leave_by, earlier, run, position)
+  claim has_boarded(@explored_after, run, position)
+  claim @builds_on(old self, leave_by)
 
   if position >= @explored_after[run] { return }
   last = min(@explored_after[run], @network.runs[run].visits.size - 1)
@@ -168,42 +265,96 @@ fn Search.board(edit self, leave_by: Int, earlier: [Leg], run: Size, position: S
   @explored_after[run] = position
 }
 
-// Gets off at each stop in turn.
-fn Search.follow(edit self, ride: Ride) {
-  proved require @network.can_board(ride.leave_by, ride.earlier, ride.run, ride.board)
+fn Search.follow_first_ride(edit self, leave_by: Int) {
+  proved require @is_up_to_date(leave_by) and every ride in @rides { ride.leave_by == leave_by }
+  claim @is_up_to_date(leave_by) and every ride in @rides { ride.leave_by == leave_by }
+  claim identical(@network, old @network) and is_no_worse(@found, old @found)
+  claim has_boarded_all(@explored_after, old @explored_after)
 
+  ride = @rides.pop_front() else return
+  spec popped = self
   for alight in ride.board + 1..ride.last + 1 {
-    visit = @network.visit(ride.run, alight)
-    arrival = visit.arrival else continue
-    station = visit.station
-    legs = ride.earlier + [Leg { run: ride.run, board: ride.board, alight }]
-    journey = Journey { leave_by: ride.leave_by, legs, arrival }
-    @change_at(station, journey)
-    for linked in copy (@linked_stations.get(station) else []) { @change_at(linked, journey) }
-    @keep_if_best(station, journey)
+    invariant @builds_on(popped, leave_by)
+    invariant every done: Size {
+      if ride.board < done < alight { @is_settled(leave_by, ride.run, done) }
+    }
+
+    @get_off(ride, alight)
   }
+}
+
+fn Search.get_off(edit self, ride: Ride, alight: Size) {
+  proved require @network.can_board(ride.leave_by, ride.earlier, ride.run, ride.board)
+  proved require ride.board < alight
+  claim @is_settled(ride.leave_by, ride.run, alight)
+  claim @builds_on(old self, ride.leave_by)
+
+  visit = @network.visit(ride.run, alight)
+  arrival = visit.arrival else return
+  station = visit.station
+  legs = ride.earlier + [Leg { run: ride.run, board: ride.board, alight }]
+  journey = Journey { leave_by: ride.leave_by, legs, arrival }
+  @change_at(station, journey)
+  linked = copy (@linked_stations.get(station) else [])
+  for at, other in linked {
+    invariant @builds_on(old self, ride.leave_by)
+    invariant @has_changed_at(station, ride.run, alight)
+    invariant every done in linked[..at] { @has_changed_at(done, ride.run, alight) }
+
+    @change_at(other, journey)
+  }
+
+  @keep_if_best(station, journey)
 }
 
 // Boards every unexplored departure from `station` that fans can make at the end of `journey`.
 fn Search.change_at(edit self, station: StopId, journey: Journey) {
   proved require @network.allows_legs(journey.leave_by, journey.legs)
+  proved require journey.legs.last() is some(leg)
+    and @network.runs[leg.run].visits[leg.alight].arrival == journey.arrival
+  claim journey.legs.last() is some(leg) and @has_changed_at(station, leg.run, leg.alight)
+  claim @builds_on(old self, journey.leave_by)
 
   last_leg = journey.legs[journey.legs.size - 1]
-  edit waiting = @waiting.get(station) else return
-  later = waiting.split_off(waiting.partition_point(departure => departure.time < journey.arrival))
-  for departure in later {
-    if departure.position >= @explored_after[departure.run] { continue }
+  departures = @unexplored_departures(station, journey.arrival)
+  for at, departure in departures {
+    invariant @builds_on(old self, journey.leave_by)
+    invariant every done in departures[..at] {
+      if @network.can_change(last_leg.run, last_leg.alight, done.run, done.position) {
+        has_boarded(@explored_after, done.run, done.position)
+      }
+    }
+
     if @network.fits(last_leg, departure.run, departure.position) {
       @board(journey.leave_by, journey.legs, departure.run, departure.position)
-    } else {
-      @waiting[station].push(departure)
     }
   }
 }
 
+// Returns those from `time` on, and forgets the others that it meets.
+fn Search.unexplored_departures(edit self, station: StopId, time: Int) -> List<Departure> {
+  claim identical(self, Search { ..old self, waiting: @waiting })
+  claim every run: Size, position: Size {
+    if @network.has_visit(run, position) {
+      visit = @network.runs[run].visits[position]
+      if visit.station == station and visit.departure is some(leaves) and leaves >= time {
+        has_boarded(@explored_after, run, position)
+          or result.has(Departure { time: leaves, run, position })
+      }
+    }
+  }
+
+  edit waiting = @waiting.get(station) else return []
+  first = waiting.partition_point(departure => departure.time < time)
+  later = waiting[first..].filter(departure => departure.position < @explored_after[departure.run])
+  waiting.truncate(first)
+  waiting.extend(later)
+  later
+}
+
 // Whether there's time to change from the end of `leg` to a run's visit.
 fn Network.fits(self, leg: Leg, run: Size, position: Size) -> Bool {
-  claim result == @can_change_to(leg, run, position)
+  claim result == @can_change(leg.run, leg.alight, run, position)
 
   arrival = @visit(leg.run, leg.alight).arrival else return false
   departure = @visit(run, position).departure else return false
@@ -213,9 +364,13 @@ fn Network.fits(self, leg: Leg, run: Size, position: Size) -> Bool {
 
 fn Search.keep_if_best(edit self, station: StopId, take journey: Journey) {
   proved require @network.allows(journey, station)
+  claim identical(self, Search { ..old self, found: @found })
+  claim is_no_worse(@found, old @found)
+  claim has_as_good(@found, station, old journey.leave_by, old journey.arrival)
 
   if @found.get(station) is some(best) {
-    if best.leave_by > journey.leave_by or best.arrival <= journey.arrival { return }
+    if best.leave_by > journey.leave_by { return }
+    if best.leave_by == journey.leave_by and best.arrival <= journey.arrival { return }
   }
 
   @found[station] = journey
