@@ -2,16 +2,32 @@
 import ./feed { Feed }
 import ./night { Window, runs_in }
 import ./plan { Plan, PlanError, find_stop }
-import ./search { Journey, Network, last_journeys }
+import ./search { Journey, Network, has_as_good, last_journeys }
 import ./service_time { minute }
 import ./timetable { StopId, Timetable }
 import ./transfers { read_transfers }
 
 // The last journey to a station doesn't depend on the whistle, so one search serves them all.
-pub type Reach { pub readonly network: Network, journeys: Map<StopId, Journey> }
+// `stadium` has the stadium's own stations, which aren't destinations.
+pub type Reach {
+  pub readonly network: Network,
+  pub readonly stadium: Set<StopId>,
+  journeys: Map<StopId, Journey>,
+}
   claim every station, journey in @journeys { @network.allows(journey, station) }
+  claim every station: StopId, other: Journey {
+    if @network.allows(other, station) {
+      has_as_good(@journeys, station, other.leave_by, other.arrival)
+    }
+  }
 
 pub fn Reach.new(feed: Feed, timetable: Timetable, plan: Plan) -> Reach {
+  claim if succeeds {
+    every station in result.stadium {
+      any platform, _ in result.network.walks { timetable.stops[platform].station == station }
+    }
+  }
+
   window = Window { opens: plan.first_whistle(), closes: plan.night_ends.seconds }
   network = Network {
     runs: runs_in(timetable, plan.date, window),
@@ -19,10 +35,9 @@ pub fn Reach.new(feed: Feed, timetable: Timetable, plan: Plan) -> Reach {
     walks: walks_from_stadium(timetable, plan),
   }
 
-  // The stadium's own stations aren't destinations.
-  var journeys = last_journeys(network)
-  for platform, _ in network.walks { _ = journeys.swap_remove(timetable.stops[platform].station) }
-  Reach { network, journeys }
+  stadium = Set.of(network.walks.keys().map(platform => timetable.stops[platform].station))
+  journeys = last_journeys(network)
+  Reach { network, stadium, journeys }
 }
 
 // Returns the last journey to a station, if fans who set off at `whistle` are in time for it.
@@ -31,6 +46,16 @@ pub fn Reach.journey_to(self, station: StopId, whistle: Int) -> read Journey? {
     whistle <= found.leave_by and @network.allows(found, station)
   }
 
+  // Nobody is told that there's no way home, or to leave sooner than they have to.
+  claim every other: Journey {
+    if whistle <= other.leave_by and @network.allows(other, station) and not @stadium.has(station) {
+      result is some(found)
+        and found.leave_by >= other.leave_by
+        and (found.leave_by > other.leave_by or found.arrival <= other.arrival)
+    }
+  }
+
+  if @stadium.has(station) { return none }
   journey = try @journeys.get(station)
   if whistle <= journey.leave_by { journey } else { none }
 }
