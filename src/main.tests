@@ -2,7 +2,9 @@
 import server/scenarios {
   CommandResult, check_all_or_nothing, read_file, read_file_bytes, run_command, write_file,
 }
+import ./comparison { expect_feed, expect_report }
 import ./fixtures { example_files, riverton }
+import ./towns { random_town }
 
 const example_plan: [u8] = embed "../example/plan.json"
 const example_report: [u8] = embed "../example/report.txt"
@@ -113,5 +115,18 @@ test "the report says what each new trip is, and when a vehicle would be late" w
     report = run_command("feed late.json").stdout
     expect report.contains("in place of M1-2230, and too late for its vehicle's next trip\n")
     expect report.contains("25:00 Airport") and report.contains("as well as R-2255\n")
+  })
+}
+
+test "in a random town, the new feed and the report match the model's" (seed: u64) with scenarios {
+  town = random_town(seed)
+  feed = town.feed()
+  scenarios.run(main, autostart: false, () => {
+    for name, text in feed { write_file("feed/{name}", text) }
+    write_file("plan.json", town.plan())
+    result = run_command("feed plan.json --out new")
+    expect result.exit_code == 0
+    expect_feed(town, Map.of(feed.keys(), name => (name, read_file("new/{name}") else "")))
+    expect_report(town, result.stdout)
   })
 }

@@ -1,0 +1,162 @@
+// Compares what the command wrote and printed for a town with the model. It reads both as plain
+// text, and calls nothing of the program's.
+import ./model { LastJourney, Night, Spot, new_rules, new_trips, night_in, trips_on, without_plan }
+import ./towns { Town, Trip, clock, station_of, stops, whistles }
+
+// A town's cells have no commas or quotes.
+fn rows_of(text: Str) -> List<List<Text>> {
+  text.lines()[1..].map(line => line.split(',').map(cell => Text(cell)))
+}
+
+fn Town.is_written_to_run(self, files: Map<Text, Text>, service: Str, day: Int) -> Bool {
+  date = @date(day)
+  for row in rows_of(files["calendar_dates.txt"]) {
+    if row[0] == service and row[1] == date { return row[2] == "1" }
+  }
+
+  rows_of(files["calendar.txt"]).any(row => {
+    row[0] == service and row[1 + (day - 1) % 7] == "1" and row[8] <= date <= row[9]
+  })
+}
+
+// The cells of each trip that the files run on a day, apart from its service and stop_sequences.
+fn Town.written_trips(self, files: Map<Text, Text>, day: Int) -> List<Text> {
+  calls = rows_of(files["stop_times.txt"]).sorted_by(row => row[1].to_int() else panic("a number"))
+  rows_of(files["trips.txt"]).filter(trip => @is_written_to_run(files, trip[1], day)).map(trip => {
+    halts = calls.filter(call => call[0] == trip[0]).map(call => call[2..].join(","))
+    "{trip[0]},{trip[2..].join(",")} {halts}"
+  })
+}
+
+fn described(trip: Trip) -> Text {
+  "{trip.id},{trip.route},{trip.headsign} {trip.halts.map(halt => halt.cells())}"
+}
+
+pub fn expect_feed(town: Town, files: Map<Text, Text>) {
+  for day in town.days() {
+    expect town.written_trips(files, day).sorted()
+      == trips_on(town, day).map(trip => described(trip)).sorted()
+  }
+
+  expect rows_of(files["transfers.txt"]).map(row => row.join(",")).sorted()
+    == new_rules(town).map(rule => rule.cells()).sorted()
+}
+
+// A table's columns have at least two spaces between them.
+fn cells_of(line: Str) -> List<Text> {
+  line.split_text("  ").map(cell => Text(cell.trim())).filter(cell => not cell.is_empty())
+}
+
+pub fn expect_report(town: Town, report: Str) {
+  first_whistle = whistles.map(((_, time)) => time).min() else panic("there's a whistle")
+  night = night_in(town, first_whistle)
+  now = night.last_journeys()
+  before = night_in(without_plan(town), first_whistle).last_journeys()
+  var expected = opening_lines(town)
+  for (name, whistle) in whistles {
+    expected += section(name, whistle, first_whistle, now, before)
+  }
+
+  // Several journeys may be equally good, so the one that's printed is tried, and then left out.
+  printed = report.lines().map(line => {
+    cells = cells_of(line)
+    [stop, leave_by, departs, arrives, journey] = cells else return cells.join(" | ")
+    if not stop.ends_with("]") { return cells.join(" | ") }
+    expect night.can_follow("{journey}", stop, leave_by, departs, arrives)
+    "{stop} | {leave_by} | {arrives}"
+  })
+
+  expect printed.join("\n") == expected.join("\n")
+}
+
+fn opening_lines(town: Town) -> List<Text> {
+  var lines: List<Text> = [
+    "Match night 2027-03-{town.match_day}, boarding until {clock(town.night_ends)}",
+  ]
+  if not new_trips(town).is_empty() { lines += ["", "New trip | Route | From | To | Note"] }
+  for added in new_trips(town) {
+    trip = added.trip
+    (first, last) = (trip.halts[0], trip.halts[trip.halts.size - 1])
+    lines.push(
+      "{trip.id} | {trip.route} | {clock(first.departure)} {stops[first.stop].name} | "
+        + "{clock(last.arrival)} {stops[last.stop].name} | {added.note}"
+    )
+  }
+
+  lines
+}
+
+fn label(station: Str) -> Text {
+  name = station.to_int().map(stop => stops[stop].name[..]) else station
+  "{name} [{station}]"
+}
+
+// The stations that fans can reach after a whistle, by name.
+fn reached(journeys: Map<Text, LastJourney>, whistle: Int) -> List<Text> {
+  journeys.keys()
+    .filter(station => journeys[station].leave_by >= whistle)
+    .sorted_by(station => label(station))
+}
+
+fn section(
+  name: Str,
+  whistle: Int,
+  first_whistle: Int,
+  now: Map<Text, LastJourney>,
+  before: Map<Text, LastJourney>,
+) -> List<Text> {
+  (listed, listed_before) = (reached(now, whistle), reached(before, whistle))
+  var lines: List<Text> = [
+    "",
+    "After {name} ({clock(whistle)}), fans can reach {listed.size.with_noun("stop", "stops")} "
+      + "({listed_before.size} without the plan)",
+  ]
+  if not listed.is_empty() { lines.push("Stop | Leave by | Departs | Arrives | Journey") }
+  for station in listed {
+    lines.push("{label(station)} | {clock(now[station].leave_by)} | {clock(now[station].arrival)}")
+  }
+
+  for station in reached(now, first_whistle) {
+    if listed.has(station) or listed_before.has(station) { continue }
+    lines.push("Only after an earlier whistle: {label(station)}")
+  }
+
+  for station in listed_before {
+    if not listed.has(station) { lines.push("Cut off by the plan: {label(station)}") }
+  }
+
+  lines
+}
+
+// Whether fans who do just what a row of the report says get to its stop at its time.
+fn Night.can_follow(
+  self,
+  journey: Str,
+  stop: Str,
+  leave_by: Str,
+  departs: Str,
+  arrives: Str,
+) -> Bool {
+  var exits = List<Spot>()
+  for index, leg in journey.split_text(", then ").list() {
+    doors = @doors().filter(door => {
+      if index > 0 {
+        return @boarding(door) == leg and exits.any(exit => @can_change(exit, door))
+      }
+
+      @boarding(door) == "{leg} at {departs}"
+        and @leave_by(door).map(time => clock(time)) == leave_by
+    })
+
+    exits = doors.flat_map(door => @exits(door))
+  }
+
+  exits.any(
+    exit => label(station_of(@halt(exit).stop)) == stop and clock(@halt(exit).arrival) == arrives
+  )
+}
+
+fn Night.boarding(self, door: Spot) -> Text {
+  (trip, halt) = (@vehicles[door.vehicle], @halt(door))
+  "{trip.route} [{trip.id}] from {stops[halt.stop].name} at {clock(halt.departure)}"
+}
