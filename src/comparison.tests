@@ -20,16 +20,19 @@ fn Town.is_written_to_run(self, files: Map<Text, Text>, service: Str, day: Int) 
 }
 
 // The cells of each trip that the files run on a day, apart from its service and stop_sequences.
+// Its route is given by name.
 fn Town.written_trips(self, files: Map<Text, Text>, day: Int) -> List<Text> {
   calls = rows_of(files["stop_times.txt"]).sorted_by(row => row[1].to_int() else panic("a number"))
+  routes = rows_of(files["routes.txt"])
   rows_of(files["trips.txt"]).filter(trip => @is_written_to_run(files, trip[1], day)).map(trip => {
     halts = calls.filter(call => call[0] == trip[0]).map(call => call[2..].join(","))
-    "{trip[0]},{trip[2..].join(",")} {halts}"
+    route = routes.first_where(row => row[0] == trip[2]) else panic("a trip has a route")
+    "{trip[0]},{route[1]},{trip[3..].join(",")} {halts}"
   })
 }
 
 fn described(trip: Trip) -> Text {
-  "{trip.id},{trip.route},{trip.headsign} {trip.halts.map(halt => halt.cells())}"
+  "{trip.id},{trip.route},{trip.headsign},{trip.block} {trip.halts.map(halt => halt.cells())}"
 }
 
 pub fn expect_feed(town: Town, files: Map<Text, Text>) {

@@ -1,6 +1,6 @@
 // A slow, plain model of what the command should do with a town. It works from the town itself and
 // not from its files, and calls nothing of the program's.
-import ./towns { Delay, Extra, Halt, Rule, Town, Trip, clock, station_of, stops, usual_transfer }
+import ./towns { Halt, Rule, Town, Trip, clock, station_of, stops, usual_transfer }
 
 fn later(take trip: Trip, minutes: Int) -> Trip {
   for edit halt in trip.halts {
@@ -14,30 +14,74 @@ fn later(take trip: Trip, minutes: Int) -> Trip {
 // `note` is what the report says about it.
 pub data NewTrip { trip: Trip, note: Text }
 
-fn Town.delayed(self, delay: Delay) -> NewTrip {
-  trip = @trips[delay.trip]
-  hold = trip.halts.find_where(halt => halt.stop == delay.at) else panic("the trip calls there")
-  var late = Trip { ..later(trip, delay.minutes), id: "{trip.id}_{@date(@match_day)}" }
-  for index in 0..hold { late.halts[index] = trip.halts[index] }
-  late.halts[hold].arrival = trip.halts[hold].arrival
-  NewTrip { trip: late, note: "in place of {trip.id}" }
+// A trip's halts on match night, whether or not it's delayed.
+fn Town.halts_tonight(self, trip: Trip) -> List<Halt> {
+  delay = @delays.first_where(delay => @trips[delay.trip].id == trip.id) else return trip.halts
+  hold = trip.leaves(delay.at)
+  var halts = trip.halts[..hold] + later(trip, delay.minutes).halts[hold..]
+  halts[hold].arrival = trip.halts[hold].arrival
+  halts
 }
 
-fn Town.extra(self, extra: Extra) -> NewTrip {
-  trip = @trips[extra.like]
-  moved = later(trip, extra.departure - trip.halts[0].departure)
+fn can_follow(first: [Halt], second: [Halt]) -> Bool {
+  first[first.size - 1].arrival <= second[0].departure
+}
+
+fn Town.is_late_for_its_block(self, trip: Trip) -> Bool {
+  not trip.block.is_empty() and @trips.any(next => {
+    next.id != trip.id
+      and next.block == trip.block
+      and @runs(next, @match_day)
+      and can_follow(trip.halts, next.halts)
+      and not can_follow(@halts_tonight(trip), @halts_tonight(next))
+  })
+}
+
+fn Town.delayed(self, trip: Trip) -> NewTrip {
+  late = Trip { ..trip, id: "{trip.id}_{@date(@match_day)}", halts: @halts_tonight(trip) }
+  note = "in place of {trip.id}"
+  if not @is_late_for_its_block(trip) { return NewTrip { trip: late, note } }
   NewTrip {
-    trip: Trip { ..moved, id: @timed_id(trip.id, extra.departure) },
-    note: "as well as {trip.id}",
+    trip: Trip { ..late, block: "" },
+    note: "{note}, and too late for its vehicle's next trip",
   }
 }
 
-fn Town.timed_id(self, stem: Str, time: Int) -> Text {
-  "{stem}_{clock(time).replace(":", "")}_{@date(@match_day)}"
+// An id has a number if an earlier trip has taken it.
+fn Town.timed_id(self, stem: Str, time: Int, earlier: [NewTrip]) -> Text {
+  id = "{stem}_{clock(time).replace(":", "")}_{@date(@match_day)}"
+  taken = earlier.count(added => added.trip.id.starts_with(id))
+  if taken == 0 { id } else { "{id}_{taken + 1}" }
 }
 
 pub fn new_trips(town: Town) -> List<NewTrip> {
-  town.delays.map(delay => town.delayed(delay)) + town.extras.map(extra => town.extra(extra))
+  var added = town.delays.map(delay => town.delayed(town.trips[delay.trip]))
+  for extra in town.extras {
+    like = town.trips[extra.like]
+    for time in extra.departures {
+      moved = later(like, time - like.halts[like.leaves(extra.at)].departure)
+      trip = Trip { ..moved, id: town.timed_id(like.id, time, added), block: "" }
+      added.push(NewTrip { trip, note: "as well as {like.id}" })
+    }
+  }
+
+  for shuttle in town.shuttles {
+    for time in shuttle.departures {
+      id = town.timed_id("shuttle", time, added)
+      trip = Trip {
+        id,
+        route: shuttle.name,
+        headsign: "",
+        block: "",
+        service: 0,
+        halts: shuttle.halts,
+      }
+
+      added.push(NewTrip { trip: later(trip, time), note: "shuttle" })
+    }
+  }
+
+  added
 }
 
 // What should run on a service day once the plan has been made.
@@ -55,7 +99,7 @@ pub fn new_rules(town: Town) -> List<Rule> {
   for delay in town.delays {
     for rule in town.rules {
       if rule.from_trip == town.trips[delay.trip].id {
-        rules.push(Rule { ..rule, from_trip: town.delayed(delay).trip.id })
+        rules.push(Rule { ..rule, from_trip: town.delayed(town.trips[delay.trip]).trip.id })
       }
     }
   }
@@ -63,7 +107,7 @@ pub fn new_rules(town: Town) -> List<Rule> {
   rules
 }
 
-pub fn without_plan(town: Town) -> Town { Town { ..town, delays: [], extras: [] } }
+pub fn without_plan(town: Town) -> Town { Town { ..town, delays: [], extras: [], shuttles: [] } }
 
 // The vehicles around match night, on match day's clock. Nobody boards after the night has ended.
 pub data Night { vehicles: List<Trip>, rules: List<Rule> }

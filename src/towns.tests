@@ -17,19 +17,34 @@ pub const stops: List<Stop> = [
   Stop { name: "Bank" },
 ]
 
+// A route's id is its name in lower case.
+const routes: List<Text> = ["Red", "Green", "Blue"]
+
 pub const usual_transfer = 3
 pub const whistles: List<(Text, Int)> = [("extra time", 23 * 60 + 20), ("full time", 23 * 60)]
 
 pub data Halt { stop: Int, arrival: Int, departure: Int, picks_up: Bool, drops_off: Bool }
-pub data Trip { id: Text, route: Text, headsign: Text, service: Int, halts: List<Halt> }
+
+pub data Trip {
+  id: Text,
+  route: Text,
+  headsign: Text,
+  block: Text,
+  service: Int,
+  halts: List<Halt>,
+}
+
 pub data Service { weekdays: List<Bool>, exceptions: Map<Int, Bool> }
 
 // It's for changes from any trip if `from_trip` is empty. `minutes` is none if it forbids them.
 pub data Rule { from: Int, to: Int, from_trip: Text, minutes: Int? }
 
-// These name a trip by its position in the town's list.
-pub data Delay { trip: Int, at: Int, minutes: Int }
-pub data Extra { like: Int, departure: Int }
+// These name a trip by its position in the town's list. `at` is a stop or a station.
+pub data Delay { trip: Int, at: Text?, minutes: Int }
+pub data Extra { like: Int, at: Text?, departures: List<Int> }
+
+// Its halts count from its departure.
+pub data Shuttle { name: Text, halts: List<Halt>, departures: List<Int> }
 
 // Days are those of March 2027, which begins on a Monday.
 pub data Town {
@@ -40,6 +55,7 @@ pub data Town {
   rules: List<Rule> = [],
   delays: List<Delay> = [],
   extras: List<Extra> = [],
+  shuttles: List<Shuttle> = [],
 }
 
 // The days that have exceptions, and that the tests look at.
@@ -54,6 +70,15 @@ pub fn Town.runs(self, trip: Trip, day: Int) -> Bool {
 
 pub fn station_of(stop: Int) -> Text {
   if stops[stop].station.is_empty() { "{stop}" } else { stops[stop].station }
+}
+
+pub fn is_at(stop: Int, place: Str) -> Bool { place == "{stop}" or place == station_of(stop) }
+
+// The position of the last halt at which the trip leaves `at`, or else of its first halt.
+pub fn Trip.leaves(self, at: Text?) -> Int {
+  place = at else return 0
+  @halts[..@halts.size - 1].find_last_where(halt => is_at(halt.stop, place))
+    else panic("it calls there")
 }
 
 pub fn random_town(seed: u64) -> Town {
@@ -77,22 +102,23 @@ fn Town.random_service(self, edit rng: Rng) -> Service {
 fn random_trip(edit rng: Rng, number: Int) -> Trip {
   Trip {
     id: "T{number}",
-    route: "R{rng.below(3)}",
+    route: routes[rng.below(routes.size)],
     headsign: "Sign {number}",
+    block: if rng.below(2) == 0 { "" } else { "B{rng.below(2)}" },
     service: rng.below(3),
     halts: random_halts(edit rng),
   }
 }
 
-// Most trips start around midnight at the end of their day, and some just after it begins.
+// Most trips start around midnight at the end of their day, and some just after it begins. A trip
+// may come back to a stop.
 fn random_halts(edit rng: Rng) -> List<Halt> {
-  var order = List.filled_by(stops.size, stop => stop), halts = List<Halt>()
-  rng.shuffle(edit order)
+  var halts = List<Halt>()
   var now = if rng.below(5) == 0 { rng.below(50) } else { 22 * 60 + 50 + rng.below(90) }
-  for stop in order[..2 + rng.below(3)] {
+  for _ in 0..2 + rng.below(4) {
     departure = now + rng.below(2)
     halts.push(Halt {
-      stop,
+      stop: rng.below(stops.size),
       arrival: now,
       departure,
       picks_up: rng.below(9) > 0,
@@ -116,19 +142,54 @@ fn Town.random_rule(self, edit rng: Rng) -> Rule {
   }
 }
 
+// A stop, or its station.
+fn random_place(edit rng: Rng, stop: Int) -> Text {
+  if rng.below(2) == 0 { "{stop}" } else { station_of(stop) }
+}
+
+fn random_at(edit rng: Rng, trip: Trip) -> Text? {
+  if rng.below(3) == 0 { return none }
+  random_place(edit rng, trip.halts[rng.below(trip.halts.size - 1)].stop)
+}
+
+// They're in no order, and two may be the same.
+fn random_departures(edit rng: Rng) -> List<Int> {
+  List.filled_by(1 + rng.below(2), _ => 23 * 60 + 5 * rng.below(18))
+}
+
 fn Town.add_random_plan(edit self, edit rng: Rng) {
-  for number in 0..@trips.size {
-    trip = copy @trips[number]
+  for number, trip in copy @trips {
     is_in_evening = trip.halts[0].departure > 12 * 60
     if @runs(trip, @match_day) and is_in_evening and rng.below(4) == 0 {
-      at = trip.halts[rng.below(trip.halts.size - 1)].stop
-      @delays.push(Delay { trip: number, at, minutes: 1 + rng.below(30) })
+      @delays.push(Delay {
+        trip: number,
+        at: random_at(edit rng, trip),
+        minutes: 1 + rng.below(30),
+      })
     }
 
-    if rng.below(8) == 0 {
-      @extras.push(Extra { like: number, departure: 23 * 60 + rng.below(90) })
+    if rng.below(12) == 0 {
+      @extras.push(Extra {
+        like: number,
+        at: random_at(edit rng, trip),
+        departures: random_departures(edit rng),
+      })
     }
   }
+
+  rng.shuffle(edit @delays)
+  for number in 0..rng.below(3) { @shuttles.push(random_shuttle(edit rng, number)) }
+}
+
+fn random_shuttle(edit rng: Rng, number: Int) -> Shuttle {
+  var halts = List<Halt>(), now = 0
+  for _ in 0..2 + rng.below(2) {
+    stop = rng.below(stops.size)
+    halts.push(Halt { stop, arrival: now, departure: now, picks_up: true, drops_off: true })
+    now += rng.below(9)
+  }
+
+  Shuttle { name: "Shuttle {number}", halts, departures: random_departures(edit rng) }
 }
 
 pub fn clock(minutes: Int) -> Text { "{(minutes / 60).zero_pad(2)}:{(minutes % 60).zero_pad(2)}" }
@@ -137,9 +198,15 @@ fn flag(is_set: Bool) -> Str {
   if is_set { "1" } else { "0" }
 }
 
+// The cell for pickup_type or drop_off_type.
+fn service_type(is_served: Bool) -> Str {
+  if is_served { "" } else { "1" }
+}
+
 // The cells of stop_times.txt from stop_id on.
 pub fn Halt.cells(self) -> Text {
-  "{@stop},{clock(@arrival)}:00,{clock(@departure)}:00,{flag(not @picks_up)},{flag(not @drops_off)}"
+  times = "{clock(@arrival)}:00,{clock(@departure)}:00"
+  "{@stop},{times},{service_type(@picks_up)},{service_type(@drops_off)}"
 }
 
 // A line of transfers.txt.
@@ -165,11 +232,11 @@ pub fn Town.feed(self) -> Map<Text, Text> {
     }
   }
 
-  var trips = "trip_id,service_id,route_id,trip_headsign\n"
+  var trips = "trip_id,service_id,route_id,trip_headsign,block_id\n"
   var calls =
     "trip_id,stop_sequence,stop_id,arrival_time,departure_time,pickup_type,drop_off_type\n"
   for trip in @trips {
-    trips.add("{trip.id},{trip.service},{trip.route},{trip.headsign}\n")
+    trips.add("{trip.id},{trip.service},{trip.route.lower_ascii()},{trip.headsign},{trip.block}\n")
     for index, halt in reverse trip.halts { calls.add("{trip.id},{index * 5},{halt.cells()}\n") }
   }
 
@@ -178,7 +245,7 @@ pub fn Town.feed(self) -> Map<Text, Text> {
 
   Map.of_pairs([
     ("agency.txt", "agency_timezone\nUTC\n"),
-    ("routes.txt", "route_id\nR0\nR1\nR2\n"),
+    ("routes.txt", "route_id,route_long_name,route_type\nred,Red,3\ngreen,Green,3\nblue,Blue,3\n"),
     ("stops.txt", places + "Mill,Mill,1,\n"),
     ("calendar.txt", calendar),
     ("calendar_dates.txt", dates),
@@ -188,18 +255,30 @@ pub fn Town.feed(self) -> Map<Text, Text> {
   ])
 }
 
+fn at_field(at: Text?) -> Text { at.map(place => ",'at':'{place}'") else "" }
+
+fn departures_field(times: [Int]) -> Text {
+  "'departures':[{times.map(time => "'{clock(time)}'").join(",")}]"
+}
+
 pub fn Town.plan(self) -> Text {
   delays = @delays.map(delay => {
-    "\{'trip':'{@trips[delay.trip].id}','at':'{delay.at}','minutes':{delay.minutes}}"
+    "\{'trip':'{@trips[delay.trip].id}','minutes':{delay.minutes}{at_field(delay.at)}}"
   })
 
   extras = @extras.map(extra => {
-    "\{'like':'{@trips[extra.like].id}','departures':['{clock(extra.departure)}']}"
+    "\{'like':'{@trips[extra.like].id}',{departures_field(extra.departures)}{at_field(extra.at)}}"
+  })
+
+  shuttles = @shuttles.map(shuttle => {
+    calls = shuttle.halts.map(halt => "\{'stop':'{halt.stop}','minutes':{halt.departure}}")
+    "\{'name':'{shuttle.name}','stops':[{calls.join(",")}],{departures_field(shuttle.departures)}}"
   })
 
   text = "\{'date':'2027-03-{@match_day}','night_ends':'{clock(@night_ends)}',"
     + "'whistles':\{{whistles.map(((name, time)) => "'{name}':'{clock(time)}'").join(",")}},"
     + "'stadium_walk_minutes':\{'0':2,'2':4,'Arena':6},'transfer_minutes':{usual_transfer},"
-    + "'delays':[{delays.join(",")}],'extra_trips':[{extras.join(",")}]}"
+    + "'delays':[{delays.join(",")}],'extra_trips':[{extras.join(",")}],"
+    + "'shuttles':[{shuttles.join(",")}]}"
   text.replace("'", "\"")
 }
