@@ -23,16 +23,20 @@ fn Town.is_written_to_run(self, files: Map<Text, Text>, service: Str, day: Int) 
 // Its route is given by name.
 fn Town.written_trips(self, files: Map<Text, Text>, day: Int) -> List<Text> {
   calls = rows_of(files["stop_times.txt"]).sorted_by(row => row[1].to_int() else panic("a number"))
+  frequencies = rows_of(files["frequencies.txt"])
   routes = rows_of(files["routes.txt"])
   rows_of(files["trips.txt"]).filter(trip => @is_written_to_run(files, trip[1], day)).map(trip => {
     halts = calls.filter(call => call[0] == trip[0]).map(call => call[2..].join(","))
+    headways = frequencies.filter(row => row[0] == trip[0]).map(row => row[1..].join(","))
     route = routes.first_where(row => row[0] == trip[2]) else panic("a trip has a route")
-    "{trip[0]},{route[1]},{trip[3..].join(",")} {halts}"
+    "{trip[0]},{route[1]},{trip[3..].join(",")} {halts} {headways}"
   })
 }
 
 fn described(trip: Trip) -> Text {
-  "{trip.id},{trip.route},{trip.headsign},{trip.block} {trip.halts.map(halt => halt.cells())}"
+  halts = trip.halts.map(halt => halt.cells())
+  headways = trip.headways.map(headway => headway.cells())
+  "{trip.id},{trip.route},{trip.headsign},{trip.block} {halts} {headways}"
 }
 
 pub fn expect_feed(town: Town, files: Map<Text, Text>) {
@@ -74,7 +78,7 @@ pub fn expect_report(town: Town, report: Str) {
 
 fn opening_lines(town: Town) -> List<Text> {
   var lines: List<Text> = [
-    "Match night 2027-03-{town.match_day}, boarding until {clock(town.night_ends)}",
+    "Match night {town.match_date()}, boarding until {clock(town.night_ends)}",
   ]
   if not new_trips(town).is_empty() { lines += ["", "New trip | Route | From | To | Note"] }
   for added in new_trips(town) {

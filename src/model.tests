@@ -60,7 +60,7 @@ pub fn new_trips(town: Town) -> List<NewTrip> {
     like = town.trips[extra.like]
     for time in extra.departures {
       moved = later(like, time - like.halts[like.leaves(extra.at)].departure)
-      trip = Trip { ..moved, id: town.timed_id(like.id, time, added), block: "" }
+      trip = Trip { ..moved, id: town.timed_id(like.id, time, added), block: "", headways: [] }
       added.push(NewTrip { trip, note: "as well as {like.id}" })
     }
   }
@@ -109,14 +109,50 @@ pub fn new_rules(town: Town) -> List<Rule> {
 
 pub fn without_plan(town: Town) -> Town { Town { ..town, delays: [], extras: [], shuttles: [] } }
 
+// Fans count on the worst: the vehicle leaves as it left the last timed stop, and arrives as it
+// does at the next.
+fn with_safe_times(take trip: Trip) -> Trip {
+  for index in 1..trip.halts.size {
+    if not trip.halts[index].is_timed {
+      trip.halts[index].departure = trip.halts[index - 1].departure
+    }
+  }
+
+  for index in reverse 0..trip.halts.size - 1 {
+    if not trip.halts[index].is_timed { trip.halts[index].arrival = trip.halts[index + 1].arrival }
+  }
+
+  trip
+}
+
+// The vehicles that run a trip, on its own day's clock.
+fn vehicles_of(trip: Trip) -> List<Trip> {
+  if trip.headways.is_empty() { return [with_safe_times(trip)] }
+  var vehicles = List<Trip>()
+  for headway in trip.headways {
+    var start = headway.start
+    while start < headway.end {
+      var vehicle = later(with_safe_times(trip), start - trip.halts[0].departure)
+      if not headway.is_exact {
+        for edit halt in vehicle.halts { halt.arrival += headway.interval }
+      }
+
+      vehicles.push(vehicle)
+      start += headway.interval
+    }
+  }
+
+  vehicles
+}
+
 // The vehicles around match night, on match day's clock. Nobody boards after the night has ended.
 pub data Night { vehicles: List<Trip>, rules: List<Rule> }
 
 pub fn night_in(town: Town, first_whistle: Int) -> Night {
   var vehicles = List<Trip>()
-  for day in town.match_day - 1..=town.match_day + 1 {
-    for trip in trips_on(town, day) {
-      var vehicle = later(trip, (day - town.match_day) * 24 * 60)
+  for day in town.match_day - 5..=town.match_day + 2 {
+    for trip in trips_on(town, day).flat_map(trip => vehicles_of(trip)) {
+      var vehicle = later(trip, town.start_of(day) - town.start_of(town.match_day))
       for edit halt in vehicle.halts {
         if not first_whistle <= halt.departure <= town.night_ends { halt.picks_up = false }
       }

@@ -20,10 +20,21 @@ pub const stops: List<Stop> = [
 // A route's id is its name in lower case.
 const routes: List<Text> = ["Red", "Green", "Blue"]
 
+const whole_day = 24 * 60
 pub const usual_transfer = 3
 pub const whistles: List<(Text, Int)> = [("extra time", 23 * 60 + 20), ("full time", 23 * 60)]
 
-pub data Halt { stop: Int, arrival: Int, departure: Int, picks_up: Bool, drops_off: Bool }
+// The feed leaves out a halt's times unless `is_timed`.
+pub data Halt {
+  stop: Int,
+  arrival: Int,
+  departure: Int,
+  picks_up: Bool,
+  drops_off: Bool,
+  is_timed: Bool = true,
+}
+
+pub data Headway { start: Int, end: Int, interval: Int, is_exact: Bool }
 
 pub data Trip {
   id: Text,
@@ -32,9 +43,10 @@ pub data Trip {
   block: Text,
   service: Int,
   halts: List<Halt>,
+  headways: List<Headway> = [],
 }
 
-pub data Service { weekdays: List<Bool>, exceptions: Map<Int, Bool> }
+pub data Service { weekdays: List<Bool>, first_day: Int, last_day: Int, exceptions: Map<Int, Bool> }
 
 // It's for changes from any trip if `from_trip` is empty. `minutes` is none if it forbids them.
 pub data Rule { from: Int, to: Int, from_trip: Text, minutes: Int? }
@@ -46,10 +58,12 @@ pub data Extra { like: Int, at: Text?, departures: List<Int> }
 // Its halts count from its departure.
 pub data Shuttle { name: Text, halts: List<Halt>, departures: List<Int> }
 
-// Days are those of March 2027, which begins on a Monday.
+// Days are those of March or November 2027, which both begin on a Monday. The town's clocks go
+// forward on 14 March, and back on 7 November.
 pub data Town {
-  match_day: Int = 16,
-  night_ends: Int = 24 * 60 + 50,
+  month: Int,
+  match_day: Int,
+  night_ends: Int,
   services: List<Service> = [],
   trips: List<Trip> = [],
   rules: List<Rule> = [],
@@ -59,13 +73,24 @@ pub data Town {
 }
 
 // The days that have exceptions, and that the tests look at.
-pub fn Town.days(self) -> List<Int> { [-2, -1, 0, 1, 2, 7].map(distance => @match_day + distance) }
+pub fn Town.days(self) -> List<Int> {
+  [-3, -2, -1, 0, 1, 2, 7].map(distance => @match_day + distance)
+}
 
-pub fn Town.date(self, day: Int) -> Text { "202703{day.zero_pad(2)}" }
+pub fn Town.date(self, day: Int) -> Text { "2027{@month.zero_pad(2)}{day.zero_pad(2)}" }
+
+pub fn Town.match_date(self) -> Text { "2027-{@month.zero_pad(2)}-{@match_day.zero_pad(2)}" }
+
+// When a service day's 00:00 is, counting from the month's.
+pub fn Town.start_of(self, day: Int) -> Int {
+  shift = if @month == 3 and day >= 14 { -60 } else if @month == 11 and day >= 7 { 60 } else { 0 }
+  (day - 1) * whole_day + shift
+}
 
 pub fn Town.runs(self, trip: Trip, day: Int) -> Bool {
   service = @services[trip.service]
-  service.exceptions.get(day) else service.weekdays[(day - 1) % 7]
+  is_usual = service.first_day <= day <= service.last_day and service.weekdays[(day - 1) % 7]
+  service.exceptions.get(day) else is_usual
 }
 
 pub fn station_of(stop: Int) -> Text {
@@ -82,7 +107,10 @@ pub fn Trip.leaves(self, at: Text?) -> Int {
 }
 
 pub fn random_town(seed: u64) -> Town {
-  var rng = random.new(seed), town = Town {}
+  var rng = random.new(seed)
+  (month, match_day) = [(3, 13), (3, 14), (3, 16), (3, 19), (11, 6), (11, 7)][rng.below(6)]
+  night_ends = [23 * 60 + 55, 24 * 60 + 50, 26 * 60][rng.below(3)]
+  var town = Town { month, match_day, night_ends }
   for _ in 0..3 { town.services.push(town.random_service(edit rng)) }
   for number in 0..16 { town.trips.push(random_trip(edit rng, number)) }
   for _ in 0..rng.below(25) { town.rules.push(town.random_rule(edit rng)) }
@@ -91,7 +119,13 @@ pub fn random_town(seed: u64) -> Town {
 }
 
 fn Town.random_service(self, edit rng: Rng) -> Service {
-  var service = Service { weekdays: List.filled_by(7, _ => rng.below(4) > 0), exceptions: Map() }
+  var service = Service {
+    weekdays: List.filled_by(7, _ => rng.below(4) > 0),
+    first_day: if rng.below(6) == 0 { @match_day + rng.below(2) } else { 1 },
+    last_day: if rng.below(6) == 0 { @match_day + rng.below(2) } else { 30 },
+    exceptions: Map(),
+  }
+
   for day in @days() {
     if rng.below(4) == 0 { service.exceptions[day] = rng.below(2) == 0 }
   }
@@ -107,15 +141,39 @@ fn random_trip(edit rng: Rng, number: Int) -> Trip {
     block: if rng.below(2) == 0 { "" } else { "B{rng.below(2)}" },
     service: rng.below(3),
     halts: random_halts(edit rng),
+    headways: if rng.below(8) == 0 {
+      List.filled_by(1 + rng.below(2), _ => random_headway(edit rng))
+    } else {
+      []
+    },
   }
 }
 
-// Most trips start around midnight at the end of their day, and some just after it begins. A trip
-// may come back to a stop.
+// Most trips start around midnight at the end of their day. Some start just after it begins, and a
+// few a day or two after it ends.
+fn random_start(edit rng: Rng) -> Int {
+  evening = 22 * 60 + 50 + rng.below(90)
+  match rng.below(30) {
+    0..=5 => rng.below(110)
+    6 => evening + whole_day
+    7 => evening + 2 * whole_day
+    else => evening
+  }
+}
+
+// Some repeat once a day.
+fn random_headway(edit rng: Rng) -> Headway {
+  start = random_start(edit rng)
+  interval = if rng.below(3) == 0 { whole_day } else { 5 + rng.below(20) }
+  end = start + interval * (1 + rng.below(2)) + rng.below(2)
+  Headway { start, end, interval, is_exact: interval == whole_day or rng.below(2) == 0 }
+}
+
+// A trip may come back to a stop.
 fn random_halts(edit rng: Rng) -> List<Halt> {
-  var halts = List<Halt>()
-  var now = if rng.below(5) == 0 { rng.below(50) } else { 22 * 60 + 50 + rng.below(90) }
-  for _ in 0..2 + rng.below(4) {
+  var halts = List<Halt>(), now = random_start(edit rng)
+  count = 2 + rng.below(4)
+  for index in 0..count {
     departure = now + rng.below(2)
     halts.push(Halt {
       stop: rng.below(stops.size),
@@ -123,6 +181,7 @@ fn random_halts(edit rng: Rng) -> List<Halt> {
       departure,
       picks_up: rng.below(9) > 0,
       drops_off: rng.below(9) > 0,
+      is_timed: index == 0 or index == count - 1 or rng.below(5) > 0,
     })
 
     now = departure + rng.below(9)
@@ -148,8 +207,8 @@ fn random_place(edit rng: Rng, stop: Int) -> Text {
 }
 
 fn random_at(edit rng: Rng, trip: Trip) -> Text? {
-  if rng.below(3) == 0 { return none }
-  random_place(edit rng, trip.halts[rng.below(trip.halts.size - 1)].stop)
+  place = random_place(edit rng, trip.halts[rng.below(trip.halts.size - 1)].stop)
+  if trip.halts[trip.leaves(place)].is_timed and rng.below(3) > 0 { place } else { none }
 }
 
 // They're in no order, and two may be the same.
@@ -159,8 +218,8 @@ fn random_departures(edit rng: Rng) -> List<Int> {
 
 fn Town.add_random_plan(edit self, edit rng: Rng) {
   for number, trip in copy @trips {
-    is_in_evening = trip.halts[0].departure > 12 * 60
-    if @runs(trip, @match_day) and is_in_evening and rng.below(4) == 0 {
+    can_be_delayed = trip.halts[0].departure > 12 * 60 and trip.headways.is_empty()
+    if @runs(trip, @match_day) and can_be_delayed and rng.below(4) == 0 {
       @delays.push(Delay {
         trip: number,
         at: random_at(edit rng, trip),
@@ -205,8 +264,13 @@ fn service_type(is_served: Bool) -> Str {
 
 // The cells of stop_times.txt from stop_id on.
 pub fn Halt.cells(self) -> Text {
-  times = "{clock(@arrival)}:00,{clock(@departure)}:00"
+  times = if @is_timed { "{clock(@arrival)}:00,{clock(@departure)}:00" } else { "," }
   "{@stop},{times},{service_type(@picks_up)},{service_type(@drops_off)}"
+}
+
+// The cells of frequencies.txt from start_time on.
+pub fn Headway.cells(self) -> Text {
+  "{clock(@start)}:00,{clock(@end)}:00,{@interval * 60},{flag(@is_exact)}"
 }
 
 // A line of transfers.txt.
@@ -224,9 +288,8 @@ pub fn Town.feed(self) -> Map<Text, Text> {
     "service_id,monday,tuesday,wednesday,thursday,friday,saturday,sunday,start_date,end_date\n"
   var dates = "service_id,date,exception_type\n"
   for id, service in @services {
-    calendar.add(
-      "{id},{service.weekdays.map(runs => flag(runs)).join(",")},{@date(1)},{@date(30)}\n"
-    )
+    weekdays = service.weekdays.map(runs => flag(runs)).join(",")
+    calendar.add("{id},{weekdays},{@date(service.first_day)},{@date(service.last_day)}\n")
     for day, runs in service.exceptions {
       dates.add("{id},{@date(day)},{if runs { 1 } else { 2 }}\n")
     }
@@ -235,22 +298,25 @@ pub fn Town.feed(self) -> Map<Text, Text> {
   var trips = "trip_id,service_id,route_id,trip_headsign,block_id\n"
   var calls =
     "trip_id,stop_sequence,stop_id,arrival_time,departure_time,pickup_type,drop_off_type\n"
+  var frequencies = "trip_id,start_time,end_time,headway_secs,exact_times\n"
   for trip in @trips {
     trips.add("{trip.id},{trip.service},{trip.route.lower_ascii()},{trip.headsign},{trip.block}\n")
     for index, halt in reverse trip.halts { calls.add("{trip.id},{index * 5},{halt.cells()}\n") }
+    for headway in trip.headways { frequencies.add("{trip.id},{headway.cells()}\n") }
   }
 
   var transfers = "from_stop_id,to_stop_id,from_trip_id,transfer_type,min_transfer_time\n"
   for rule in @rules { transfers.add("{rule.cells()}\n") }
 
   Map.of_pairs([
-    ("agency.txt", "agency_timezone\nUTC\n"),
+    ("agency.txt", "agency_timezone\nAmerica/New_York\n"),
     ("routes.txt", "route_id,route_long_name,route_type\nred,Red,3\ngreen,Green,3\nblue,Blue,3\n"),
     ("stops.txt", places + "Mill,Mill,1,\n"),
     ("calendar.txt", calendar),
     ("calendar_dates.txt", dates),
     ("trips.txt", trips),
     ("stop_times.txt", calls),
+    ("frequencies.txt", frequencies),
     ("transfers.txt", transfers),
   ])
 }
@@ -275,7 +341,7 @@ pub fn Town.plan(self) -> Text {
     "\{'name':'{shuttle.name}','stops':[{calls.join(",")}],{departures_field(shuttle.departures)}}"
   })
 
-  text = "\{'date':'2027-03-{@match_day}','night_ends':'{clock(@night_ends)}',"
+  text = "\{'date':'{@match_date()}','night_ends':'{clock(@night_ends)}',"
     + "'whistles':\{{whistles.map(((name, time)) => "'{name}':'{clock(time)}'").join(",")}},"
     + "'stadium_walk_minutes':\{'0':2,'2':4,'Arena':6},'transfer_minutes':{usual_transfer},"
     + "'delays':[{delays.join(",")}],'extra_trips':[{extras.join(",")}],"
