@@ -1,6 +1,6 @@
 // A slow, plain model of what the command should do with a town. It works from the town itself and
 // not from its files, and calls nothing of the program's.
-import ./towns { Halt, Rule, Town, Trip, clock, station_of, stops, usual_transfer }
+import ./towns { Halt, Rule, Side, Town, Trip, clock, is_at, station_of, stops, usual_transfer }
 
 fn later(take trip: Trip, minutes: Int) -> Trip {
   for edit halt in trip.halts {
@@ -84,22 +84,34 @@ pub fn new_trips(town: Town) -> List<NewTrip> {
   added
 }
 
+fn Town.is_delayed(self, trip: Trip) -> Bool {
+  @delays.any(delay => @trips[delay.trip].id == trip.id)
+}
+
 // What should run on a service day once the plan has been made.
 pub fn trips_on(town: Town, day: Int) -> List<Trip> {
   running = town.trips.filter(trip => town.runs(trip, day))
   if day != town.match_day { return running }
-  on_time =
-    running.filter(trip => not town.delays.any(delay => town.trips[delay.trip].id == trip.id))
-  on_time + new_trips(town).map(added => added.trip)
+  running.filter(trip => not town.is_delayed(trip)) + new_trips(town).map(added => added.trip)
+}
+
+// The side as it is, and with its trip's delayed copy if there's one. Each comes with its halts.
+fn Town.versions(self, side: Side) -> List<(Side, List<Halt>)> {
+  trip = @trips.first_where(trip => trip.id == side.trip) else return [(side, [])]
+  if not @is_delayed(trip) { return [(side, trip.halts)] }
+  late = @delayed(trip).trip
+  [(side, trip.halts), (Side { ..side, trip: late.id }, late.halts)]
 }
 
 // The town's rules, and those that its delayed trips inherit.
 pub fn new_rules(town: Town) -> List<Rule> {
-  var rules = copy town.rules
-  for delay in town.delays {
-    for rule in town.rules {
-      if rule.from_trip == town.trips[delay.trip].id {
-        rules.push(Rule { ..rule, from_trip: town.delayed(town.trips[delay.trip]).trip.id })
+  var rules = List<Rule>()
+  for rule in town.rules {
+    (arriving, leaving) = (town.versions(rule.from), town.versions(rule.to))
+    is_handover = rule.kind is :in_seat | :not_in_seat and can_follow(arriving[0].1, leaving[0].1)
+    for (from, first) in arriving {
+      for (to, second) in leaving {
+        if not is_handover or can_follow(first, second) { rules.push(Rule { ..rule, from, to }) }
       }
     }
   }
@@ -196,23 +208,38 @@ pub fn Night.leave_by(self, door: Spot) -> Int? {
   @halt(door).departure - (try stops[@halt(door).stop].walk)
 }
 
+fn Night.is_on(self, side: Side, spot: Spot) -> Bool {
+  trip = @vehicles[spot.vehicle]
+  is_at(@halt(spot).stop, side.place)
+    and (side.route.is_empty() or side.route == trip.route)
+    and (side.trip.is_empty() or side.trip == trip.id)
+}
+
+// GTFS ranks a rule by the trips that it names, and then by the routes. After those come platforms.
+fn rank(rule: Rule) -> (Int, Int, Int) {
+  sides = [rule.from, rule.to]
+  (
+    sides.count(side => not side.trip.is_empty()),
+    sides.count(side => side.trip.is_empty() and not side.route.is_empty()),
+    sides.count(side => stops.all(stop => stop.station != side.place)),
+  )
+}
+
 pub fn Night.can_change(self, exit: Spot, door: Spot) -> Bool {
   wait = @halt(door).departure - @halt(exit).arrival
   if wait < 0 { return false }
-  (from, to) = (@halt(exit).stop, @halt(door).stop)
-  between = @rules.filter(rule => rule.from == from and rule.to == to)
-  for_trip = between.filter(rule => rule.from_trip == @vehicles[exit.vehicle].id)
-  deciding = if for_trip.is_empty() {
-    between.filter(rule => rule.from_trip.is_empty())
-  } else {
-    for_trip
+  rules = @rules.filter(rule => {
+    rule.kind != :not_in_seat and @is_on(rule.from, exit) and @is_on(rule.to, door)
+  })
+
+  if rules.is_empty() {
+    return station_of(@halt(exit).stop) == station_of(@halt(door).stop) and wait >= usual_transfer
   }
 
-  if deciding.is_empty() {
-    return station_of(from) == station_of(to) and wait >= usual_transfer
-  }
-
-  deciding.all(rule => rule.minutes is some(minutes) and wait >= minutes)
+  rules.filter(rule => rules.all(other => rank(other) <= rank(rule))).all(rule => {
+    unless_given = if rule.kind is :timed | :in_seat { 0 } else { usual_transfer }
+    rule.kind != :forbidden and wait >= (rule.minutes else unless_given)
+  })
 }
 
 // Wherever fans can get off, after any number of changes, if they first got on at `first`.

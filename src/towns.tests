@@ -48,8 +48,14 @@ pub data Trip {
 
 pub data Service { weekdays: List<Bool>, first_day: Int, last_day: Int, exceptions: Map<Int, Bool> }
 
-// It's for changes from any trip if `from_trip` is empty. `minutes` is none if it forbids them.
-pub data Rule { from: Int, to: Int, from_trip: Text, minutes: Int? }
+// `place` is a stop or a station. An empty route or trip stands for any.
+pub data Side { place: Text, route: Text, trip: Text }
+
+// In the order of transfer_type's values.
+pub type RuleKind = recommended | timed | minimum | forbidden | in_seat | not_in_seat
+
+// A rule about staying in one's seat may leave its stops out of the feed.
+pub data Rule { from: Side, to: Side, kind: RuleKind, minutes: Int?, omits_stops: Bool = false }
 
 // These name a trip by its position in the town's list. `at` is a stop or a station.
 pub data Delay { trip: Int, at: Text?, minutes: Int }
@@ -113,7 +119,7 @@ pub fn random_town(seed: u64) -> Town {
   var town = Town { month, match_day, night_ends }
   for _ in 0..3 { town.services.push(town.random_service(edit rng)) }
   for number in 0..16 { town.trips.push(random_trip(edit rng, number)) }
-  for _ in 0..rng.below(25) { town.rules.push(town.random_rule(edit rng)) }
+  for _ in 0..rng.below(25) { town.rules += town.random_rules(edit rng) }
   town.add_random_plan(edit rng)
   town
 }
@@ -190,14 +196,45 @@ fn random_halts(edit rng: Rng) -> List<Halt> {
   halts
 }
 
-fn Town.random_rule(self, edit rng: Rng) -> Rule {
-  trip = @trips[rng.below(@trips.size)]
-  from = trip.halts[1 + rng.below(trip.halts.size - 1)].stop
-  Rule {
-    from,
-    to: if rng.below(2) == 0 { from } else { rng.below(stops.size) },
-    from_trip: if rng.below(2) == 0 { trip.id } else { "" },
-    minutes: if rng.below(4) > 0 { rng.below(8) } else { none },
+// A few rules about one change. It's mostly one that's quick, so that they decide it.
+fn Town.random_rules(self, edit rng: Rng) -> List<Rule> {
+  from = @trips[rng.below(@trips.size)]
+  exit = from.halts[1 + rng.below(from.halts.size - 1)]
+  var doors = List<(Int, Halt)>()
+  for number, trip in @trips { doors += trip.halts.map(halt => (number, halt)) }
+
+  quick = doors.filter(((_, halt)) => 0 <= halt.departure - exit.arrival <= 8)
+  close = quick.filter(((_, halt)) => station_of(halt.stop) == station_of(exit.stop))
+  choices = [doors, quick, close][rng.below(3)]
+  (number, door) = choices[rng.below(choices.size)]
+  to = @trips[number]
+  List.filled_by(1 + rng.below(3), _ => {
+    kind = RuleKind.all[rng.below(RuleKind.all.size)]
+    minutes: Int? = if rng.below(3) > 0 { rng.below(8) } else { none }
+    if kind is :in_seat | :not_in_seat {
+      return Rule {
+        from: Side { place: "{from.halts[from.halts.size - 1].stop}", route: "", trip: from.id },
+        to: Side { place: "{to.halts[0].stop}", route: "", trip: to.id },
+        kind,
+        minutes,
+        omits_stops: rng.below(2) == 0,
+      }
+    }
+
+    Rule {
+      from: random_side(edit rng, from, exit),
+      to: random_side(edit rng, to, door),
+      kind,
+      minutes,
+    }
+  })
+}
+
+fn random_side(edit rng: Rng, trip: Trip, halt: Halt) -> Side {
+  Side {
+    place: random_place(edit rng, halt.stop),
+    route: if rng.below(3) == 0 { trip.route } else { "" },
+    trip: if rng.below(3) == 0 { trip.id } else { "" },
   }
 }
 
@@ -275,8 +312,11 @@ pub fn Headway.cells(self) -> Text {
 
 // A line of transfers.txt.
 pub fn Rule.cells(self) -> Text {
-  need = @minutes.map(minutes => "2,{minutes * 60}") else "3,"
-  "{@from},{@to},{@from_trip},{need}"
+  sides = [@from, @to].map(side => {
+    "{if @omits_stops { "" } else { side.place }},{side.route.lower_ascii()},{side.trip}"
+  })
+
+  "{sides.join(",")},{Int(@kind)},{@minutes.map(minutes => "{minutes * 60}") else ""}"
 }
 
 // Each of the feed's files by its name.
@@ -305,7 +345,8 @@ pub fn Town.feed(self) -> Map<Text, Text> {
     for headway in trip.headways { frequencies.add("{trip.id},{headway.cells()}\n") }
   }
 
-  var transfers = "from_stop_id,to_stop_id,from_trip_id,transfer_type,min_transfer_time\n"
+  var transfers = "from_stop_id,from_route_id,from_trip_id,to_stop_id,to_route_id,to_trip_id,"
+    + "transfer_type,min_transfer_time\n"
   for rule in @rules { transfers.add("{rule.cells()}\n") }
 
   Map.of_pairs([
