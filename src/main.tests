@@ -37,6 +37,24 @@ test "a stop that a delay cuts off is named" with scenarios {
   })
 }
 
+test "a journey with two changes is printed in full" with scenarios {
+  with_example(() => {
+    write_file(
+      "feed/transfers.txt",
+      riverton().files["transfers.txt"] + "UNIVERSITY,MILLBROOK,2,60\n".bytes,
+    )
+    write_file(
+      "feed/stop_times.txt",
+      riverton().files["stop_times.txt"]
+        .replace("22:55:00,22:55:00,CENTRAL_R", "22:00:00,22:00:00,CENTRAL_R"),
+    )
+    expect run_command("feed plan.json").stdout.contains(
+      "M1 [M1-2210] from Stadium platform 1, then 42 [42-2235] from Coach Station at 22:35, "
+        + "then Airport Line [R-2255] from Millbrook at 23:11\n"
+    )
+  })
+}
+
 test "a whistle after the last departure reaches nothing" with scenarios {
   with_example(() => {
     write_file("late.json", example_plan.replace("22:30", "24:30"))

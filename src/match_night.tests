@@ -1,7 +1,7 @@
 import ./changes { changes_for }
 import ./fixtures { plan_with, riverton }
 import ./patch { patched_files }
-import ./timetable { read_timetable }
+import ./timetable { Headway, read_timetable }
 
 const delay = `{"trip":"M1-2230","at":"CENTRAL","minutes":15}`
 
@@ -48,6 +48,28 @@ test "a feed that runs anything else on match night is caught" {
     ("trips.txt", "shuttle_20270316,match_night", "BUS,match_night"),
   )
   expect not accepts(file, text, replacement)
+}
+
+test "a new trip that repeats, or takes another vehicle's block, is caught" {
+  before = read_timetable(riverton())
+  plan = plan_with(fields)
+  var after = read_timetable(patched_files(riverton(), before, changes_for(plan, before)))
+  id = each("M1-2230_20270316", "R-2255_2400_20270316", "shuttle_2350_20270316")
+  if each(true, false) {
+    after.trips[id].headways.push(Headway { start: 0, end: 600, interval: 60, is_exact: true })
+  } else {
+    after.trips[id].block = "V"
+  }
+
+  expect not runs_plan(before, after, plan)
+}
+
+test "a trip can't be replaced twice" {
+  before = read_timetable(riverton())
+  plan = plan_with(`"delays":[` + delay + "]")
+  var after = read_timetable(patched_files(riverton(), before, changes_for(plan, before)))
+  after.trips["again"] = after.trips["M1-2230_20270316"]
+  expect not runs_plan(before, after, plan_with("\"delays\":[{delay},{delay}]"))
 }
 
 test "a feed that was patched for another plan is caught" {

@@ -114,6 +114,7 @@ test "a copy keeps its translations and attributions" {
     trips,trip_short_name,Neun,R-2350,
     stop_times,stop_headsign,Bach,R-2350,1
     trips,trip_headsign,Flughafen,R-2255,
+    feed_info,feed_publisher_name,Stadt,R-2350,
     """
   attributions = "attribution_id,trip_id,organization_name\n1,R-2350,Rail Co\n2,,City\n"
   feed = riverton([("translations.txt", translations), ("attributions.txt", attributions)])

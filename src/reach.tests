@@ -25,6 +25,28 @@ test "the walk from the stadium has to fit" {
   expect reached("22:20:01").is_empty()
 }
 
+// Whether fans at the gate when the first whistle blows, at 21:50, get to the airport.
+fn reaches_airport(bus_leaves: Str, train_leaves: Str) -> Bool {
+  calls = """
+    trip_id,arrival_time,stop_id,stop_sequence
+    42-2235,{bus_leaves},GATE,1
+    42-2235,22:00:00,MARKET,2
+    R-2255,{train_leaves},MARKET,1
+    R-2255,22:30:00,AIRPORT,2
+    """
+  feed = riverton([("stop_times.txt", calls)])
+  timetable = read_timetable(feed)
+  plan = plan_with(`"delays":[]`, `"GATE":0`)
+  Reach(feed, timetable, plan).journey_to(timetable.stop_ids["AIRPORT"], plan.first_whistle())
+    is not none
+}
+
+test "the first whistle and the plan's transfer time count to the second" {
+  expect reaches_airport("21:50:00", "22:03:00")
+  expect not reaches_airport("21:49:59", "22:03:00")
+  expect not reaches_airport("21:50:00", "22:02:59")
+}
+
 test "a platform's walk overrides its station's" {
   walks = each(`"STADIUM":10,"STADIUM_1":15`, `"STADIUM_1":15,"STADIUM":10`)
   expect reached("21:50", walks)[0] == "MARKET 22:15"

@@ -31,6 +31,13 @@ test "calls are put in sequence, and keep their times after midnight" {
   expect calls[2].times == Times { arrival: 86_700, departure: 86_700 }
 }
 
+test "fans can get on and off by arrangement, but not where the type is 1" {
+  kind = each("", "0", "1", "2", "3")
+  rows = "trip_id,stop_id,stop_sequence,pickup_type,drop_off_type\nR-2350,GATE,1,{kind},{kind}\n"
+  call = read_timetable(riverton([("stop_times.txt", rows)])).trips["R-2350"].calls[0]
+  expect call.picks_up == (kind != "1") and call.drops_off == (kind != "1")
+}
+
 test "a trip has to move forward" {
   expect problem_with_calls("R-2350,23:50:00,23:50:00,GATE,1,\nR-2350,0:05:00,0:05:00,COACH,2,\n")
     == `stop_times.txt: trip "R-2350" goes back in time at stop_sequence 2`

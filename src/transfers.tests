@@ -35,6 +35,7 @@ test "without a rule, fans change within a stop or a station" {
 test "each type of rule gives its time" {
   expect required("CENTRAL_M,CENTRAL_R,,,,,,") == 180
   expect required("CENTRAL_M,CENTRAL_R,1,,,,,") == 0
+  expect required("CENTRAL_M,CENTRAL_R,1,45,,,,") == 45
   expect required("CENTRAL_M,CENTRAL_R,2,60,,,,") == 60
   expect required("CENTRAL_M,CENTRAL_R,2,,,,,") == 180
   expect required("CENTRAL_M,CENTRAL_R,3,,,,,") is none
