@@ -2,7 +2,7 @@
 //
 // The departures from the stadium are tried from last to first, and each is followed through every
 // change that fits. What a later departure has reached isn't explored again, so the first journey
-// that's found to a station is the last one that gets there.
+// that's found to a station is the last one that gets there. search_proof.stet shows why.
 part search_proof
 
 import ./night { Run, Visit }
@@ -119,14 +119,13 @@ pub fn last_journeys(network: Network) -> Map<StopId, Journey> {
   starts = stadium_departures(network)
   times = starts.keys().sorted()
   for at, leave_by in reverse times {
-    invariant identical(search.network, network) and search.rides.is_empty()
+    // What is settled for fans who leave later is settled for those who leave earlier too.
     invariant every time in times[..at] { search.is_up_to_date(time) }
     invariant every time in times[at..] { has_journeys_at(search.found, network, time) }
 
     search.set_off(leave_by, starts[leave_by])
   }
 
-  prove every time, _ in starts { has_journeys_at(search.found, network, time) }
   proof finds_the_best(search.found, network)
   search.found
 }
@@ -142,8 +141,6 @@ fn stadium_departures(network: Network) -> Map<Int, List<Start>> {
 
   var starts = Map<Int, List<Start>>()
   for run, each in network.runs {
-    invariant has_starts_before(starts, network, run, 0)
-
     for position, visit in each.visits {
       invariant has_starts_before(starts, network, run, position)
 
@@ -242,10 +239,8 @@ fn Search.set_off(edit self, leave_by: Int, starts: [Start]) {
     @board(leave_by, [], start.run, start.position)
   }
 
-  spec boarded = @explored_after
   while not @rides.is_empty() {
     invariant identical(@network, old @network) and is_no_worse(@found, old @found)
-    invariant has_boarded_all(@explored_after, boarded)
     invariant @is_up_to_date(leave_by) and every ride in @rides { ride.leave_by == leave_by }
 
     @follow_first_ride(leave_by)

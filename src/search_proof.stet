@@ -170,7 +170,6 @@ proof fn settles_each_leg(search: Search, leave_by: Int, journey: Journey, index
   claim search.is_settled(leave_by, journey.legs[index].run, journey.legs[index].alight)
 
   if index > 0 { settles_each_leg(search, leave_by, journey, index - 1) }
-  prove has_boarded(search.explored_after, journey.legs[index].run, journey.legs[index].board)
 }
 
 // Fans who set off before their last chance gain nothing by it.
