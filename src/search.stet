@@ -326,7 +326,7 @@ fn Search.change_at(edit self, station: StopId, journey: Journey) {
   }
 }
 
-// Returns those from `time` on, and forgets the others that it meets.
+// Returns a station's from `time` on. The explored ones are dropped, so they aren't scanned again.
 fn Search.unexplored_departures(edit self, station: StopId, time: Int) -> List<Departure> {
   claim identical(self, Search { ..old self, waiting: @waiting })
   claim every run: Size, position: Size {
