@@ -74,6 +74,10 @@ test "the stricter rule wins a tie" {
   expect required("CENTRAL,CENTRAL,3,,METRO,,,\nCENTRAL,CENTRAL,2,90,,RAIL,,") is none
 }
 
+test "recommending a change doesn't shorten its minimum time" {
+  expect required("CENTRAL_M,CENTRAL_R,2,360,,,,\nCENTRAL_M,CENTRAL_R,0,,METRO,RAIL,,") == 360
+}
+
 test "a rule that can't be understood is refused" {
   rule = each("GATE,GATE,6,,,,,", "GATE,GATE,2,-1,,,,", "GATE,,3,,,,,", ",,4,,,,M1-2230,")
   expect required(rule) fails FeedError { file: "transfers.txt", line: 2, .. }
