@@ -225,6 +225,10 @@ fn rank(rule: Rule) -> (Int, Int, Int) {
   )
 }
 
+fn most_specific(rules: [Rule]) -> List<Rule> {
+  rules.filter(rule => rules.all(other => rank(other) <= rank(rule)))
+}
+
 pub fn Night.can_change(self, exit: Spot, door: Spot) -> Bool {
   wait = @halt(door).departure - @halt(exit).arrival
   if wait < 0 { return false }
@@ -236,8 +240,10 @@ pub fn Night.can_change(self, exit: Spot, door: Spot) -> Bool {
     return station_of(@halt(exit).stop) == station_of(@halt(door).stop) and wait >= usual_transfer
   }
 
-  rules.filter(rule => rules.all(other => rank(other) <= rank(rule))).all(rule => {
-    unless_given = if rule.kind is :timed | :in_seat { 0 } else { usual_transfer }
+  minimums = rules.filter(rule => rule.kind != :forbidden and rule.minutes is not none)
+  walk = most_specific(minimums).filter_map(rule => rule.minutes).max() else usual_transfer
+  most_specific(rules).all(rule => {
+    unless_given = if rule.kind is :timed | :in_seat { 0 } else { walk }
     rule.kind != :forbidden and wait >= (rule.minutes else unless_given)
   })
 }

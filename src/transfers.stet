@@ -8,8 +8,14 @@ pub data Vehicle { stop: StopId, station: StopId, route: Str, trip: Str }
 // One side of a rule. `place` is a stop or a station, and an empty route or trip stands for any.
 pub data Side { place: StopId, is_platform: Bool, route: Text, trip: Text }
 
-// `seconds` is none if the change isn't possible.
-pub data Rule { from: Side, to: Side, seconds: Size? }
+pub data Rule { from: Side, to: Side, need: Need }
+
+// What a rule says about the time that a change takes.
+pub type Need =
+  | no_time       // The next vehicle waits, or is the same one.
+  | unstated      // The change can be made, but the rule doesn't say how quickly.
+  | stated(Size)  // The rule's min_transfer_time.
+  | impossible
 
 // `rules` is keyed by the stations that a rule leads from and to.
 pub data Transfers { usual_seconds: Size, rules: Map<(StopId, StopId), List<Rule>> = Map() }
@@ -26,8 +32,19 @@ pub fn Transfers.required_seconds(self, from: Vehicle, to: Vehicle) -> Size? {
   // Otherwise a rule gives the answer, and no rule that applies outranks it.
   claim if rules.any(rule => rule.applies(from, to)) {
     any chosen in rules {
-      chosen.applies(from, to) and result == chosen.seconds and every other in rules {
+      chosen.applies(from, to) and result == @seconds_for(chosen.need) and every other in rules {
         if other.applies(from, to) { not other.outranks(chosen) }
+      }
+    }
+  }
+
+  // Fans never get less than a time that the feed gives, unless a more specific rule says so.
+  claim every rule in rules {
+    if rule.applies(from, to) and rule.need is :stated(minimum) and result is some(seconds) {
+      seconds >= minimum or any other in rules {
+        other.applies(from, to)
+          and other.specificity() > rule.specificity()
+          and (other.need is :no_time or other.need == :stated(seconds))
       }
     }
   }
@@ -44,8 +61,17 @@ pub fn Transfers.required_seconds(self, from: Vehicle, to: Vehicle) -> Size? {
     best = rule
   }
 
-  if best is some(rule) { return rule.seconds }
+  if best is some(rule) { return @seconds_for(rule.need) }
   if from.station == to.station { @usual_seconds } else { none }
+}
+
+fn Transfers.seconds_for(self, need: Need) -> Size? {
+  match need {
+    :no_time => 0
+    :unstated => @usual_seconds
+    :stated(seconds) => seconds
+    :impossible => none
+  }
 }
 
 fn Transfers.rules_between(self, from: StopId, to: StopId) -> [Rule] {
@@ -65,7 +91,16 @@ fn Side.matches(self, vehicle: Vehicle) -> Bool {
 // The more specific rule wins. GTFS doesn't settle a tie, so then it's the stricter one.
 fn Rule.outranks(self, other: Rule) -> Bool {
   if @specificity() != other.specificity() { return @specificity() > other.specificity() }
-  other.seconds is some(theirs) and (@seconds is not some(ours) or ours > theirs)
+  @need.strictness() > other.need.strictness()
+}
+
+fn Need.strictness(self) -> Int {
+  match self {
+    :no_time => -2
+    :unstated => -1
+    :stated(seconds) => seconds
+    :impossible => Int.max_value()
+  }
 }
 
 fn Rule.specificity(self) -> Int { @from.specificity() + @to.specificity() }
@@ -82,7 +117,7 @@ type Kind = recommended | timed | minimum_time | impossible | stay_seated | leav
 pub fn read_transfers(feed: Feed, timetable: Timetable, usual_seconds: Size) -> Transfers {
   var transfers = Transfers { usual_seconds }
   feed.each_row("transfers.txt", row => {
-    rule = read_rule(row, timetable, usual_seconds) else return
+    rule = read_rule(row, timetable) else return
     from = timetable.stops[rule.from.place].station
     to = timetable.stops[rule.to.place].station
     transfers.rules.get_or_insert((from, to), []).push(rule)
@@ -91,14 +126,15 @@ pub fn read_transfers(feed: Feed, timetable: Timetable, usual_seconds: Size) -> 
   transfers
 }
 
-// Returns none for a row that says nothing about the time that a change takes.
-fn read_rule(row: Row, timetable: Timetable, usual_seconds: Size) -> Rule? {
+// Returns none for a row that says nothing about whether a change can be made.
+fn read_rule(row: Row, timetable: Timetable) -> Rule? {
   kind = Kind.all[row.number("transfer_type", 0, Kind.all.size - 1) else 0]
-  given = row.number("min_transfer_time", 0, Size.largest()).map(seconds => Size(seconds))
-  seconds: Size? = match kind {
-    :recommended | :minimum_time => given else usual_seconds
-    :timed | :stay_seated => given else 0
-    :impossible => none
+  given =
+    row.number("min_transfer_time", 0, Size.largest()).map(seconds => Need.stated(Size(seconds)))
+  need: Need = match kind {
+    :recommended | :minimum_time => given else :unstated
+    :timed | :stay_seated => given else :no_time
+    :impossible => :impossible
     :leave_seat => return none
   }
 
@@ -113,7 +149,7 @@ fn read_rule(row: Row, timetable: Timetable, usual_seconds: Size) -> Rule? {
   Rule {
     from: side(timetable, try from, row.cell("from_route_id"), row.cell("from_trip_id")),
     to: side(timetable, try to, row.cell("to_route_id"), row.cell("to_trip_id")),
-    seconds,
+    need,
   }
 }
 
