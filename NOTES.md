@@ -30,7 +30,8 @@ The report:
 - Fans change within a stop or a station, or where transfers.txt links two stops. Coordinates and
   pathways.txt aren't used.
 - The most specific transfer rule wins, and the stricter one wins a tie. A timed or in-seat transfer
-  needs no time unless it gives one. Sharing a block doesn't make a connection.
+  needs no time unless it gives one. Any other rule without a time takes it from the most specific
+  one that gives a time, or else from the plan. Sharing a block doesn't make a connection.
 - Fans board and alight unless pickup_type or drop_off_type is 1, even at an in-seat transfer.
   On-demand service isn't counted.
 - At a stop without times, a vehicle is taken to leave as early, and arrive as late, as the timed

@@ -29,11 +29,14 @@ pub fn Transfers.required_seconds(self, from: Vehicle, to: Vehicle) -> Size? {
     result == if from.station == to.station { @usual_seconds } else { none }
   }
 
-  // Otherwise a rule gives the answer, and no rule that applies outranks it.
+  // Otherwise the highest-ranking rule gives the answer.
   claim if rules.any(rule => rule.applies(from, to)) {
     any chosen in rules {
-      chosen.applies(from, to) and result == @seconds_for(chosen.need) and every other in rules {
-        if other.applies(from, to) { not other.outranks(chosen) }
+      is_highest(chosen, rules, from, to, only_stated: false) and match chosen.need {
+        :no_time => result == 0
+        :unstated => result == @stated_or_usual_seconds(from, to)
+        :stated(seconds) => result == seconds
+        :impossible => result is none
       }
     }
   }
@@ -49,29 +52,69 @@ pub fn Transfers.required_seconds(self, from: Vehicle, to: Vehicle) -> Size? {
     }
   }
 
+  rule = highest(@rules_between(from.station, to.station), from, to, only_stated: false) else {
+    return if from.station == to.station { @usual_seconds } else { none }
+  }
+
+  match rule.need {
+    :no_time => 0
+    :unstated => @stated_or_usual_seconds(from, to)
+    :stated(seconds) => seconds
+    :impossible => none
+  }
+}
+
+// Recommending a change doesn't make the walk any shorter, so a less specific rule's time holds.
+fn Transfers.stated_or_usual_seconds(self, from: Vehicle, to: Vehicle) -> Size {
+  spec rules = @rules_between(from.station, to.station)
+  claim if rules.any(rule => rule.competes(from, to, only_stated: true)) {
+    any chosen in rules {
+      is_highest(chosen, rules, from, to, only_stated: true) and chosen.need == :stated(result)
+    }
+  } else {
+    result == @usual_seconds
+  }
+
+  rule = highest(@rules_between(from.station, to.station), from, to, only_stated: true)
+  if rule?.need is some(:stated(seconds)) { seconds } else { @usual_seconds }
+}
+
+fn highest(rules: [Rule], from: Vehicle, to: Vehicle, only_stated: Bool) -> read Rule? {
+  claim if result is some(chosen) {
+    rules.has(chosen) and is_highest(chosen, rules, from, to, only_stated)
+  } else {
+    not rules.any(rule => rule.competes(from, to, only_stated))
+  }
+
   var best: (read Rule)? = none
-  for at, rule in @rules_between(from.station, to.station) {
-    invariant if best is some(kept) { rules.has(kept) and kept.applies(from, to) }
+  for at, rule in rules {
+    invariant if best is some(kept) { rules.has(kept) and kept.competes(from, to, only_stated) }
     invariant every seen in rules[..at] {
-      if seen.applies(from, to) { best is some(kept) and not seen.outranks(kept) }
+      if seen.competes(from, to, only_stated) { best is some(kept) and not seen.outranks(kept) }
     }
 
-    if not rule.applies(from, to) { continue }
+    if not rule.competes(from, to, only_stated) { continue }
     if best is some(so_far) and not rule.outranks(so_far) { continue }
     best = rule
   }
 
-  if best is some(rule) { return @seconds_for(rule.need) }
-  if from.station == to.station { @usual_seconds } else { none }
+  best
 }
 
-fn Transfers.seconds_for(self, need: Need) -> Size? {
-  match need {
-    :no_time => 0
-    :unstated => @usual_seconds
-    :stated(seconds) => seconds
-    :impossible => none
+spec fn is_highest(
+  chosen: Rule,
+  rules: [Rule],
+  from: Vehicle,
+  to: Vehicle,
+  only_stated: Bool,
+) -> Bool {
+  chosen.competes(from, to, only_stated) and every other in rules {
+    if other.competes(from, to, only_stated) { not other.outranks(chosen) }
   }
+}
+
+fn Rule.competes(self, from: Vehicle, to: Vehicle, only_stated: Bool) -> Bool {
+  @applies(from, to) and (not only_stated or @need is :stated(_))
 }
 
 fn Transfers.rules_between(self, from: StopId, to: StopId) -> [Rule] {

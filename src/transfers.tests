@@ -78,6 +78,14 @@ test "recommending a change doesn't shorten its minimum time" {
   expect required("CENTRAL_M,CENTRAL_R,2,360,,,,\nCENTRAL_M,CENTRAL_R,0,,METRO,RAIL,,") == 360
 }
 
+test "a rule without a time takes only a stated time from those that it outranks" {
+  untimed = "CENTRAL,CENTRAL,{each("", "0", "2")},,METRO,RAIL,,\n"
+  expect required(untimed + "CENTRAL,CENTRAL,2,60,,,,") == 60
+  expect required(untimed + "CENTRAL,CENTRAL,2,60,METRO,RAIL,,") == 60
+  expect required(untimed + "CENTRAL,CENTRAL,{each("1,", "3,", "3,60")},,,,") == 180
+  expect required(untimed + "CENTRAL,CENTRAL,1,,METRO,,,\nCENTRAL,CENTRAL,2,360,,,,") == 360
+}
+
 test "a rule that can't be understood is refused" {
   rule = each("GATE,GATE,6,,,,,", "GATE,GATE,2,-1,,,,", "GATE,,3,,,,,", ",,4,,,,M1-2230,")
   expect required(rule) fails FeedError { file: "transfers.txt", line: 2, .. }
