@@ -148,3 +148,22 @@ test "in a random town, the new feed and the report match the model's" (seed: u6
     expect_report(town, result.stdout)
   })
 }
+
+test "transfer times that can't be read aren't passed over" with scenarios {
+  with_example(() => {
+    write_file("feed/transfers.txt", riverton().files["transfers.txt"].replace(",", ";"))
+    expect run_command("feed plan.json")
+      == failure(1, "in the feed, transfers.txt line 2: transfer_type is missing")
+  })
+}
+
+test "a trip that calls at a whole station isn't passed over" with scenarios {
+  with_example(() => {
+    calls = riverton().files["stop_times.txt"].replace("22:30:00,STADIUM_1", "22:30:00,STADIUM")
+    write_file("feed/stop_times.txt", calls)
+    expect run_command("feed plan.json") == failure(
+      1,
+      `in the feed, stop_times.txt line 6: stop_id "STADIUM" isn't a stop or platform`,
+    )
+  })
+}
