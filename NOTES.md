@@ -6,7 +6,8 @@
 - **What is the required transfer time where the feed gives none?** Each plan has to state one. Where
   transfers.txt gives a time, that one is used, even if it's shorter than the plan's.
 - **Should a feed that arrives with a broken reference be patched?** It's refused, since the new feed
-  would have the same fault.
+  would have the same fault. So is a feed that the report would misread (see the last rules below),
+  even if the fault is far from the stadium.
 
 ## Rules that must always hold
 1. Service on every other date stays exactly the same.
@@ -51,4 +52,7 @@ The patch:
 - New ids end with the date, and then a number if that id is taken.
 - Files that aren't part of GTFS are copied unchanged and aren't checked. Subfolders aren't copied.
 - A feed is refused if its CSV is malformed or isn't UTF-8, if a stop, route, trip or calendar id is
-  repeated, or if a trip goes back in time.
+  repeated, or if a trip goes back in time or has no time at its first or last stop.
+- So is a feed in which a call has no stop or isn't at a platform, or a platform's parent isn't a
+  station. So is one with a transfer rule that lacks its stops or its transfer_type column, names a
+  place other than a platform or station, or names a trip that isn't on its route.

@@ -144,7 +144,7 @@ fn shuttle_pattern(timetable: Timetable, shuttle: Shuttle) -> List<Call> {
   var calls = List<Call>()
   for index, planned in shuttle.stops {
     stop = find_stop(timetable, planned.stop)
-    if not timetable.stops[stop].is_platform {
+    if timetable.stops[stop].kind is not :platform {
       fail shuttle_error(
         shuttle,
         "can't call at \"{planned.stop}\", which isn't a stop or platform",

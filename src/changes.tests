@@ -61,12 +61,18 @@ test "only one timed departure of match night can be delayed" {
   repeats = "trip_id,start_time,end_time,headway_secs\nR-2350,22:00:00,23:00:00,600\n"
   expect delaying("R-2350", "CENTRAL", [("frequencies.txt", repeats)]).contains("frequencies.txt")
   for (rows, problem) in [
-    ("R-2350,,,GATE,1\nR-2350,23:00:00,,COACH,2\n", "has no time at stop_sequence 1"),
-    ("R-2350,23:00:00,,GATE,1\nR-2350,,,,2\n", "runs on demand"),
+    (
+      "R-2350,22:00:00,,MARKET,0\nR-2350,,,GATE,1\nR-2350,23:00:00,,COACH,2\n",
+      "has no time at stop_sequence 1",
+    ),
     ("", "has fewer than two stops"),
   ] {
     expect delaying("R-2350", "GATE", [("stop_times.txt", calls_header + rows)]).ends_with(problem)
   }
+
+  booked = "trip_id,arrival_time,stop_id,stop_sequence,start_pickup_drop_off_window\n"
+    + "R-2350,23:00:00,GATE,1,\nR-2350,,COACH,2,23:00:00\n"
+  expect delaying("R-2350", "GATE", [("stop_times.txt", booked)]).ends_with("runs on demand")
 }
 
 test "extra trips leave the first stop, or the one that's named, at the given times" {

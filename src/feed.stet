@@ -24,6 +24,11 @@ pub fn Row.required(self, column: Str) -> Str {
   value
 }
 
+// For a column that has to be there, though its cells may be empty.
+pub fn Row.require_column(self, column: Str) {
+  if @reader.get(column) is none { fail @error("{column} is missing") }
+}
+
 // Returns none for an empty cell.
 pub fn Row.number(self, column: Str, low: Int, high: Int) -> Int? {
   digits = @cell(column).trim()

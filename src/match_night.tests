@@ -37,7 +37,7 @@ test "a feed that runs anything else on match night is caught" {
     ("stop_times.txt", "22:42:00,22:58:00", "22:57:00,22:58:00"),
     ("stop_times.txt", "22:42:00,22:58:00", "22:42:00,22:57:00"),
     ("stop_times.txt", "23:10:00,23:10:00,HARBOUR", "23:09:00,23:10:00,HARBOUR"),
-    ("stop_times.txt", "23:10:00,23:10:00,HARBOUR", ",,HARBOUR"),
+    ("stop_times.txt", "20270316,22:35:00,22:35:00", "20270316,,"),
     // A copy goes somewhere else, stops short or is on another route.
     ("stop_times.txt", "23:10:00,HARBOUR", "23:10:00,HILLTOP"),
     ("stop_times.txt", "R-2255_2440_20270316,24:54:00,24:54:00,AIRPORT,3\n", ""),

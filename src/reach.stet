@@ -67,7 +67,7 @@ fn walks_from_stadium(timetable: Timetable, plan: Plan) -> Map<StopId, Size> {
     place = find_stop(timetable, id)
     var has_platform = false
     for platform: StopId, stop in timetable.stops {
-      if not stop.is_platform or not timetable.is_at(platform, place) { continue }
+      if stop.kind is not :platform or not timetable.is_at(platform, place) { continue }
       has_platform = true
       if platform == place or not walks.has(platform) { walks[platform] = minutes * minute }
     }

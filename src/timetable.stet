@@ -21,7 +21,10 @@ pub type StopId = index of Timetable.stops
 
 // Vehicles call only at platforms, which include plain bus stops. `station` is a platform's parent,
 // or the stop itself if it has none.
-pub data Stop { id: Text, name: Text, is_platform: Bool, station: StopId }
+pub data Stop { id: Text, name: Text, kind: StopKind, station: StopId }
+
+// In the order of location_type's values.
+pub type StopKind = platform | station | entrance | node | boarding_area
 
 // A trip with headways is a template, which is repeated through each of them.
 pub data Trip {
@@ -76,6 +79,7 @@ pub fn read_timetable(feed: Feed) -> Timetable {
   for id, edit trip in timetable.trips {
     trip.calls.sort_by(call => call.sequence)
     check_order(id, trip.calls)
+    check_ends(id, trip.calls)
   }
 
   timetable
@@ -113,10 +117,16 @@ fn Timetable.read_stops(edit self, feed: Feed) {
   })
 
   feed.each_row("stops.txt", row => {
-    is_platform = (row.number("location_type", 0, 4) else 0) == 0
-    parent = if is_platform { @stop_in(row, "parent_station") } else { none }
+    kind = StopKind.all[row.number("location_type", 0, StopKind.all.size - 1) else 0]
+    parent = if kind is :platform { @stop_in(row, "parent_station") } else { none }
     station = parent else StopId(@stops.size)
-    @stops.push(Stop { id: row.cell("stop_id"), name: row.cell("stop_name"), is_platform, station })
+    @stops.push(Stop { id: row.cell("stop_id"), name: row.cell("stop_name"), kind, station })
+  })
+
+  feed.each_row("stops.txt", row => {
+    if @stops[@stop_ids[row.cell("stop_id")]].kind is not :platform { return }
+    parent = @stop_in(row, "parent_station") else return
+    if @stops[parent].kind is not :station { fail row.invalid("parent_station", "a station") }
   })
 }
 
@@ -141,16 +151,30 @@ fn Timetable.add_trip(edit self, row: Row) {
 pub const not_served = 1
 
 fn Timetable.add_call(edit self, row: Row) {
-  is_on_demand = not row.cell("start_pickup_drop_off_window").is_blank()
   call = Call {
     sequence: row.required_number("stop_sequence", 0, Int.max_value()),
-    stop: if is_on_demand { none } else { @stop_in(row, "stop_id") },
+    stop: @platform_called_at(row),
     times: read_times(row),
     picks_up: row.number("pickup_type", 0, 3) != not_served,
     drops_off: row.number("drop_off_type", 0, 3) != not_served,
   }
 
   @trip_in(row).calls.push(call)
+}
+
+// Returns none for on-demand service, which has a booking window or an area.
+fn Timetable.platform_called_at(self, row: Row) -> StopId? {
+  if not row.cell("start_pickup_drop_off_window").is_blank() { return none }
+  stop = @stop_in(row, "stop_id") else {
+    if row.cell("location_id").is_empty() and row.cell("location_group_id").is_empty() {
+      fail row.error("stop_id is missing")
+    }
+
+    return none
+  }
+
+  if @stops[stop].kind is not :platform { fail row.invalid("stop_id", "a stop or platform") }
+  stop
 }
 
 // If only one of the two times is given, it stands for both.
@@ -192,6 +216,17 @@ fn check_order(trip: Str, calls: [Call]) {
     }
 
     latest = times.departure
+  }
+}
+
+// A stop without times is placed by the timed stops around it, so it can't be the first or the
+// last.
+fn check_ends(trip: Str, calls: [Call]) {
+  if calls.is_empty() { return }
+  for call in [calls[0], calls[calls.size - 1]] {
+    if call.stop is not none and call.times is none {
+      fail call_error(trip, call, "needs a time at")
+    }
   }
 }
 

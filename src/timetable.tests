@@ -15,7 +15,7 @@ test "a platform belongs to its station" {
   central = timetable.stop_ids["CENTRAL"]
   expect timetable.is_at(timetable.stop_ids["CENTRAL_R"], central)
   expect not timetable.is_at(timetable.stop_ids["COACH"], central)
-  expect not timetable.stops[central].is_platform
+  expect timetable.stops[central].kind is :station
 }
 
 test "a route goes by its short name if it has one" {
@@ -33,7 +33,8 @@ test "calls are put in sequence, and keep their times after midnight" {
 
 test "fans can get on and off by arrangement, but not where the type is 1" {
   kind = each("", "0", "1", "2", "3")
-  rows = "trip_id,stop_id,stop_sequence,pickup_type,drop_off_type\nR-2350,GATE,1,{kind},{kind}\n"
+  rows = "trip_id,stop_id,stop_sequence,arrival_time,pickup_type,drop_off_type\n"
+    + "R-2350,GATE,1,23:00:00,{kind},{kind}\n"
   call = read_timetable(riverton([("stop_times.txt", rows)])).trips["R-2350"].calls[0]
   expect call.picks_up == (kind != "1") and call.drops_off == (kind != "1")
 }
@@ -76,10 +77,20 @@ test "a stop with no location_type is a platform" {
   var feed = riverton()
   feed.files["stops.txt"].extend("NEW,New,53.4,-2.2,,\n")
   timetable = read_timetable(feed)
-  expect timetable.stops[timetable.stop_ids["NEW"]].is_platform
+  expect timetable.stops[timetable.stop_ids["NEW"]].kind is :platform
 }
 
 test "a call with a booking window isn't a scheduled stop" {
   rows = "trip_id,stop_id,stop_sequence,start_pickup_drop_off_window\nR-2350,GATE,1,22:00:00\n"
   expect read_timetable(riverton([("stop_times.txt", rows)])).trips["R-2350"].calls[0].stop is none
+}
+
+test "a call at an area needs no stop" {
+  column = each("location_id", "location_group_id")
+  feed = riverton([
+    ("stop_times.txt", "trip_id,stop_sequence,{column}\nR-2350,1,east\n"),
+    ("locations.geojson", `{"features":[{"id":"east"}]}`),
+    ("location_groups.txt", "location_group_id\neast\n"),
+  ])
+  expect read_timetable(feed).trips["R-2350"].calls[0].stop is none
 }

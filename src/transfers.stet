@@ -171,6 +171,7 @@ pub fn read_transfers(feed: Feed, timetable: Timetable, usual_seconds: Size) -> 
 
 // Returns none for a row that says nothing about whether a change can be made.
 fn read_rule(row: Row, timetable: Timetable) -> Rule? {
+  row.require_column("transfer_type")
   kind = Kind.all[row.number("transfer_type", 0, Kind.all.size - 1) else 0]
   given =
     row.number("min_transfer_time", 0, Size.largest()).map(seconds => Need.stated(Size(seconds)))
@@ -183,15 +184,19 @@ fn read_rule(row: Row, timetable: Timetable) -> Rule? {
 
   var from = timetable.stop_in(row, "from_stop_id"), to = timetable.stop_in(row, "to_stop_id")
   if kind is :stay_seated {
-    from = from else calls_of(timetable, row, "from_trip_id").last()?.stop
-    to = to else calls_of(timetable, row, "to_trip_id").first()?.stop
-  } else if kind is not :recommended and (from is none or to is none) {
-    fail row.error("this transfer_type needs from_stop_id and to_stop_id")
+    from = try (from else calls_of(timetable, row, "from_trip_id").last()?.stop)
+    to = try (to else calls_of(timetable, row, "to_trip_id").first()?.stop)
+  }
+
+  // Some feeds recommend a change from one trip to another without saying where.
+  names_trips = not row.cell("from_trip_id").is_empty() and not row.cell("to_trip_id").is_empty()
+  if kind is :recommended and given is none and names_trips and from is none and to is none {
+    return none
   }
 
   Rule {
-    from: side(timetable, try from, row.cell("from_route_id"), row.cell("from_trip_id")),
-    to: side(timetable, try to, row.cell("to_route_id"), row.cell("to_trip_id")),
+    from: read_side(row, timetable, "from", from),
+    to: read_side(row, timetable, "to", to),
     need,
   }
 }
@@ -200,6 +205,17 @@ fn calls_of(timetable: Timetable, row: Row, column: Str) -> [Call] {
   timetable.trips[row.required(column)].calls
 }
 
-fn side(timetable: Timetable, place: StopId, route: Str, trip: Str) -> Side {
-  Side { place, is_platform: timetable.stops[place].is_platform, route, trip }
+// `prefix` begins the side's columns. One that no vehicle could match is refused, since its rule
+// would otherwise be lost.
+fn read_side(row: Row, timetable: Timetable, prefix: Str, stop: StopId?) -> Side {
+  place = stop else fail row.error("{prefix}_stop_id is missing")
+  kind = timetable.stops[place].kind
+  if kind is not :platform | :station { fail row.invalid("{prefix}_stop_id", "a stop or station") }
+
+  (route, trip) = (row.cell("{prefix}_route_id"), row.cell("{prefix}_trip_id"))
+  if not route.is_empty() and not trip.is_empty() and timetable.trips[trip].route != route {
+    fail row.invalid("{prefix}_trip_id", "on the route \"{route}\"")
+  }
+
+  Side { place, is_platform: kind is :platform, route, trip }
 }

@@ -86,6 +86,11 @@ test "a rule without a time takes only a stated time from those that it outranks
   expect required(untimed + "CENTRAL,CENTRAL,1,,METRO,,,\nCENTRAL,CENTRAL,2,360,,,,") == 360
 }
 
+test "a recommendation may name two trips and no stops, unless it has a time" {
+  expect required(",,0,,,,M1-2230,R-2350") == 180
+  expect required(each(",,0,360,,,M1-2230,R-2350", ",,0,,,,,")) fails FeedError { line: 2, .. }
+}
+
 test "a rule that can't be understood is refused" {
   rule = each("GATE,GATE,6,,,,,", "GATE,GATE,2,-1,,,,", "GATE,,3,,,,,", ",,4,,,,M1-2230,")
   expect required(rule) fails FeedError { file: "transfers.txt", line: 2, .. }
