@@ -94,3 +94,8 @@ test "a call at an area needs no stop" {
   ])
   expect read_timetable(feed).trips["R-2350"].calls[0].stop is none
 }
+
+test "a headway that wraps at midnight is refused" {
+  rows = "trip_id,start_time,end_time,headway_secs\nR-2255,22:00:00,01:00:00,600\n"
+  expect read_timetable(riverton([("frequencies.txt", rows)])) fails FeedError { line: 2, .. }
+}
