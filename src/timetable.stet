@@ -41,6 +41,8 @@ pub data Call { sequence: Int, stop: StopId?, times: Times?, picks_up: Bool, dro
 pub data Times { arrival: ServiceTime, departure: ServiceTime }
 
 pub data Headway { start: ServiceTime, end: ServiceTime, interval: Interval, is_exact: Bool }
+  where start < end
+
 pub type Interval = ServiceTime where it > 0
 
 pub fn Timetable.runs_on(self, trip: Trip, date: Date) -> Bool {
