@@ -52,7 +52,8 @@ The patch:
 - New ids end with the date, and then a number if that id is taken.
 - Files that aren't part of GTFS are copied unchanged and aren't checked. Subfolders aren't copied.
 - A feed is refused if its CSV is malformed or isn't UTF-8, if a stop, route, trip or calendar id is
-  repeated, or if a trip goes back in time or has no time at its first or last stop.
+  repeated, if a trip goes back in time or has no time at its first or last stop, or if a headway
+  doesn't end after it starts.
 - So is a feed in which a call has no stop or isn't at a platform, or a platform's parent isn't a
   station. So is one with a transfer rule that lacks its stops or its transfer_type column, names a
   place other than a platform or station, or names a trip that isn't on its route.

@@ -193,9 +193,15 @@ fn read_time(row: Row, column: Str) -> ServiceTime? {
 }
 
 fn Timetable.add_headway(edit self, row: Row) {
+  start = read_time(row, "start_time") else fail row.error("start_time is missing")
+  end = read_time(row, "end_time") else fail row.error("end_time is missing")
+  if end <= start {
+    fail row.invalid("end_time", "after start_time. After midnight, write 25:10:00")
+  }
+
   headway = Headway {
-    start: read_time(row, "start_time") else fail row.error("start_time is missing"),
-    end: read_time(row, "end_time") else fail row.error("end_time is missing"),
+    start,
+    end,
     interval: Interval.of(row.required_number("headway_secs", 1, Int.max_value()))
       else fail row.invalid("headway_secs", "under 1,000 hours"),
     is_exact: row.number("exact_times", 0, 1) == 1,

@@ -96,6 +96,7 @@ test "a call at an area needs no stop" {
 }
 
 test "a headway that wraps at midnight is refused" {
-  rows = "trip_id,start_time,end_time,headway_secs\nR-2255,22:00:00,01:00:00,600\n"
+  end = each("01:00:00", "22:00:00")
+  rows = "trip_id,start_time,end_time,headway_secs\nR-2255,22:00:00,{end},600\n"
   expect read_timetable(riverton([("frequencies.txt", rows)])) fails FeedError { line: 2, .. }
 }
