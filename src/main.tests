@@ -167,3 +167,41 @@ test "a trip that calls at a whole station isn't passed over" with scenarios {
     )
   })
 }
+
+// Delays the last metro, which reaches the harbour at 22:55. Its vehicle goes on as the last bus,
+// at this time, and only transfers.txt says so. Returns the report.
+fn delay_linked_metro(bus_leaves: Str, minutes: Int, date: Str = "2027-03-16") -> Text {
+  calls = riverton().files["stop_times.txt"]
+    .replace("24:05:00,24:05:00,COACH", "{bus_leaves}:00,,HARBOUR")
+  write_file("feed/stop_times.txt", calls)
+  write_file("feed/transfers.txt", "from_trip_id,to_trip_id,transfer_type\nM1-2230,42-2405,4\n")
+  write_file("late.json", example_plan.replace(": 15", ": {minutes}").replace("2027-03-16", date))
+  result = run_command("feed late.json --out new")
+  expect result.exit_code == 0
+  result.stdout
+}
+
+fn is_metro_still_linked() -> Bool {
+  read_file("new/transfers.txt") is some(rules) and rules.contains("M1-2230_2027")
+}
+
+const late_vehicle = "in place of M1-2230, and too late for its vehicle's next trip\n"
+
+test "the report says when a delay breaks a link between trips" with scenarios {
+  with_example(() => {
+    (minutes, is_late) = each((5, false), (6, true))
+    expect delay_linked_metro("23:00", minutes).contains(late_vehicle) == is_late
+    expect is_metro_still_linked() == not is_late
+  })
+}
+
+test "a link to the next service day's trip can be broken too" with scenarios {
+  with_example(() => {
+    // The clocks go forward on 28 March, so that day's 00:05 is an hour sooner.
+    (date, slack) = each(("2027-03-16", 70), ("2027-03-27", 10))
+    (minutes, is_late) = each((slack, false), (slack + 1, true))
+    report = delay_linked_metro("00:05", minutes, date)
+    expect is_metro_still_linked() == not is_late
+    expect report.contains(late_vehicle) == is_late
+  })
+}
