@@ -37,10 +37,32 @@ fn Town.is_late_for_its_block(self, trip: Trip) -> Bool {
   })
 }
 
+// A trip that leaves before the one that it's linked from has arrived is the next service day's.
+fn Town.day_of_second(self, first: [Halt], second: [Halt]) -> Int {
+  if can_follow(first, second) { @match_day } else { @match_day + 1 }
+}
+
+fn Town.can_follow_on(self, day: Int, first: [Halt], second: [Halt]) -> Bool {
+  @start_of(@match_day) + first[first.size - 1].arrival <= @start_of(day) + second[0].departure
+}
+
+fn Town.is_late_for_a_link(self, trip: Trip) -> Bool {
+  @rules.any(rule => {
+    if rule.kind is not :in_seat | :not_in_seat or rule.from.trip != trip.id { return false }
+    next = @trips.first_where(next => next.id == rule.to.trip) else panic("a link has two trips")
+    day = @day_of_second(trip.halts, next.halts)
+    next_halts = if day == @match_day { @halts_tonight(next) } else { copy next.halts }
+    @runs(next, day)
+      and @can_follow_on(day, trip.halts, next.halts)
+      and not @can_follow_on(day, @halts_tonight(trip), next_halts)
+  })
+}
+
 fn Town.delayed(self, trip: Trip) -> NewTrip {
   late = Trip { ..trip, id: "{trip.id}_{@date(@match_day)}", halts: @halts_tonight(trip) }
   note = "in place of {trip.id}"
-  if not @is_late_for_its_block(trip) { return NewTrip { trip: late, note } }
+  is_late = @is_late_for_its_block(trip) or @is_late_for_a_link(trip)
+  if not is_late { return NewTrip { trip: late, note } }
   NewTrip {
     trip: Trip { ..late, block: "" },
     note: "{note}, and too late for its vehicle's next trip",
@@ -108,10 +130,14 @@ pub fn new_rules(town: Town) -> List<Rule> {
   var rules = List<Rule>()
   for rule in town.rules {
     (arriving, leaving) = (town.versions(rule.from), town.versions(rule.to))
-    is_handover = rule.kind is :in_seat | :not_in_seat and can_follow(arriving[0].1, leaving[0].1)
+    is_link = rule.kind is :in_seat | :not_in_seat
+    day = if is_link { town.day_of_second(arriving[0].1, leaving[0].1) } else { town.match_day }
+    is_handover = is_link and town.can_follow_on(day, arriving[0].1, leaving[0].1)
     for (from, first) in arriving {
       for (to, second) in leaving {
-        if not is_handover or can_follow(first, second) { rules.push(Rule { ..rule, from, to }) }
+        if not is_handover or town.can_follow_on(day, first, second) {
+          rules.push(Rule { ..rule, from, to })
+        }
       }
     }
   }

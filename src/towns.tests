@@ -120,6 +120,7 @@ pub fn random_town(seed: u64) -> Town {
   for _ in 0..3 { town.services.push(town.random_service(edit rng)) }
   for number in 0..16 { town.trips.push(random_trip(edit rng, number)) }
   for _ in 0..rng.below(25) { town.rules += town.random_rules(edit rng) }
+  for _ in 0..rng.below(6) { town.rules += town.random_link_overnight(edit rng) }
   town.add_random_plan(edit rng)
   town
 }
@@ -228,6 +229,23 @@ fn Town.random_rules(self, edit rng: Rng) -> List<Rule> {
       minutes,
     }
   })
+}
+
+// A vehicle that goes on as a trip of the next service day, soon after it has arrived.
+fn Town.random_link_overnight(self, edit rng: Rng) -> List<Rule> {
+  from = @trips[rng.below(@trips.size)]
+  exit = from.halts[from.halts.size - 1]
+  next_day = @start_of(@match_day + 1) - @start_of(@match_day)
+  soon = @trips.filter(trip => 0 <= next_day + trip.halts[0].departure - exit.arrival <= 30)
+  to = rng.choice(soon) else return []
+  [
+    Rule {
+      from: Side { place: "{exit.stop}", route: "", trip: from.id },
+      to: Side { place: "{to.halts[0].stop}", route: "", trip: to.id },
+      kind: if rng.below(2) == 0 { :in_seat } else { :not_in_seat },
+      minutes: none,
+    },
+  ]
 }
 
 fn random_side(edit rng: Rng, trip: Trip, halt: Halt) -> Side {
