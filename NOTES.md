@@ -45,7 +45,8 @@ The patch:
   any day. Neither can be on demand.
 - If a trip leaves `at` more than once, the last time is meant. It has to have a time there.
 - A delayed trip keeps its transfer rules. If it would be late for its vehicle's next trip, it loses
-  its block and its link to that trip. The next trip isn't delayed.
+  its block and its link to that trip, and the report says so. The next trip isn't delayed. A link
+  (transfer_type 4 or 5) to a trip that leaves before the first arrives is to the next service day's.
 - An extra trip has no block, trip_short_name or transfer rules of its original's. Both kinds of copy
   keep their translations and attributions.
 - A shuttle's route gets no fare rules or shape. feed_info.txt isn't changed.

@@ -1,6 +1,7 @@
 // Turns a plan into the trips that have to be added to the feed.
 import time { Date }
 import ./calendar
+import ./handover { Handover }
 import ./plan {
   Delay, ExtraTrips, Plan, PlanError, PlanTime, Shuttle, earliest_plan_time, find_stop,
 }
@@ -14,7 +15,7 @@ pub data NewRoute { id: Text, name: Text, agency: Text }
 
 // A trip that runs on match night alone. A delayed one leaves its block if its vehicle would be
 // late for another trip, since a block's trips can't overlap.
-pub data NewTrip { id: Text, source: Source, calls: List<Call>, leaves_block: Bool = false }
+pub data NewTrip { id: Text, source: Source, calls: List<Call>, misses_next_trip: Bool = false }
 
 pub type Source =
   | delayed(original: Text)  // It runs in place of the original.
@@ -69,33 +70,40 @@ fn Changes.add_delay(edit self, delay: Delay, timetable: Timetable) {
 fn Changes.release_late_vehicles(edit self, timetable: Timetable) {
   for index in 0..@trips.size {
     :delayed(id) = @trips[index].source else continue
-    original = timetable.trips[id]
-    if original.block.is_empty() { continue }
-    is_late = timetable.trips.any((next_id, next) => {
-      if next_id == id or next.block != original.block { return false }
-      next_calls = @replacement(next_id)?.calls else next.calls
-      timetable.runs_on(next, @date)
-        and is_handover_broken(original.calls, next.calls, @trips[index].calls, next_calls)
-    })
-
-    @trips[index].leaves_block = is_late
+    @trips[index].misses_next_trip = @misses_next_trip(id, @trips[index].calls, timetable)
   }
 }
 
-// Whether one vehicle could run two trips in a row at their old times, but can't at their new ones.
-pub fn is_handover_broken(
-  first: [Call],
-  second: [Call],
-  new_first: [Call],
-  new_second: [Call],
-) -> Bool {
-  can_follow(first, second) and not can_follow(new_first, new_second)
+// Whether running trip `id` at the times `late` makes its vehicle miss a trip of its block, or one
+// that it's linked to.
+fn Changes.misses_next_trip(self, id: Str, late: [Call], timetable: Timetable) -> Bool {
+  original = timetable.trips[id]
+  misses_block = not original.block.is_empty() and timetable.trips.any((next_id, next) => {
+    if next_id == id or next.block != original.block { return false }
+    @misses(Handover.in_block(original.calls, next.calls, @date), late, next_id, timetable)
+  })
+
+  misses_block or (timetable.links.get(id) else []).any(next_id => {
+    next = timetable.trips[next_id]
+    handover = Handover.by_link(original.calls, next.calls, @date, timetable.zone)
+    @misses(handover, late, next_id, timetable)
+  })
 }
 
-fn can_follow(first: [Call], second: [Call]) -> Bool {
-  end = first.last()?.times else return false
-  start = second.first()?.times else return false
-  end.arrival <= start.departure
+fn Changes.misses(
+  self,
+  handover: Handover,
+  late: [Call],
+  next_id: Str,
+  timetable: Timetable,
+) -> Bool {
+  next = timetable.trips[next_id]
+  if not timetable.runs_on(next, handover.day) { return false }
+  if handover.day == @date and @replacement(next_id) is some(delayed) {
+    return handover.is_broken_by(late, delayed.calls)
+  }
+
+  handover.is_broken_by(late, next.calls)
 }
 
 // The original can belong to any service, so a Saturday's late trip can be run on a Tuesday.

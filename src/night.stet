@@ -97,7 +97,7 @@ spec fn is_over_by(trip: Trip, time: Int) -> Bool {
 }
 
 // When the service day `other` begins, on the clock of `date`.
-fn day_start(place: Zone, date: Date, other: Date) -> Int {
+pub fn day_start(place: Zone, date: Date, other: Date) -> Int {
   (noon(place, other) - noon(place, date)).seconds()
 }
 

@@ -112,7 +112,7 @@ fn trip_records(feed: Feed, changes: Changes, service: Str) -> List<Record> {
   originals = rows_to_copy(feed, "trips.txt", changes)
   changes.trips.map(trip => {
     var record: Record = match trip.source {
-      :delayed(original) if trip.leaves_block => without(originals[original][0], ["block_id"])
+      :delayed(original) if trip.misses_next_trip => without(originals[original][0], ["block_id"])
       :delayed(original) => copy originals[original][0]
 
       // It's another vehicle, and a trip_short_name such as a train's number is unique in its day.

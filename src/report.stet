@@ -39,7 +39,7 @@ fn Report.new_trip_row(self, trip: NewTrip) -> List<Text> {
     :shuttle(_) => "shuttle"
   }
 
-  if trip.leaves_block { note.add(", and too late for its vehicle's next trip") }
+  if trip.misses_next_trip { note.add(", and too late for its vehicle's next trip") }
   [
     trip.id,
     @timetable.route_names[@timetable.trips[trip.id].route],

@@ -15,6 +15,7 @@ pub data Timetable {
   route_names: Map<Text, Text> = Map(),
   services: Map<Text, Service> = Map(),
   trips: Map<Text, Trip> = Map(),
+  links: Map<Text, List<Text>> = Map(),  // The trips that a trip's vehicle goes on as.
 }
 
 pub type StopId = index of Timetable.stops
@@ -78,6 +79,7 @@ pub fn read_timetable(feed: Feed) -> Timetable {
   feed.each_row("trips.txt", row => timetable.add_trip(row))
   feed.each_row("stop_times.txt", row => timetable.add_call(row))
   feed.each_row("frequencies.txt", row => timetable.add_headway(row))
+  feed.each_row("transfers.txt", row => timetable.add_link(row))
   for id, edit trip in timetable.trips {
     trip.calls.sort_by(call => call.sequence)
     check_order(id, trip.calls)
@@ -208,6 +210,16 @@ fn Timetable.add_headway(edit self, row: Row) {
   }
 
   @trip_in(row).headways.push(headway)
+}
+
+// Whether a row of transfers.txt says that one vehicle runs both of its trips.
+pub fn is_link(row: Row) -> Bool { row.cell("transfer_type").trim().to_int() is some(4 | 5) }
+
+fn Timetable.add_link(edit self, row: Row) {
+  (from, to) = (row.cell("from_trip_id"), row.cell("to_trip_id"))
+  if is_link(row) and not from.is_empty() and not to.is_empty() {
+    @links.get_or_insert(from, []).push(to)
+  }
 }
 
 // A feed that wraps 24:10 to 00:10 is caught here, as a trip that goes back in time.

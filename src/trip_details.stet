@@ -1,7 +1,8 @@
 // Gives each copied trip the rows that other files hold about its original.
-import ./changes { Changes, is_handover_broken }
+import ./changes { Changes }
 import ./feed { Feed, Record }
-import ./timetable { Call, Timetable }
+import ./handover { Handover }
+import ./timetable { Call, Timetable, is_link }
 
 pub fn copy_trip_details(edit feed: Feed, timetable: Timetable, changes: Changes) {
   feed.append("attributions.txt", attributions(feed, changes))
@@ -47,12 +48,11 @@ fn transfers(feed: Feed, timetable: Timetable, changes: Changes) -> List<Record>
   feed.each_row("transfers.txt", row => {
     from = versions(row.cell("from_trip_id"), timetable, changes)
     to = versions(row.cell("to_trip_id"), timetable, changes)
-    is_same_vehicle = row.cell("transfer_type").trim() is "4" | "5"
     for i, arriving in from {
       for j, leaving in to {
         if i == 0 and j == 0 { continue }  // That's the row itself.
-        is_broken = is_handover_broken(from[0].calls, to[0].calls, arriving.calls, leaving.calls)
-        if is_same_vehicle and is_broken { continue }
+        handover = Handover.by_link(from[0].calls, to[0].calls, changes.date, timetable.zone)
+        if is_link(row) and handover.is_broken_by(arriving.calls, leaving.calls) { continue }
         var record = row.record()
         record["from_trip_id"] = arriving.id
         record["to_trip_id"] = leaving.id
