@@ -8,6 +8,24 @@
 - **Should a feed that arrives with a broken reference be patched?** It's refused, since the new feed
   would have the same fault. So is a feed that the report would misread (see the last rules below),
   even if the fault is far from the stadium.
+- **Does a delayed trip keep a timed transfer?** It does, and that needs no time, so a train that
+  leaves as it arrives counts, across a 6-minute walk. That's right only if the train will wait. The
+  alternative is to drop the promise, and require the walk.
+- **Should an extra trip obey the restrictions on the trip that it copies?** It inherits no rule that
+  names that trip, so a change that takes 15 minutes from the original may take 3 from the copy. The
+  alternative is to inherit minimum times and bans, but not promises.
+- **Is the last vehicle of an inexact headway certain?** With one every 30 minutes from 22:00 to
+  23:01, the last departure is given as 23:00, though the real one may have gone. The alternative is
+  to count it only if a whole headway is left.
+- **Does staying on board count?** Only where transfers.txt says so, and the two stops let fans off
+  and on. So a bus that runs on under the same block_id counts as a change, and stops beyond it may
+  be left out or get too early a departure. The alternative is to trust blocks, and ignore the stops.
+- **Does a stop count if fans walk the last or the first part?** No: a vehicle has to let them off
+  there, and they first board at a stop that the plan names, even if transfers.txt links another.
+- **Should the next service day's 00:30 be delayable?** The report may show it as the last departure,
+  but moving it would change another date, so it's refused. An extra trip can run after it.
+- **What if a train divides or joins?** GTFS wants the linked portions to share a service_id, and a
+  delayed portion no longer does, so a validator may object. The alternative is to copy them all.
 
 ## Rules that must always hold
 1. Service on every other date stays exactly the same.
@@ -27,7 +45,8 @@ The report:
 - With several stadium stops, the last departure is the one that lets fans leave their seats latest.
   Of those, the first to arrive is shown. A platform's walk overrides its station's.
 - Vehicles of other service days count, so the next day's 00:30 appears as 24:30. Times count elapsed
-  hours, so after a change of the clocks they're an hour off the wall clock.
+  hours, so after a change of the clocks they're an hour off the wall clock. The time zone is the
+  first agency's.
 - Fans change within a stop or a station, or where transfers.txt links two stops. Coordinates and
   pathways.txt aren't used.
 - The most specific transfer rule wins, and the stricter one wins a tie. A timed or in-seat transfer
@@ -55,6 +74,8 @@ The patch:
 - A feed is refused if its CSV is malformed or isn't UTF-8, if a stop, route, trip or calendar id is
   repeated, if a trip goes back in time or has no time at its first or last stop, or if a headway
   doesn't end after it starts.
-- So is a feed in which a call has no stop or isn't at a platform, or a platform's parent isn't a
-  station. So is one with a transfer rule that lacks its stops or its transfer_type column, names a
-  place other than a platform or station, or names a trip that isn't on its route.
+- It's also refused if a scheduled call isn't at a stop or platform, or a platform's parent isn't a
+  station.
+- It's also refused if a transfer rule has no transfer_type column, names a place other than a stop
+  or station, or names a trip that isn't on its route. A rule needs both stops, unless it links two
+  trips, or just recommends a change between two.
