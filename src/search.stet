@@ -241,6 +241,9 @@ fn Search.set_off(edit self, leave_by: Int, starts: [Start]) {
 
   while not @rides.is_empty() {
     invariant identical(@network, old @network) and is_no_worse(@found, old @found)
+
+    // Each visit that fans can ride to is settled or is on a queued ride, so none is left at the
+    // end.
     invariant @is_up_to_date(leave_by) and every ride in @rides { ride.leave_by == leave_by }
 
     @follow_first_ride(leave_by)

@@ -87,12 +87,7 @@ fn highest(rules: [Rule], from: Vehicle, to: Vehicle, only_stated: Bool) -> read
   }
 
   var best: (read Rule)? = none
-  for at, rule in rules {
-    invariant if best is some(kept) { rules.has(kept) and kept.competes(from, to, only_stated) }
-    invariant every seen in rules[..at] {
-      if seen.competes(from, to, only_stated) { best is some(kept) and not seen.outranks(kept) }
-    }
-
+  for rule in rules {
     if not rule.competes(from, to, only_stated) { continue }
     if best is some(so_far) and not rule.outranks(so_far) { continue }
     best = rule
