@@ -1,13 +1,6 @@
 # Notes
 
 ## Open questions
-- **When does the night end?** The spec doesn't say, and by morning every stop can be reached. A
-  vehicle counts if it's boarded by 28:00 (4 a.m.), and a plan can set another time.
-- **What is the required transfer time where the feed gives none?** Each plan has to state one. Where
-  transfers.txt gives a time, that one is used, even if it's shorter than the plan's.
-- **Should a feed that arrives with a broken reference be patched?** It's refused, since the new feed
-  would have the same fault. So is a feed that the report would misread (see the last rules below),
-  even if the fault is far from the stadium.
 - **Does a delayed trip keep a timed transfer?** It does, and that needs no time, so a train that
   leaves as it arrives counts, across a 6-minute walk. That's right only if the train will wait. The
   alternative is to drop the promise, and require the walk.
@@ -17,15 +10,6 @@
 - **Is the last vehicle of an inexact headway certain?** With one every 30 minutes from 22:00 to
   23:01, the last departure is given as 23:00, though the real one may have gone. The alternative is
   to count it only if a whole headway is left.
-- **Does staying on board count?** Only where transfers.txt says so, and the two stops let fans off
-  and on. So a bus that runs on under the same block_id counts as a change, and stops beyond it may
-  be left out or get too early a departure. The alternative is to trust blocks, and ignore the stops.
-- **Does a stop count if fans walk the last or the first part?** No: a vehicle has to let them off
-  there, and they first board at a stop that the plan names, even if transfers.txt links another.
-- **Should the next service day's 00:30 be delayable?** The report may show it as the last departure,
-  but moving it would change another date, so it's refused. An extra trip can run after it.
-- **What if a train divides or joins?** GTFS wants the linked portions to share a service_id, and a
-  delayed portion no longer does, so a validator may object. The alternative is to copy them all.
 
 ## Rules that must always hold
 1. Service on every other date stays exactly the same.
@@ -40,6 +24,9 @@
 
 ## Other rules
 The report:
+- The night ends at 28:00 (4 a.m.), unless the plan sets another time. A vehicle counts if it's
+  boarded by then.
+- A journey begins at one of the plan's stops, and ends as fans get off a vehicle.
 - A station is listed once for all its platforms, and only if a vehicle lets fans off there. The
   stadium's own stations aren't listed.
 - With several stadium stops, the last departure is the one that lets fans leave their seats latest.
@@ -49,11 +36,13 @@ The report:
   first agency's.
 - Fans change within a stop or a station, or where transfers.txt links two stops. Coordinates and
   pathways.txt aren't used.
+- A time in transfers.txt overrides the plan's, even if it's shorter.
 - The most specific transfer rule wins, and the stricter one wins a tie. A timed or in-seat transfer
   needs no time unless it gives one. Any other rule without a time takes it from the most specific
-  one that gives a time, or else from the plan. Sharing a block doesn't make a connection.
-- Fans board and alight unless pickup_type or drop_off_type is 1, even at an in-seat transfer.
-  On-demand service isn't counted.
+  one that gives a time, or else from the plan.
+- Staying on board counts only where transfers.txt says so, and the stops let fans off and on.
+  Sharing a block doesn't make a connection.
+- Fans board and alight unless pickup_type or drop_off_type is 1. On-demand service isn't counted.
 - At a stop without times, a vehicle is taken to leave as early, and arrive as late, as the timed
   stops around it allow. One with an inexact headway is taken to arrive a whole headway late.
 - If the original feed has no service on the date, there's a warning, and the command goes on.
@@ -62,6 +51,8 @@ The patch:
 - A trip can be delayed once, and only if it belongs to match day's service, leaves the stop where
   it's held at 06:00 or later, and isn't repeated by frequencies.txt. An extra trip can copy a trip of
   any day. Neither can be on demand.
+- The next service day's trips can't be delayed, even if the report shows one as a last departure.
+- Delaying one portion of a train that divides or joins doesn't copy the others.
 - If a trip leaves `at` more than once, the last time is meant. It has to have a time there.
 - A delayed trip keeps its transfer rules. If it would be late for its vehicle's next trip, it loses
   its block and its link to that trip, and the report says so. The next trip isn't delayed. A link
@@ -71,6 +62,8 @@ The patch:
 - A shuttle's route gets no fare rules or shape. feed_info.txt isn't changed.
 - New ids end with the date, and then a number if that id is taken.
 - Files that aren't part of GTFS are copied unchanged and aren't checked. Subfolders aren't copied.
+- A feed with a broken reference, or one that would be misread, is refused, even if the fault is far
+  from the stadium.
 - A feed is refused if its CSV is malformed or isn't UTF-8, if a stop, route, trip or calendar id is
   repeated, if a trip goes back in time or has no time at its first or last stop, or if a headway
   doesn't end after it starts.
