@@ -3,7 +3,8 @@ import server/scenarios {
   CommandResult, check_all_or_nothing, read_file, read_file_bytes, run_command, write_file,
 }
 import ./comparison { expect_feed, expect_report }
-import ./fixtures { example_files, riverton }
+import ./feed { Feed }
+import ./fixtures { example_files, riverton, small_feed }
 import ./towns { random_town }
 
 const example_plan: [u8] = embed "../example/plan.json"
@@ -204,4 +205,150 @@ test "a link to the next service day's trip can be broken too" with scenarios {
     expect is_metro_still_linked() == not is_late
     expect report.contains(late_vehicle) == is_late
   })
+}
+
+// The machine starts with this feed in feed/.
+fn with_feed(feed: Feed, scene: fn()) {
+  scenarios.run(main, autostart: false, () => {
+    for name, contents in feed.files { write_file("feed/{name}", contents) }
+    scene()
+  })
+}
+
+// Runs a plan for 16 March 2027 that has these fields as well.
+fn expect_printed(
+  report: Str,
+  fields: Str,
+  whistles: Str = `"full time":"21:50"`,
+  args: Str = "feed plan.json --out new",
+) {
+  night = `"date":"2027-03-16","stadium_walk_minutes":{"ST":10},"transfer_minutes":3`
+  write_file("plan.json", "\{{night},\"whistles\":\{{whistles}},{fields}}")
+  expect run_command(args) == CommandResult { stdout: "{report}\n" }
+}
+
+test "a delayed trip loses a timed transfer, in the new feed too" with scenarios {
+  feed = small_feed(
+    trips: "METRO,DAILY,M\nRAIL,DAILY,R\n",
+    calls: """
+      M,22:30:00,22:30:00,ST,1
+      M,22:48:00,22:48:00,C1,2
+      R,22:50:00,22:50:00,C2,1
+      R,23:20:00,23:20:00,AIR,2
+      """,
+    transfers: "C1,C2,,,2,360\nC1,C2,M,R,1,\n",
+  )
+  fields = `"delays":[{"trip":"M","minutes":2}]`
+  report = """
+    Match night 2027-03-16, boarding until 28:00
+
+    New trip    Route  From           To                   Note
+    M_20270316  Metro  22:32 Stadium  22:50 Central metro  in place of M
+
+    After full time (21:50), fans can reach 1 stop (2 without the plan)
+    Stop         Leave by  Departs  Arrives  Journey
+    Central [C]  22:22     22:32    22:50    Metro [M_20270316] from Stadium
+    Cut off by the plan: Airport [AIR]
+    """
+  with_feed(feed, () => {
+    expect_printed(report, fields)
+
+    from_new_feed = """
+      Match night 2027-03-16, boarding until 28:00
+
+      After full time (21:50), fans can reach 1 stop (1 without the plan)
+      Stop         Leave by  Departs  Arrives  Journey
+      Central [C]  22:22     22:32    22:50    Metro [M_20270316] from Stadium
+      """
+    expect_printed(from_new_feed, `"delays":[]`, args: "new plan.json")
+  })
+}
+
+test "a timed transfer holds if the onward trip is delayed as much" with scenarios {
+  feed = small_feed(
+    trips: "METRO,DAILY,M\nRAIL,DAILY,R1\nRAIL,DAILY,R2\n",
+    calls: """
+      M,22:30:00,22:30:00,ST,1
+      M,22:48:00,22:48:00,C1,2
+      R1,22:50:00,22:50:00,C2,1
+      R1,23:20:00,23:20:00,AIR,2
+      R2,22:50:00,22:50:00,C2,1
+      R2,23:05:00,23:05:00,MILL,2
+      """,
+    transfers: "C1,C2,,,2,360\nC1,C2,M,R1,1,\nC1,C2,M,R2,1,\n",
+  )
+  fields =
+    `"delays":[{"trip":"M","minutes":10},{"trip":"R1","minutes":10},` + `{"trip":"R2","minutes":9}]`
+  report = """
+    Match night 2027-03-16, boarding until 28:00
+
+    New trip     Route  From                To                   Note
+    M_20270316   Metro  22:40 Stadium       22:58 Central metro  in place of M
+    R1_20270316  Rail   23:00 Central rail  23:30 Airport        in place of R1
+    R2_20270316  Rail   22:59 Central rail  23:14 Millbrook      in place of R2
+
+    After full time (21:50), fans can reach 2 stops (3 without the plan)
+    Stop           Leave by  Departs  Arrives  Journey
+    Airport [AIR]  22:30     22:40    23:30    Metro [M_20270316] from Stadium, then Rail [R1_20270316] from Central rail at 23:00
+    Central [C]    22:30     22:40    22:58    Metro [M_20270316] from Stadium
+    Cut off by the plan: Millbrook [MILL]
+    """
+  with_feed(feed, () => { expect_printed(report, fields) })
+}
+
+test "a timed transfer holds if the trip is held at that very stop" with scenarios {
+  feed = small_feed(
+    trips: "METRO,DAILY,M\nRAIL,DAILY,R\n",
+    calls: """
+      M,22:30:00,22:30:00,ST,1
+      M,22:48:00,22:48:00,C1,2
+      M,23:00:00,23:00:00,HAR,3
+      R,22:50:00,22:50:00,C2,1
+      R,23:20:00,23:20:00,AIR,2
+      """,
+    transfers: "C1,C2,,,2,360\nC1,C2,M,R,1,\n",
+  )
+  fields = `"delays":[{"trip":"M","minutes":5,"at":"C"}]`
+  report = """
+    Match night 2027-03-16, boarding until 28:00
+
+    New trip    Route  From           To             Note
+    M_20270316  Metro  22:30 Stadium  23:05 Harbour  in place of M
+
+    After full time (21:50), fans can reach 3 stops (3 without the plan)
+    Stop           Leave by  Departs  Arrives  Journey
+    Airport [AIR]  22:20     22:30    23:20    Metro [M_20270316] from Stadium, then Rail [R] from Central rail at 22:50
+    Central [C]    22:20     22:30    22:48    Metro [M_20270316] from Stadium
+    Harbour [HAR]  22:20     22:30    23:05    Metro [M_20270316] from Stadium
+    """
+  with_feed(feed, () => { expect_printed(report, fields) })
+}
+
+test "a change that's no longer timed can be made in the plan's time" with scenarios {
+  feed = small_feed(
+    trips: "METRO,DAILY,M\nBUS,DAILY,B1\nBUS,DAILY,B2\n",
+    calls: """
+      M,22:30:00,22:30:00,ST,1
+      M,22:48:00,22:48:00,C1,2
+      B1,22:52:00,22:52:00,COACH,1
+      B1,23:10:00,23:10:00,HILL,2
+      B2,22:53:00,22:53:00,COACH,1
+      B2,23:15:00,23:15:00,MILL,2
+      """,
+    transfers: "C1,COACH,M,,1,\n",
+  )
+  fields = `"delays":[{"trip":"M","minutes":2}]`
+  report = """
+    Match night 2027-03-16, boarding until 28:00
+
+    New trip    Route  From           To                   Note
+    M_20270316  Metro  22:32 Stadium  22:50 Central metro  in place of M
+
+    After full time (21:50), fans can reach 2 stops (3 without the plan)
+    Stop              Leave by  Departs  Arrives  Journey
+    Central [C]       22:22     22:32    22:50    Metro [M_20270316] from Stadium
+    Millbrook [MILL]  22:22     22:32    23:15    Metro [M_20270316] from Stadium, then Bus [B2] from Coach Station at 22:53
+    Cut off by the plan: Hilltop [HILL]
+    """
+  with_feed(feed, () => { expect_printed(report, fields) })
 }
