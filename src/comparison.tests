@@ -1,7 +1,7 @@
 // Compares what the command wrote and printed for a town with the model. It reads both as plain
 // text, and calls nothing of the program's.
 import ./model { LastJourney, Night, Spot, new_rules, new_trips, night_in, trips_on, without_plan }
-import ./towns { Town, Trip, clock, station_of, stops, whistles }
+import ./towns { Halt, Town, Trip, clock, is_at, station_of, stops, whistles }
 
 // A town's cells have no commas or quotes.
 fn rows_of(text: Str) -> List<List<Text>> {
@@ -45,8 +45,36 @@ pub fn expect_feed(town: Town, files: Map<Text, Text>) {
       == trips_on(town, day).map(trip => described(trip)).sorted()
   }
 
+  expect_no_false_promise(town, rows_of(files["transfers.txt"]))
   expect rows_of(files["transfers.txt"]).map(row => row.join(",")).sorted()
     == new_rules(town).map(rule => rule.cells()).sorted()
+}
+
+// A copy's id is its original's, and then an underscore.
+fn original_id(id: Str) -> Str { id.cut('_').0 }
+
+// Each halt that a trip has at a place, as it was published and as it is now.
+fn Town.halts_at(self, id: Str, place: Str) -> List<(Halt, Halt)> {
+  trips = @trips + new_trips(self).map(added => added.trip)
+  now = trips.first_where(trip => trip.id == id) else return []
+  was = trips.first_where(trip => trip.id == original_id(id)) else panic("a copy has an original")
+  List
+    .filled_by(was.halts.size, index => (was.halts[index], now.halts[index]))
+    .filter(((halt, _)) => is_at(halt.stop, place))
+}
+
+// However the rows were chosen, no vehicle is said to wait where fans have less time than they had.
+fn expect_no_false_promise(town: Town, rows: [List<Text>]) {
+  for row in rows {
+    [from_stop, _, from_trip, to_stop, _, to_trip, "1", _] = row else continue
+    for (was, now) in town.halts_at(from_trip, from_stop) {
+      // With no onward trip, the promise is about every vehicle that keeps to its times.
+      if to_trip.is_empty() { expect now.arrival <= was.arrival }
+      for (onward_was, onward_now) in town.halts_at(to_trip, to_stop) {
+        expect onward_now.departure - now.arrival >= onward_was.departure - was.arrival
+      }
+    }
+  }
 }
 
 // A table's columns have at least two spaces between them.

@@ -1,6 +1,8 @@
 // A slow, plain model of what the command should do with a town. It works from the town itself and
 // not from its files, and calls nothing of the program's.
-import ./towns { Halt, Rule, Side, Town, Trip, clock, is_at, station_of, stops, usual_transfer }
+import ./towns {
+  Delay, Halt, Rule, Side, Town, Trip, clock, is_at, station_of, stops, usual_transfer,
+}
 
 fn later(take trip: Trip, minutes: Int) -> Trip {
   for edit halt in trip.halts {
@@ -125,6 +127,32 @@ fn Town.versions(self, side: Side) -> List<(Side, List<Halt>)> {
   [(side, trip.halts), (Side { ..side, trip: late.id }, late.halts)]
 }
 
+// The delay whose copy a side names.
+fn Town.delay_of(self, side: Side) -> Delay? {
+  @delays.first_where(delay => @delayed(@trips[delay.trip]).trip.id == side.trip)
+}
+
+// The positions of the halts that a delayed trip has at a place, counting from where it's held.
+fn Town.positions_at(self, delay: Delay, place: Str) -> List<Int> {
+  trip = @trips[delay.trip]
+  var positions = List<Int>()
+  for index, halt in trip.halts {
+    if is_at(halt.stop, place) { positions.push(index - trip.leaves(delay.at)) }
+  }
+
+  positions
+}
+
+// Whether a timed transfer stays timed between these two sides.
+fn Town.stays_timed(self, from: Side, to: Side) -> Bool {
+  delay = @delay_of(from) else return true
+  if @positions_at(delay, from.place).all(position => position <= 0) { return true }
+  onward = @delay_of(to) else return false
+  @positions_at(onward, to.place).min() is some(first)
+    and first >= 0
+    and onward.minutes >= delay.minutes
+}
+
 // The town's rules, and those that its delayed trips inherit.
 pub fn new_rules(town: Town) -> List<Rule> {
   var rules = List<Rule>()
@@ -135,9 +163,14 @@ pub fn new_rules(town: Town) -> List<Rule> {
     is_handover = is_link and town.can_follow_on(day, arriving[0].1, leaving[0].1)
     for (from, first) in arriving {
       for (to, second) in leaving {
-        if not is_handover or town.can_follow_on(day, first, second) {
-          rules.push(Rule { ..rule, from, to })
-        }
+        if is_handover and not town.can_follow_on(day, first, second) { continue }
+        loses_timing = rule.kind == :timed and not town.stays_timed(from, to)
+        rules.push(Rule {
+          ..rule,
+          from,
+          to,
+          kind: if loses_timing { :recommended } else { rule.kind },
+        })
       }
     }
   }

@@ -122,6 +122,7 @@ pub fn random_town(seed: u64) -> Town {
   for _ in 0..rng.below(25) { town.rules += town.random_rules(edit rng) }
   for _ in 0..rng.below(6) { town.rules += town.random_link_overnight(edit rng) }
   town.add_random_plan(edit rng)
+  for _ in 0..rng.below(12) { town.rules += town.random_rule_about_copies(edit rng) }
   town
 }
 
@@ -248,6 +249,20 @@ fn Town.random_link_overnight(self, edit rng: Rng) -> List<Rule> {
   ]
 }
 
+// Few of the other rules name a trip that the plan copies, and fewer still name two.
+fn Town.random_rule_about_copies(self, edit rng: Rng) -> List<Rule> {
+  copied = @delays.map(delay => delay.trip)
+  if copied.is_empty() { return [] }
+  sides = List.filled_by(2, _ => {
+    trip = @trips[copied[rng.below(copied.size)]]
+    side = random_side(edit rng, trip, trip.halts[rng.below(trip.halts.size)])
+    if rng.below(4) > 0 { Side { ..side, trip: trip.id } } else { side }
+  })
+
+  minutes: Int? = if rng.below(2) == 0 { rng.below(8) } else { none }
+  [Rule { from: sides[0], to: sides[1], kind: :timed, minutes }]
+}
+
 fn random_side(edit rng: Rng, trip: Trip, halt: Halt) -> Side {
   Side {
     place: random_place(edit rng, halt.stop),
@@ -278,7 +293,7 @@ fn Town.add_random_plan(edit self, edit rng: Rng) {
       @delays.push(Delay {
         trip: number,
         at: random_at(edit rng, trip),
-        minutes: 1 + rng.below(30),
+        minutes: if rng.below(2) == 0 { 10 } else { 1 + rng.below(30) },  // Some are equal.
       })
     }
 
