@@ -1,9 +1,6 @@
 # Notes
 
 ## Open questions
-- **Does a delayed trip keep a timed transfer?** It does, and that needs no time, so a train that
-  leaves as it arrives counts, across a 6-minute walk. That's right only if the train will wait. The
-  alternative is to drop the promise, and require the walk.
 - **Should an extra trip obey the restrictions on the trip that it copies?** It inherits no rule that
   names that trip, so a change that takes 15 minutes from the original may take 3 from the copy. The
   alternative is to inherit minimum times and bans, but not promises.
@@ -21,6 +18,7 @@
 5. No reachable stop is left out, and no later departure gets there than the one that's listed.
 6. Every reference in the new feed resolves.
 7. The original feed is never changed, and the new one is written whole or not at all.
+8. No added row promises a wait at a change that a delay has made tighter.
 
 ## Other rules
 The report:
@@ -57,6 +55,10 @@ The patch:
 - A delayed trip keeps its transfer rules. If it would be late for its vehicle's next trip, it loses
   its block and its link to that trip, and the report says so. The next trip isn't delayed. A link
   (transfer_type 4 or 5) to a trip that leaves before the first arrives is to the next service day's.
+- A timed transfer (type 1) from a delayed trip is copied as a recommended one (type 0), with its
+  other cells as before, if the trip now arrives there later. It stays timed if it names an onward
+  trip that leaves there later by at least as much. For a trip that calls there twice, the worse case
+  counts, even if that call is closed to fans. One that names no arriving trip isn't affected.
 - An extra trip has no block, trip_short_name or transfer rules of its original's. Both kinds of copy
   keep their translations and attributions.
 - A shuttle's route gets no fare rules or shape. feed_info.txt isn't changed.

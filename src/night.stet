@@ -2,7 +2,7 @@
 import time { Date, TimeOfDay }
 import zone { LocalTime, Zone }
 import ./service_time { ServiceTime, day }
-import ./timetable { StopId, Timetable, Trip }
+import ./timetable { Call, StopId, Timetable, Trip }
 
 // One vehicle's pass along a trip.
 pub data Run { trip: Text, route: Text, visits: List<Visit> }
@@ -134,6 +134,14 @@ fn starts(trip: Trip, first_departure: Int) -> List<(Int, Int)> {
 
 // At a stop without times, fans are taken to need the worst case: the vehicle leaves as early as it
 // left the last timed stop, and arrives as late as it gets to the next.
+pub fn earliest_departure(calls: [Call], index: Size) -> ServiceTime? {
+  calls[..index + 1].last_where(call => call.times is not none)?.times?.departure
+}
+
+pub fn latest_arrival(calls: [Call], index: Size) -> ServiceTime? {
+  calls[index..].first_where(call => call.times is not none)?.times?.arrival
+}
+
 fn visits_of(
   timetable: Timetable,
   trip: Trip,
@@ -144,8 +152,6 @@ fn visits_of(
   var visits = List<Visit>()
   for index, call in trip.calls {
     stop = call.stop else continue
-    earliest = trip.calls[..index + 1].last_where(each => each.times is not none)?.times
-    latest = trip.calls[index..].first_where(each => each.times is not none)?.times
     var visit = Visit {
       stop,
       station: timetable.stops[stop].station,
@@ -153,12 +159,12 @@ fn visits_of(
       departure: none,
     }
 
-    if call.drops_off and latest is some(times) {
-      visit.arrival = times.arrival + offset + lateness
+    if call.drops_off and latest_arrival(trip.calls, index) is some(time) {
+      visit.arrival = time + offset + lateness
     }
 
-    if call.picks_up and earliest is some(times) {
-      departure = times.departure + offset
+    if call.picks_up and earliest_departure(trip.calls, index) is some(time) {
+      departure = time + offset
       if window.opens <= departure <= window.closes { visit.departure = departure }
     }
 

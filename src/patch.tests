@@ -1,5 +1,5 @@
 import ./changes { changes_for }
-import ./fixtures { plan_with, riverton }
+import ./fixtures { plan_with, riverton, small_feed }
 import ./timetable { read_timetable }
 
 fn patched(feed: Feed, fields: Str) -> Feed {
@@ -173,4 +173,56 @@ test "a delayed trip stays with its vehicle unless that would be late for its ne
   both = `"delays":[{"trip":"A","minutes":11},{"trip":"B","minutes":1}]`
   expect new_lines(one_vehicle("DAILY"), both, "trips.txt").has(kept)
   expect new_lines(one_vehicle("DAILY"), both, "transfers.txt").has("A_20270316,B_20270316,4")
+}
+
+// M calls twice at Central, and R twice at its rail platform. Neither has a time at Coach Station.
+fn loops(transfers: Str) -> Feed {
+  calls = """
+    M,22:30:00,,ST,1
+    M,22:40:00,,C1,2
+    M,,,COACH,3
+    M,22:50:00,,HAR,4
+    M,23:00:00,,C2,5
+    M,23:10:00,,HILL,6
+    R,22:45:00,,C2,1
+    R,,,COACH,2
+    R,22:55:00,,MILL,3
+    R,23:05:00,,C2,4
+    R,23:35:00,,AIR,5
+    """
+  small_feed("METRO,DAILY,M\nRAIL,DAILY,R\n", calls, transfers)
+}
+
+// Whether a timed transfer between these stops is still one, with each trip held for 5 minutes.
+fn stays_timed(from: Str, to: Str, metro_held_at: Str, rail_held_at: Str) -> Bool {
+  delays = [("M", metro_held_at), ("R", rail_held_at)].map(((trip, at)) => {
+    "\{\"trip\":\"{trip}\",\"at\":\"{at}\",\"minutes\":5}"
+  })
+
+  new_lines(loops("{from},{to},M,R,1,"), "\"delays\":[{delays.join(",")}]", "transfers.txt")
+    .has("{from},{to},M_20270316,R_20270316,1,")
+}
+
+test "for a trip that calls at a place twice, the worse case decides a timed transfer" {
+  expect stays_timed("C1", "C2", "HAR", "MILL")
+  expect not stays_timed("C", "C2", "HAR", "MILL")
+  expect stays_timed("C", "C2", "C2", "MILL")
+  expect stays_timed("C", "MILL", "HAR", "MILL")
+}
+
+test "a stop without times is late only if it's after the hold" {
+  expect stays_timed("COACH", "COACH", "HAR", "MILL")
+  expect not stays_timed("COACH", "COACH", "C1", "MILL")
+  expect not stays_timed("HILL", "COACH", "ST", "MILL")
+}
+
+test "a timed transfer that's lost keeps its other cells, and one from any trip isn't lost" {
+  feed = loops("C1,C2,M,R, 1,45\nC1,C2,,R,1,\nC1,C2,,,1,\n")
+  fields = `"delays":[{"trip":"M","minutes":5},{"trip":"R","minutes":5}]`
+  expect new_lines(feed, fields, "transfers.txt") == [
+    "C1,C2,M,R_20270316, 1,45",
+    "C1,C2,M_20270316,R,0,45",
+    "C1,C2,M_20270316,R_20270316, 1,45",
+    "C1,C2,,R_20270316,1,",
+  ]
 }

@@ -150,7 +150,11 @@ fn Side.specificity(self) -> Int {
 }
 
 // In the order of transfer_type's values.
-type Kind = recommended | timed | minimum_time | impossible | stay_seated | leave_seat
+pub type Kind = recommended | timed | minimum_time | impossible | stay_seated | leave_seat
+
+pub fn read_kind(row: Row) -> Kind {
+  Kind.all[row.number("transfer_type", 0, Kind.all.size - 1) else 0]
+}
 
 pub fn read_transfers(feed: Feed, timetable: Timetable, usual_seconds: Size) -> Transfers {
   var transfers = Transfers { usual_seconds }
@@ -167,7 +171,7 @@ pub fn read_transfers(feed: Feed, timetable: Timetable, usual_seconds: Size) -> 
 // Returns none for a row that says nothing about whether a change can be made.
 fn read_rule(row: Row, timetable: Timetable) -> Rule? {
   row.require_column("transfer_type")
-  kind = Kind.all[row.number("transfer_type", 0, Kind.all.size - 1) else 0]
+  kind = read_kind(row)
   given =
     row.number("min_transfer_time", 0, Size.largest()).map(seconds => Need.stated(Size(seconds)))
   need: Need = match kind {

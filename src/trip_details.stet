@@ -1,13 +1,15 @@
 // Gives each copied trip the rows that other files hold about its original.
 import ./changes { Changes }
-import ./feed { Feed, Record }
+import ./feed { Feed, Record, Row }
 import ./handover { Handover }
-import ./timetable { Call, Timetable, is_link }
+import ./timed_transfer { Meeting, is_tighter }
+import ./timetable { Call, StopId, Timetable, is_link }
+import ./transfers { Kind, read_kind }
 
 pub fn copy_trip_details(edit feed: Feed, timetable: Timetable, changes: Changes) {
   feed.append("attributions.txt", attributions(feed, changes))
   feed.append("translations.txt", translations(feed, changes))
-  feed.append("transfers.txt", transfers(feed, timetable, changes))
+  feed.append("transfers.txt", transfer_rules(feed, timetable, changes))
 }
 
 fn attributions(feed: Feed, changes: Changes) -> List<Record> {
@@ -41,9 +43,10 @@ fn translations(feed: Feed, changes: Changes) -> List<Record> {
   records
 }
 
-// A delayed trip inherits its original's transfer rules. An extra trip doesn't, since a connection
-// that's promised to one departure isn't promised to another.
-fn transfers(feed: Feed, timetable: Timetable, changes: Changes) -> List<Record> {
+// A delayed trip inherits its original's transfer rules, but no promise that the delay has undone.
+// An extra trip doesn't, since a connection that's promised to one departure isn't promised to
+// another.
+fn transfer_rules(feed: Feed, timetable: Timetable, changes: Changes) -> List<Record> {
   var records = List<Record>()
   feed.each_row("transfers.txt", row => {
     from = versions(row.cell("from_trip_id"), timetable, changes)
@@ -56,6 +59,10 @@ fn transfers(feed: Feed, timetable: Timetable, changes: Changes) -> List<Record>
         var record = row.record()
         record["from_trip_id"] = arriving.id
         record["to_trip_id"] = leaving.id
+        if read_kind(row) is :timed and not stays_timed(row, arriving, leaving, timetable) {
+          record["transfer_type"] = "{Int(Kind.recommended)}"
+        }
+
         records.push(record)
       }
     }
@@ -64,12 +71,23 @@ fn transfers(feed: Feed, timetable: Timetable, changes: Changes) -> List<Record>
   records
 }
 
-type Version { id: Str, calls: [Call] }
+// `published` is the original's calls.
+type Version { id: Str, published: [Call], calls: [Call] }
 
 // The trip that a rule names, if it names one, and then its delayed copy, if it has one.
 fn versions(id: Str, timetable: Timetable, changes: Changes) -> List<Version> {
-  trip = timetable.trips.get(id) else return [Version { id, calls: [] }]
-  original = Version { id, calls: trip.calls }
+  trip = timetable.trips.get(id) else return [Version { id, published: [], calls: [] }]
+  original = Version { id, published: trip.calls, calls: trip.calls }
   late = changes.replacement(id) else return [original]
-  [original, Version { id: late.id, calls: late.calls }]
+  [original, Version { ..original, id: late.id, calls: late.calls }]
+}
+
+fn stays_timed(row: Row, arriving: Version, leaving: Version, timetable: Timetable) -> Bool {
+  from = arriving.at(timetable.stop_ids[row.required("from_stop_id")])
+  to = leaving.at(timetable.stop_ids[row.required("to_stop_id")])
+  not is_tighter(timetable, from, to)
+}
+
+fn Version.at(self, place: StopId) -> Meeting {
+  Meeting { place, published: @published, tonight: @calls }
 }
