@@ -45,8 +45,10 @@ pub fn expect_feed(town: Town, files: Map<Text, Text>) {
       == trips_on(town, day).map(trip => described(trip)).sorted()
   }
 
-  expect_no_false_promise(town, rows_of(files["transfers.txt"]))
-  expect rows_of(files["transfers.txt"]).map(row => row.join(",")).sorted()
+  transfers = rows_of(files["transfers.txt"])
+  expect_no_false_promise(town, transfers)
+  expect_no_escape(rows_of(files["trips.txt"]).map(trip => trip[0]), transfers)
+  expect transfers.map(row => row.join(",")).sorted()
     == new_rules(town).map(rule => rule.cells()).sorted()
 }
 
@@ -72,6 +74,27 @@ fn expect_no_false_promise(town: Town, rows: [List<Text>]) {
       if to_trip.is_empty() { expect now.arrival <= was.arrival }
       for (onward_was, onward_now) in town.halts_at(to_trip, to_stop) {
         expect onward_now.departure - now.arrival >= onward_was.departure - was.arrival
+      }
+    }
+  }
+}
+
+// Whichever copies of its trips run, a change that's banned stays so, and one with a time keeps it.
+fn expect_no_escape(trips: [Text], rows: [List<Text>]) {
+  for row in rows {
+    [_, _, from_trip, _, _, to_trip, kind, seconds] = row else panic("a rule has eight cells")
+    is_restriction = kind == "3" or (kind is not "4" | "5" and not seconds.is_empty())
+    if not is_restriction { continue }
+
+    // An empty id stands for any trip, and is its own original.
+    for from in (trips + [""]).filter(id => original_id(id) == from_trip) {
+      for to in (trips + [""]).filter(id => original_id(id) == to_trip) {
+        var change = copy row[..6]
+        change[2] = from
+        change[5] = to
+        expect rows.any(other => {
+          other[..6] == change and (other[6] == "3") == (kind == "3") and other[7] == seconds
+        })
       }
     }
   }

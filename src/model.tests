@@ -1,7 +1,7 @@
 // A slow, plain model of what the command should do with a town. It works from the town itself and
 // not from its files, and calls nothing of the program's.
 import ./towns {
-  Delay, Halt, Rule, Side, Town, Trip, clock, is_at, station_of, stops, usual_transfer,
+  Delay, Halt, Rule, RuleKind, Side, Town, Trip, clock, is_at, station_of, stops, usual_transfer,
 }
 
 fn later(take trip: Trip, minutes: Int) -> Trip {
@@ -153,9 +153,32 @@ fn Town.stays_timed(self, from: Side, to: Side) -> Bool {
     and onward.minutes >= delay.minutes
 }
 
-// The town's rules, and those that its delayed trips inherit.
-pub fn new_rules(town: Town) -> List<Rule> {
+// The side with each of its trip's extra copies.
+fn Town.extra_versions(self, side: Side) -> List<Side> {
+  new_trips(self)
+    .filter(added => added.note == "as well as {side.trip}")
+    .map(added => Side { ..side, trip: added.trip.id })
+}
+
+// The copies of a rule that have an extra trip on one side or on both.
+fn Town.rules_for_extra_trips(self, rule: Rule) -> List<Rule> {
+  if rule.kind is :in_seat | :not_in_seat { return [] }
+  if rule.kind != :forbidden and rule.minutes is none { return [] }
+  kind = if rule.kind == :timed { RuleKind.recommended } else { rule.kind }
+  (arriving, leaving) = (@extra_versions(rule.from), @extra_versions(rule.to))
   var rules = List<Rule>()
+  for from in @versions(rule.from).map(((side, _)) => side) + arriving {
+    for to in @versions(rule.to).map(((side, _)) => side) + leaving {
+      if arriving.has(from) or leaving.has(to) { rules.push(Rule { ..rule, from, to, kind }) }
+    }
+  }
+
+  rules
+}
+
+// The town's rules, and those that its delayed and extra trips inherit.
+pub fn new_rules(town: Town) -> List<Rule> {
+  var rules = town.rules.flat_map(rule => town.rules_for_extra_trips(rule))
   for rule in town.rules {
     (arriving, leaving) = (town.versions(rule.from), town.versions(rule.to))
     is_link = rule.kind is :in_seat | :not_in_seat

@@ -251,7 +251,7 @@ fn Town.random_link_overnight(self, edit rng: Rng) -> List<Rule> {
 
 // Few of the other rules name a trip that the plan copies, and fewer still name two.
 fn Town.random_rule_about_copies(self, edit rng: Rng) -> List<Rule> {
-  copied = @delays.map(delay => delay.trip)
+  copied = @delays.map(delay => delay.trip) + @extras.map(extra => extra.like)
   if copied.is_empty() { return [] }
   sides = List.filled_by(2, _ => {
     trip = @trips[copied[rng.below(copied.size)]]
@@ -260,7 +260,8 @@ fn Town.random_rule_about_copies(self, edit rng: Rng) -> List<Rule> {
   })
 
   minutes: Int? = if rng.below(2) == 0 { rng.below(8) } else { none }
-  [Rule { from: sides[0], to: sides[1], kind: :timed, minutes }]
+  kinds: List<RuleKind> = [:timed, :timed, :timed, :recommended, :minimum, :forbidden]
+  [Rule { from: sides[0], to: sides[1], kind: kinds[rng.below(kinds.size)], minutes }]
 }
 
 fn random_side(edit rng: Rng, trip: Trip, halt: Halt) -> Side {
