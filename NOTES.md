@@ -1,9 +1,6 @@
 # Notes
 
 ## Open questions
-- **Should an extra trip obey the restrictions on the trip that it copies?** It inherits no rule that
-  names that trip, so a change that takes 15 minutes from the original may take 3 from the copy. The
-  alternative is to inherit minimum times and bans, but not promises.
 - **Is the last vehicle of an inexact headway certain?** With one every 30 minutes from 22:00 to
   23:01, the last departure is given as 23:00, though the real one may have gone. The alternative is
   to count it only if a whole headway is left.
@@ -19,6 +16,7 @@
 6. Every reference in the new feed resolves.
 7. The original feed is never changed, and the new one is written whole or not at all.
 8. No added row promises a wait at a change that a delay has made tighter.
+9. An extra trip is bound by every ban and stated time that names its original, other than in a link.
 
 ## Other rules
 The report:
@@ -59,8 +57,11 @@ The patch:
   other cells as before, if the trip now arrives there later. It stays timed if it names an onward
   trip that leaves there later by at least as much. For a trip that calls there twice, the worse case
   counts, even if that call is closed to fans. One that names no arriving trip isn't affected.
-- An extra trip has no block, trip_short_name or transfer rules of its original's. Both kinds of copy
-  keep their translations and attributions.
+- An extra trip gets each transfer row that names its original, on either side, and that bans a
+  change or gives a min_transfer_time. A timed one becomes type 0. It gets no other rows, and never a
+  link, even one with a time. A row that names two trips holds between every pair of their copies.
+- An extra trip has no block or trip_short_name. Both kinds of copy keep their translations and
+  attributions.
 - A shuttle's route gets no fare rules or shape. feed_info.txt isn't changed.
 - New ids end with the date, and then a number if that id is taken.
 - Files that aren't part of GTFS are copied unchanged and aren't checked. Subfolders aren't copied.

@@ -226,3 +226,39 @@ test "a timed transfer that's lost keeps its other cells, and one from any trip 
     "C1,C2,,R_20270316,1,",
   ]
 }
+
+const extra_metro = `"extra_trips":[{"like":"M","departures":["23:30"]}]`
+
+test "an extra trip gets bans and stated times on either side, and no other rows" {
+  (terms, inherited) = each(
+    (",", ""),
+    (",60", ",60"),
+    ("0,0", "0,0"),
+    ("1,", ""),
+    ("1, ", ""),
+    ("1,60", "0,60"),
+    ("2,", ""),
+    ("2,60", "2,60"),
+    ("3,", "3,"),
+    ("3,60", "3,60"),
+    ("4,60", ""),
+    ("5,60", ""),
+  )
+  added = new_lines(loops("C,C,M,R,{terms}\nC,C,R,M,{terms}\n"), extra_metro, "transfers.txt")
+  if inherited.is_empty() {
+    expect added.is_empty()
+  } else {
+    expect added == ["C,C,M_2330_20270316,R,{inherited}", "C,C,R,M_2330_20270316,{inherited}"]
+  }
+}
+
+test "a row holds between every pair of copies, and no extra trip's is timed" {
+  fields = extra_metro + `,"delays":[{"trip":"M","minutes":5},{"trip":"R","minutes":5}]`
+  expect new_lines(loops("C1,C2,M,R,1,45"), fields, "transfers.txt") == [
+    "C1,C2,M,R_20270316,1,45",
+    "C1,C2,M_20270316,R,0,45",
+    "C1,C2,M_20270316,R_20270316,1,45",
+    "C1,C2,M_2330_20270316,R,0,45",
+    "C1,C2,M_2330_20270316,R_20270316,0,45",
+  ]
+}

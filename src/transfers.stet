@@ -152,8 +152,43 @@ fn Side.specificity(self) -> Int {
 // In the order of transfer_type's values.
 pub type Kind = recommended | timed | minimum_time | impossible | stay_seated | leave_seat
 
-pub fn read_kind(row: Row) -> Kind {
-  Kind.all[row.number("transfer_type", 0, Kind.all.size - 1) else 0]
+// A row's transfer_type and min_transfer_time.
+pub data Terms { kind: Kind, seconds: Size? }
+
+pub fn read_terms(row: Row) -> Terms {
+  Terms {
+    kind: Kind.all[row.number("transfer_type", 0, Kind.all.size - 1) else 0],
+    seconds: row.number("min_transfer_time", 0, Size.largest()).map(seconds => Size(seconds)),
+  }
+}
+
+// Returns none for terms that say nothing about whether a change can be made.
+fn Terms.need(self) -> Need? {
+  given = @seconds.map(seconds => Need.stated(seconds))
+  match @kind {
+    :recommended | :minimum_time => given else :unstated
+    :timed | :stay_seated => given else :no_time
+    :impossible => :impossible
+    :leave_seat => none
+  }
+}
+
+// The type of the row that an extra trip gets from its original's, or none if it gets no row.
+pub fn Terms.kind_for_extra_trip(self) -> Kind? {
+  // It's bound by every ban and stated time. A link is about the original's own vehicle.
+  claim (result is not none)
+    == (@need() is some(:impossible | :stated(_)) and @kind != :stay_seated)
+  claim if result is some(kind) { (Terms { ..self, kind }).need() == @need() }
+
+  // Nothing is promised to wait for it, or to be the same vehicle.
+  claim result is not some(:timed | :stay_seated | :leave_seat)
+
+  match @kind {
+    :impossible => :impossible
+    :stay_seated | :leave_seat => none
+    :timed => if @seconds is none { none } else { :recommended }
+    :recommended | :minimum_time => if @seconds is none { none } else { @kind }
+  }
 }
 
 pub fn read_transfers(feed: Feed, timetable: Timetable, usual_seconds: Size) -> Transfers {
@@ -171,27 +206,18 @@ pub fn read_transfers(feed: Feed, timetable: Timetable, usual_seconds: Size) -> 
 // Returns none for a row that says nothing about whether a change can be made.
 fn read_rule(row: Row, timetable: Timetable) -> Rule? {
   row.require_column("transfer_type")
-  kind = read_kind(row)
-  given =
-    row.number("min_transfer_time", 0, Size.largest()).map(seconds => Need.stated(Size(seconds)))
-  need: Need = match kind {
-    :recommended | :minimum_time => given else :unstated
-    :timed | :stay_seated => given else :no_time
-    :impossible => :impossible
-    :leave_seat => return none
-  }
-
+  terms = read_terms(row)
+  need = try terms.need()
   var from = timetable.stop_in(row, "from_stop_id"), to = timetable.stop_in(row, "to_stop_id")
-  if kind is :stay_seated {
+  if terms.kind is :stay_seated {
     from = try (from else calls_of(timetable, row, "from_trip_id").last()?.stop)
     to = try (to else calls_of(timetable, row, "to_trip_id").first()?.stop)
   }
 
   // Some feeds recommend a change from one trip to another without saying where.
   names_trips = not row.cell("from_trip_id").is_empty() and not row.cell("to_trip_id").is_empty()
-  if kind is :recommended and given is none and names_trips and from is none and to is none {
-    return none
-  }
+  is_plain_advice = terms.kind is :recommended and terms.seconds is none
+  if is_plain_advice and names_trips and from is none and to is none { return none }
 
   Rule {
     from: read_side(row, timetable, "from", from),

@@ -1,10 +1,11 @@
 // Gives each copied trip the rows that other files hold about its original.
+import time { Date }
 import ./changes { Changes }
 import ./feed { Feed, Record, Row }
 import ./handover { Handover }
 import ./timed_transfer { Meeting, is_tighter }
-import ./timetable { Call, StopId, Timetable, is_link }
-import ./transfers { Kind, read_kind }
+import ./timetable { Call, StopId, Timetable }
+import ./transfers { Kind, read_terms }
 
 pub fn copy_trip_details(edit feed: Feed, timetable: Timetable, changes: Changes) {
   feed.append("attributions.txt", attributions(feed, changes))
@@ -43,9 +44,7 @@ fn translations(feed: Feed, changes: Changes) -> List<Record> {
   records
 }
 
-// A delayed trip inherits its original's transfer rules, but no promise that the delay has undone.
-// An extra trip doesn't, since a connection that's promised to one departure isn't promised to
-// another.
+// Copies each row for every pair of trips that stand for the two that it names.
 fn transfer_rules(feed: Feed, timetable: Timetable, changes: Changes) -> List<Record> {
   var records = List<Record>()
   feed.each_row("transfers.txt", row => {
@@ -54,15 +53,11 @@ fn transfer_rules(feed: Feed, timetable: Timetable, changes: Changes) -> List<Re
     for i, arriving in from {
       for j, leaving in to {
         if i == 0 and j == 0 { continue }  // That's the row itself.
-        handover = Handover.by_link(from[0].calls, to[0].calls, changes.date, timetable.zone)
-        if is_link(row) and handover.is_broken_by(arriving.calls, leaving.calls) { continue }
+        kind = inherited_kind(row, arriving, leaving, timetable, changes.date) else continue
         var record = row.record()
         record["from_trip_id"] = arriving.id
         record["to_trip_id"] = leaving.id
-        if read_kind(row) is :timed and not stays_timed(row, arriving, leaving, timetable) {
-          record["transfer_type"] = "{Int(Kind.recommended)}"
-        }
-
+        if kind != read_terms(row).kind { record["transfer_type"] = "{Int(kind)}" }
         records.push(record)
       }
     }
@@ -71,23 +66,52 @@ fn transfer_rules(feed: Feed, timetable: Timetable, changes: Changes) -> List<Re
   records
 }
 
+// The type of a row's copy for these two trips, or none if they don't get one. A delayed trip
+// inherits its original's rules, but no promise that the delay has undone.
+fn inherited_kind(
+  row: Row,
+  arriving: Version,
+  leaving: Version,
+  timetable: Timetable,
+  date: Date,
+) -> Kind? {
+  terms = read_terms(row)
+  if arriving.is_extra or leaving.is_extra { return terms.kind_for_extra_trip() }
+  match terms.kind {
+    :timed => {
+      from = arriving.at(timetable.stop_ids[row.required("from_stop_id")])
+      to = leaving.at(timetable.stop_ids[row.required("to_stop_id")])
+      if is_tighter(timetable, from, to) { :recommended } else { :timed }
+    }
+    :stay_seated | :leave_seat => {
+      handover = Handover.by_link(arriving.published, leaving.published, date, timetable.zone)
+      if handover.is_broken_by(arriving.calls, leaving.calls) { none } else { terms.kind }
+    }
+    :recommended | :minimum_time | :impossible => terms.kind
+  }
+}
+
 // `published` is the original's calls.
-type Version { id: Str, published: [Call], calls: [Call] }
-
-// The trip that a rule names, if it names one, and then its delayed copy, if it has one.
-fn versions(id: Str, timetable: Timetable, changes: Changes) -> List<Version> {
-  trip = timetable.trips.get(id) else return [Version { id, published: [], calls: [] }]
-  original = Version { id, published: trip.calls, calls: trip.calls }
-  late = changes.replacement(id) else return [original]
-  [original, Version { ..original, id: late.id, calls: late.calls }]
-}
-
-fn stays_timed(row: Row, arriving: Version, leaving: Version, timetable: Timetable) -> Bool {
-  from = arriving.at(timetable.stop_ids[row.required("from_stop_id")])
-  to = leaving.at(timetable.stop_ids[row.required("to_stop_id")])
-  not is_tighter(timetable, from, to)
-}
+type Version { id: Str, published: [Call], calls: [Call], is_extra: Bool = false }
 
 fn Version.at(self, place: StopId) -> Meeting {
   Meeting { place, published: @published, tonight: @calls }
+}
+
+// The trip that a rule names, if it names one, and then each of its copies.
+fn versions(id: Str, timetable: Timetable, changes: Changes) -> List<Version> {
+  original = timetable.trips.get(id) else return [Version { id, published: [], calls: [] }]
+  published = original.calls[..]
+  var found: List<Version> = [Version { id, published, calls: published }]
+  for trip in changes.trips {
+    if not trip.is_copy_of(id) { continue }
+    found.push(Version {
+      id: trip.id,
+      published,
+      calls: trip.calls,
+      is_extra: trip.source is :extra(_),
+    })
+  }
+
+  found
 }
