@@ -25,7 +25,7 @@ pub fn plan_with(fields: Str, walks: Str = `"STADIUM":10`) -> Plan {
 }
 
 // A small town's feed, with these rows in the files about its trips.
-pub fn small_feed(trips: Str, calls: Str, transfers: Str = "") -> Feed {
+pub fn small_feed(trips: Str, calls: Str, transfers: Str = "", frequencies: Str = "") -> Feed {
   agency = """
     agency_id,agency_name,agency_url,agency_timezone
     RT,Riverton Transit,https://transit.example,Europe/London
@@ -62,5 +62,6 @@ pub fn small_feed(trips: Str, calls: Str, transfers: Str = "") -> Feed {
     ("trips.txt", "route_id,service_id,trip_id\n" + trips),
     ("stop_times.txt", "trip_id,arrival_time,departure_time,stop_id,stop_sequence\n" + calls),
     ("transfers.txt", transfer_columns + transfers),
+    ("frequencies.txt", "trip_id,start_time,end_time,headway_secs,exact_times\n" + frequencies),
   ])
 }
