@@ -233,6 +233,7 @@ fn vehicles_of(trip: Trip) -> List<Trip> {
 
       vehicles.push(vehicle)
       start += headway.interval
+      if not headway.is_exact and headway.end - start < headway.interval { break }
     }
   }
 

@@ -122,6 +122,16 @@ fn span(trip: Trip) -> (Int, Int)? {
 // When each of a trip's vehicles starts, and how late it may be. Where the feed gives just a
 // headway, fans may have to wait for all of it.
 fn starts(trip: Trip, first_departure: Int) -> List<(Int, Int)> {
+  // Fans who come for a vehicle find one: it's on time, or the service lasts for their whole wait,
+  // or it's only just beginning.
+  claim every (start, lateness) in result {
+    trip.headways.is_empty() or any headway in trip.headways {
+      headway.start <= start < headway.end
+        and lateness == (if headway.is_exact { 0 } else { headway.interval })
+        and (start + lateness <= headway.end or start == headway.start)
+    }
+  }
+
   if trip.headways.is_empty() { return [(first_departure, 0)] }
   var found = List<(Int, Int)>()
   for headway in trip.headways {

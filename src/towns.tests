@@ -169,11 +169,11 @@ fn random_start(edit rng: Rng) -> Int {
   }
 }
 
-// Some repeat once a day.
+// Some repeat once a day. They end within a minute of a whole number of intervals.
 fn random_headway(edit rng: Rng) -> Headway {
   start = random_start(edit rng)
   interval = if rng.below(3) == 0 { whole_day } else { 5 + rng.below(20) }
-  end = start + interval * (1 + rng.below(2)) + rng.below(2)
+  end = start + interval * (1 + rng.below(3)) + rng.below(3) - 1
   Headway { start, end, interval, is_exact: interval == whole_day or rng.below(2) == 0 }
 }
 
