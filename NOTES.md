@@ -1,9 +1,7 @@
 # Notes
 
 ## Open questions
-- **Is the last vehicle of an inexact headway certain?** With one every 30 minutes from 22:00 to
-  23:01, the last departure is given as 23:00, though the real one may have gone. The alternative is
-  to count it only if a whole headway is left.
+None.
 
 ## Rules that must always hold
 1. Service on every other date stays exactly the same.
@@ -40,7 +38,9 @@ The report:
   Sharing a block doesn't make a connection.
 - Fans board and alight unless pickup_type or drop_off_type is 1. On-demand service isn't counted.
 - At a stop without times, a vehicle is taken to leave as early, and arrive as late, as the timed
-  stops around it allow. One with an inexact headway is taken to arrive a whole headway late.
+  stops around it allow.
+- Unless exact_times is 1, a vehicle counts only if it's the first of its frequencies.txt row, or
+  starts at least a whole headway before end_time. It's taken to arrive a whole headway late.
 - If the original feed has no service on the date, there's a warning, and the command goes on.
 
 The patch:

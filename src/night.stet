@@ -120,7 +120,7 @@ fn span(trip: Trip) -> (Int, Int)? {
 }
 
 // When each of a trip's vehicles starts, and how late it may be. Where the feed gives just a
-// headway, fans may have to wait for all of it.
+// headway, fans may have to wait for all of it, and the service may end before then.
 fn starts(trip: Trip, first_departure: Int) -> List<(Int, Int)> {
   // Fans who come for a vehicle find one: it's on time, or the service lasts for their whole wait,
   // or it's only just beginning.
@@ -136,7 +136,10 @@ fn starts(trip: Trip, first_departure: Int) -> List<(Int, Int)> {
   var found = List<(Int, Int)>()
   for headway in trip.headways {
     lateness = if headway.is_exact { 0 } else { headway.interval }
-    for start in headway.start..headway.end by headway.interval { found.push((start, lateness)) }
+    for start in headway.start..headway.end by headway.interval {
+      may_have_gone = start > headway.start and start + lateness > headway.end
+      if not may_have_gone { found.push((start, lateness)) }
+    }
   }
 
   found

@@ -83,6 +83,18 @@ test "a headway repeats its trip up to its end time, and an inexact one may be l
     == ["-/23:30 24:00/-"]
 }
 
+test "after the first, an inexact headway's vehicle needs a whole headway before the end" {
+  (end, vehicles) = each(("23:00:01", 1), ("23:59:59", 1), ("24:00:00", 2), ("24:29:59", 2))
+  headway = "R-2350,23:00:00,{end},1800,{each("", "0")}\n"
+  expect runs_on(friday, train("06:00", "06:20"), headway).size == vehicles
+}
+
+test "the first vehicle of each row counts" {
+  headways = "R-2350,23:00:00,23:40:00,1800,\nR-2350,23:40:00,23:50:00,1800,\n"
+  expect runs_on(friday, train("06:00", "06:20"), headways)
+    == ["-/23:00 23:50/-", "-/23:40 24:30/-"]
+}
+
 test "the calendar's first and last dates have no neighbors" {
   expect runs_on(each("0000-01-01", "9999-12-31"), train("23:00", "23:30")).is_empty()
 }
