@@ -1,7 +1,10 @@
 # Notes
 
 ## Open questions
-None.
+- **Should a link's min_transfer_time bind an extra trip?** An extra trip is to be bound by every
+  stated time, but never to get a link (type 4 or 5). A link's time is taken to be about the
+  original's own vehicle, so it isn't passed on. The alternative is to copy such a row as type 0,
+  which could offer a change between two stops that nothing else joins.
 
 ## Rules that must always hold
 1. Service on every other date stays exactly the same.
@@ -50,9 +53,10 @@ The patch:
 - The next service day's trips can't be delayed, even if the report shows one as a last departure.
 - Delaying one portion of a train that divides or joins doesn't copy the others.
 - If a trip leaves `at` more than once, the last time is meant. It has to have a time there.
-- A delayed trip keeps its transfer rules. If it would be late for its vehicle's next trip, it loses
-  its block and its link to that trip, and the report says so. The next trip isn't delayed. A link
-  (transfer_type 4 or 5) to a trip that leaves before the first arrives is to the next service day's.
+- A delayed trip keeps its transfer rules, except as follows. If it would be late for its vehicle's
+  next trip, it loses its block and its link to that trip, and the report says so. The next trip
+  isn't delayed. A link (transfer_type 4 or 5) to a trip that leaves before the first arrives is to
+  the next service day's.
 - A timed transfer (type 1) from a delayed trip is copied as a recommended one (type 0), with its
   other cells as before, if the trip now arrives there later. It stays timed if it names an onward
   trip that leaves there later by at least as much. For a trip that calls there twice, the worse case

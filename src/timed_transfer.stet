@@ -1,5 +1,5 @@
-// Whether a delay leaves fans less time for a change than the published times did. A vehicle that
-// promised to wait for the one can't be counted on to wait for the other.
+// Whether a delay leaves fans less time for a change. A timed transfer is a promise about the
+// published times, so it can't be counted on after such a delay.
 import ./night { earliest_departure, latest_arrival }
 import ./service_time { ServiceTime }
 import ./timetable { Call, StopId, Timetable }
@@ -11,7 +11,7 @@ pub data Meeting { place: StopId, published: [Call], tonight: [Call] }
 
 // If a trip calls at its place more than once, the worst case decides.
 pub fn is_tighter(timetable: Timetable, from: Meeting, to: Meeting) -> Bool {
-  // Otherwise fans have at least as long as they had, whichever two calls they change between.
+  // If it isn't tighter, fans have as long as they had, whichever two calls they change between.
   claim if not result {
     every i in 0..from.tonight.size {
       every j in 0..to.tonight.size {
@@ -24,7 +24,7 @@ pub fn is_tighter(timetable: Timetable, from: Meeting, to: Meeting) -> Bool {
     }
   }
 
-  // Or with no onward trip, they're no later for any vehicle.
+  // With no onward trip, that means they arrive no later.
   claim if not result and to.tonight.is_empty() {
     every i in 0..from.tonight.size {
       if from.calls_there(timetable, i) and latest_arrival(from.published, i) is some(was) {
