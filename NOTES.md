@@ -1,10 +1,12 @@
 # Notes
 
 ## Open questions
-- **Should a link's min_transfer_time bind an extra trip?** An extra trip is to be bound by every
-  stated time, but never to get a link (type 4 or 5). A link's time is taken to be about the
-  original's own vehicle, so it isn't passed on. The alternative is to copy such a row as type 0,
-  which could offer a change between two stops that nothing else joins.
+- **Should the min_transfer_time of a type 5 row bind a change on foot?** Such a row only says that
+  fans can't stay on board. It has never decided a change, even within a station, so it isn't taken
+  as a rule that applies, and fans may walk in the usual way. The alternative is to give them the
+  longer of the two times.
+- **May `never_between` name an entrance?** The ticket only speaks of platforms. An entrance, a node
+  or a boarding area is taken to stand for its station too, and is refused if it has none.
 
 ## Rules that must always hold
 1. Service on every other date stays exactly the same.
@@ -13,26 +15,31 @@
 3. Times after midnight stay with the day on which their service began.
 4. A stop is listed only if fans can get there, and a connection counts only when the required
    transfer time fits.
-5. No reachable stop is left out, and no later departure gets there than the one that's listed.
+5. No stop that fans can reach, with the walks that the plan allows, is left out, and no later
+   departure gets there than the one that's listed.
 6. Every reference in the new feed resolves.
 7. The original feed is never changed, and the new one is written whole or not at all.
 8. No added row promises a wait at a change that a delay has made tighter.
 9. An extra trip is bound by every ban and stated time that names its original, other than in a link.
+10. Every walk that's shown is within its limit, isn't forbidden and gets its full time.
+11. No change on foot gets round a ban or a stated time.
+12. The new feed is the same with or without `walking`.
 
 ## Other rules
 The report:
 - The night ends at 28:00 (4 a.m.), unless the plan sets another time. A vehicle counts if it's
   boarded by then.
-- A journey begins at one of the plan's stops, and ends as fans get off a vehicle.
-- A station is listed once for all its platforms, and only if a vehicle lets fans off there. The
-  stadium's own stations aren't listed.
+- A journey begins on a vehicle at one of the plan's stops. It ends as fans get off a vehicle, or
+  after a last walk.
+- A station is listed once for all its platforms, and only if a vehicle lets fans off there or a last
+  walk ends there. The stadium's own stations aren't listed, nor are entrances and the like.
 - With several stadium stops, the last departure is the one that lets fans leave their seats latest.
   Of those, the first to arrive is shown. A platform's walk overrides its station's.
 - Vehicles of other service days count, so the next day's 00:30 appears as 24:30. Times count elapsed
   hours, so after a change of the clocks they're an hour off the wall clock. The time zone is the
   first agency's.
-- Fans change within a stop or a station, or where transfers.txt links two stops. Coordinates and
-  pathways.txt aren't used.
+- Fans change within a stop or a station, where transfers.txt links two stops, or on foot if the plan
+  has `walking`. Coordinates are read only then, and pathways.txt isn't used.
 - A time in transfers.txt overrides the plan's, even if it's shorter.
 - The most specific transfer rule wins, and the stricter one wins a tie. A timed or in-seat transfer
   needs no time unless it gives one. Any other rule without a time takes it from the most specific
@@ -45,6 +52,23 @@ The report:
 - Unless exact_times is 1, a vehicle counts only if it's the first of its frequencies.txt row, or
   starts at least a whole headway before end_time. It's taken to arrive a whole headway late.
 - If the original feed has no service on the date, there's a warning, and the command goes on.
+
+Walking:
+- Walks are between stations, by their own coordinates, and a stop with no parent is its own station.
+  The distance is the great circle on a sphere of radius 6,371,000 m, to the nearest metre. The time
+  is that distance at the plan's pace, rounded up to a whole minute.
+- Where no transfer rule applies, fans may walk once between two vehicles, at most `change_metres`.
+  That takes the walk's time plus `transfer_minutes`.
+- A rule between two stations that falls back on `transfer_minutes` takes the walk's time as well,
+  however far it is, and even if `never_between` names them. Its walk isn't printed.
+- A last walk is at most `last_metres`, takes the walk's time alone, and ignores transfer rules. It
+  may start from a station of the stadium's, if fans have ridden there.
+- Of two journeys that leave and arrive together, one that ends on a vehicle wins.
+- `never_between` forbids both kinds of walk, in both directions. A platform stands for its station.
+  A pair with an unknown stop, or within one station, is refused.
+- The count "without the plan" and the "Cut off" lines allow the same walks.
+- A station whose coordinates are missing, not numbers or off the globe is refused, even if no
+  vehicle serves it.
 
 The patch:
 - A trip can be delayed once, and only if it belongs to match day's service, leaves the stop where
