@@ -13,6 +13,7 @@ pub data Plan is Json {
   delays: List<Delay> = [],
   extra_trips: List<ExtraTrips> = [],
   shuttles: List<Shuttle> = [],
+  walking: Walking? = none,
 }
   where whistles.size > 0, "whistles needs at least one time",
     stadium_walk_minutes.size > 0, "stadium_walk_minutes needs at least one stop",
@@ -37,6 +38,15 @@ pub data Shuttle is Json {
 
 // `minutes` counts from the shuttle's departure.
 pub data ShuttleStop is Json { stop: Text, minutes: Minutes }
+
+pub data Walking is Json {
+  metres_per_minute: PlanMetres,
+  change_metres: PlanMetres,
+  last_metres: PlanMetres? = none,
+  never_between: List<(Text, Text)> = [],
+}
+
+pub type PlanMetres = Int where 1 <= it <= 2000
 
 // GTFS allows no tab or line break in a cell.
 pub type Name = Text

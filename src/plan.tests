@@ -29,3 +29,21 @@ test "a shuttle's name has to fit in a feed" {
   name = each("", " ", `a\nb`, `a\tb`)
   expect problem_with(`"shuttles":[{"name":"` + name + `"}]`).ends_with("must be one line of text")
 }
+
+test "walking needs a pace and a limit for changes, and its numbers are from 1 to 2,000" {
+  walking = `"walking":{"metres_per_minute":1,"change_metres":2000,"last_metres":300}`
+  expect problem_with(walking) == "none"
+
+  (field, value) = each(("metres_per_minute", 1), ("change_metres", 2000), ("last_metres", 300))
+  wrong = walking.replace("{field}\":{value}", "{field}\":{each("0", "2001", "-5", "1.5")}")
+  expect problem_with(wrong).contains("walking.{field}")
+
+  expect problem_with(`"walking":{"metres_per_minute":80}`).contains("change_metres")
+  expect problem_with(`"walking":{"change_metres":400}`).contains("metres_per_minute")
+}
+
+test "never_between has pairs" {
+  pairs = each(`["A","B"]`, `[["A"]]`, `[["A","B","C"]]`)
+  walking = `"walking":{"metres_per_minute":80,"change_metres":400,"never_between":` + pairs + "}"
+  expect problem_with(walking).contains("walking.never_between")
+}

@@ -62,6 +62,11 @@ pub fn Timetable.is_at(self, stop: StopId, place: StopId) -> Bool {
   stop == place or @stops[stop].station == place
 }
 
+// Whether it's a station, or a plain stop that stands for one.
+pub fn Timetable.is_station(self, place: StopId) -> Bool {
+  @stops[place].kind is :platform | :station and @stops[place].station == place
+}
+
 const required_files = ["agency.txt", "stops.txt", "routes.txt", "trips.txt", "stop_times.txt"]
 
 pub fn read_timetable(feed: Feed) -> Timetable {

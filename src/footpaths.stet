@@ -1,0 +1,88 @@
+// Where the plan lets fans walk from one station to another, and how long that takes.
+import ./feed { Feed, Row }
+import ./globe { Metres, Neighbours, Point, neighbours }
+import ./plan { PlanError, Walking, find_stop }
+import ./service_time { minute }
+import ./timetable { StopId, Timetable }
+
+pub data Walk { metres: Metres, seconds: Size }
+
+pub type Footpaths {
+  terms: Walking,
+  points: Map<StopId, Point>,
+  forbidden: Set<(StopId, StopId)>,  // Each pair is in the order that the plan gives.
+  nearby: Neighbours,                // It goes as far as the longer of the two limits.
+}
+
+pub fn read_footpaths(feed: Feed, timetable: Timetable, terms: Walking) -> Footpaths {
+  points = read_points(feed, timetable)
+  forbidden = forbidden_pairs(feed, timetable, terms)
+  nearby = neighbours(points, max(terms.change_metres, terms.last_metres else 0))
+  Footpaths { terms, points, forbidden, nearby }
+}
+
+// The walk between two vehicles, if the plan allows it.
+pub fn Footpaths.change_walk(self, from: StopId, to: StopId) -> Walk? {
+  @walk_within(@terms.change_metres, from, to)
+}
+
+fn Footpaths.walk_within(self, limit: Metres, from: StopId, to: StopId) -> Walk? {
+  metres = try (try @nearby.get(from)).get(to)
+  if metres > limit or @forbidden.has((from, to)) or @forbidden.has((to, from)) { return none }
+  Walk { metres, seconds: @seconds_for(metres) }
+}
+
+fn Footpaths.seconds_for(self, metres: Metres) -> Size {
+  metres.ceil_div(@terms.metres_per_minute) * minute
+}
+
+fn read_points(feed: Feed, timetable: Timetable) -> Map<StopId, Point> {
+  var points = Map<StopId, Point>()
+  feed.each_row("stops.txt", row => {
+    place = timetable.stop_ids[row.cell("stop_id")]
+    if not timetable.is_station(place) { return }
+    points[place] = Point(read_degrees(row, "stop_lat", 90), read_degrees(row, "stop_lon", 180))
+  })
+
+  points
+}
+
+fn read_degrees(row: Row, column: Str, limit: Int) -> F64 {
+  cell = row.cell(column)
+  if cell.trim().to_float() is some(degrees) and degrees.abs() <= F64(limit) { return degrees }
+  fail row.error(
+    "stop \"{row.cell("stop_id")}\" needs a {column} from -{limit} to {limit} for walking, "
+      + "but has \"{cell}\""
+  )
+}
+
+fn forbidden_pairs(feed: Feed, timetable: Timetable, terms: Walking) -> Set<(StopId, StopId)> {
+  var parents = Map<StopId, StopId>()
+  feed.each_row("stops.txt", row => {
+    parent = timetable.stop_in(row, "parent_station") else return
+    parents[timetable.stop_ids[row.cell("stop_id")]] = parent
+  })
+
+  var pairs = Set<(StopId, StopId)>()
+  for (first, second) in terms.never_between {
+    pair = (station_for(first, timetable, parents), station_for(second, timetable, parents))
+    if pair.0 == pair.1 {
+      fail PlanError { message: "never_between's \"{first}\" and \"{second}\" are in one station" }
+    }
+
+    pairs.add(pair)
+  }
+
+  pairs
+}
+
+// A platform or an entrance is one level below its station, and a boarding area is two.
+fn station_for(id: Str, timetable: Timetable, parents: Map<StopId, StopId>) -> StopId {
+  var place = find_stop(timetable, id)
+  for _ in 0..=2 {
+    if timetable.is_station(place) { return place }
+    place = parents.get(place) else break
+  }
+
+  fail PlanError { message: "stop \"{id}\" isn't in any station" }
+}
