@@ -24,8 +24,26 @@ pub fn plan_with(fields: Str, walks: Str = `"STADIUM":10`) -> Plan {
   read_plan("\{{night},\"stadium_walk_minutes\":\{{walks}},{fields}}")
 }
 
-// A small town's feed, with these rows in the files about its trips.
-pub fn small_feed(trips: Str, calls: Str, transfers: Str = "", frequencies: Str = "") -> Feed {
+const small_stops = """
+  ST,Stadium,53.480,-2.200,0,
+  C,Central,53.478,-2.240,1,
+  C1,Central metro,53.478,-2.240,0,C
+  C2,Central rail,53.477,-2.241,0,C
+  COACH,Coach Station,53.476,-2.238,0,
+  AIR,Airport,53.360,-2.270,0,
+  MILL,Millbrook,53.410,-2.250,0,
+  HAR,Harbour,53.470,-2.290,0,
+  HILL,Hilltop,53.440,-2.210,0,
+  """
+
+// A small town's feed, with these rows in the files about its trips and stops.
+pub fn small_feed(
+  trips: Str,
+  calls: Str,
+  transfers: Str = "",
+  frequencies: Str = "",
+  stops: Str = small_stops,
+) -> Feed {
   agency = """
     agency_id,agency_name,agency_url,agency_timezone
     RT,Riverton Transit,https://transit.example,Europe/London
@@ -40,25 +58,13 @@ pub fn small_feed(trips: Str, calls: Str, transfers: Str = "", frequencies: Str 
     RAIL,RT,Rail,,2
     BUS,RT,Bus,,3
     """
-  stops = """
-    stop_id,stop_name,stop_lat,stop_lon,location_type,parent_station
-    ST,Stadium,53.480,-2.200,0,
-    C,Central,53.478,-2.240,1,
-    C1,Central metro,53.478,-2.240,0,C
-    C2,Central rail,53.477,-2.241,0,C
-    COACH,Coach Station,53.476,-2.238,0,
-    AIR,Airport,53.360,-2.270,0,
-    MILL,Millbrook,53.410,-2.250,0,
-    HAR,Harbour,53.470,-2.290,0,
-    HILL,Hilltop,53.440,-2.210,0,
-    """
   transfer_columns =
     "from_stop_id,to_stop_id,from_trip_id,to_trip_id,transfer_type,min_transfer_time\n"
   feed_of([
     ("agency.txt", agency),
     ("calendar.txt", calendar),
     ("routes.txt", routes),
-    ("stops.txt", stops),
+    ("stops.txt", "stop_id,stop_name,stop_lat,stop_lon,location_type,parent_station\n" + stops),
     ("trips.txt", "route_id,service_id,trip_id\n" + trips),
     ("stop_times.txt", "trip_id,arrival_time,departure_time,stop_id,stop_sequence\n" + calls),
     ("transfers.txt", transfer_columns + transfers),

@@ -11,7 +11,7 @@ pub type Footpaths {
   terms: Walking,
   points: Map<StopId, Point>,
   forbidden: Set<(StopId, StopId)>,  // Each pair is in the order that the plan gives.
-  nearby: Neighbours,                // It goes as far as the longer of the two limits.
+  pub readonly nearby: Neighbours,   // It goes as far as the longer of the two limits.
 }
 
 pub fn read_footpaths(feed: Feed, timetable: Timetable, terms: Walking) -> Footpaths {

@@ -215,15 +215,19 @@ fn with_feed(feed: Feed, scene: fn()) {
   })
 }
 
-// Runs a plan for 16 March 2027 that has these fields as well.
+// Writes a plan for 16 March 2027 that has these fields as well.
+fn write_plan(fields: Str, whistles: Str = `"full time":"21:50"`) {
+  night = `"date":"2027-03-16","stadium_walk_minutes":{"ST":10},"transfer_minutes":3`
+  write_file("plan.json", "\{{night},\"whistles\":\{{whistles}},{fields}}")
+}
+
 fn expect_printed(
   report: Str,
   fields: Str,
   whistles: Str = `"full time":"21:50"`,
   args: Str = "feed plan.json --out new",
 ) {
-  night = `"date":"2027-03-16","stadium_walk_minutes":{"ST":10},"transfer_minutes":3`
-  write_file("plan.json", "\{{night},\"whistles\":\{{whistles}},{fields}}")
+  write_plan(fields, whistles)
   expect run_command(args) == CommandResult { stdout: "{report}\n" }
 }
 
@@ -454,4 +458,121 @@ test "the last vehicle of an inexact headway isn't counted on" with scenarios {
     Millbrook [MILL]  22:50     23:00    23:20    Bus [B2] from Stadium
     """
   with_feed(feed, () => { expect_printed(report, fields) })
+}
+
+test "a change on foot takes the walk's time and the plan's" with scenarios {
+  feed = small_feed(
+    trips: "METRO,DAILY,M\nBUS,DAILY,B1\nBUS,DAILY,B2\n",
+    calls: """
+      M,22:30:00,22:30:00,ST,1
+      M,22:48:00,22:48:00,C1,2
+      B1,22:55:00,22:55:00,COACH,1
+      B1,23:20:00,23:20:00,HILL,2
+      B2,22:54:00,22:54:00,COACH,1
+      B2,23:15:00,23:15:00,MILL,2
+      """,
+    stops: """
+      ST,Stadium,53.480,-2.200,0,
+      C,Central,53.478,-2.240,1,
+      C1,Central metro,53.479,-2.241,0,C
+      COACH,Coach Station,53.476,-2.238,0,
+      MILL,Millbrook,53.410,-2.250,0,
+      HILL,Hilltop,53.440,-2.210,0,
+      """,
+  )
+  fields = `"walking":{"metres_per_minute":80,"change_metres":400}`
+  report = """
+    Match night 2027-03-16, boarding until 28:00
+
+    After full time (21:50), fans can reach 2 stops (2 without the plan)
+    Stop            Leave by  Departs  Arrives  Journey
+    Central [C]     22:20     22:30    22:48    Metro [M] from Stadium
+    Hilltop [HILL]  22:20     22:30    23:20    Metro [M] from Stadium, then walk 259 m from Central, then Bus [B1] from Coach Station at 22:55
+    """
+  with_feed(feed, () => { expect_printed(report, fields) })
+}
+
+test "fans walk no further than the limit, and never on through a third station" with scenarios {
+  feed = small_feed(
+    trips: "METRO,DAILY,M\nBUS,DAILY,B1\nBUS,DAILY,B2\nBUS,DAILY,B3\n",
+    calls: """
+      M,22:30:00,22:30:00,ST,1
+      M,22:48:00,22:48:00,C1,2
+      B1,23:30:00,23:30:00,COACH,1
+      B1,23:55:00,23:55:00,HILL,2
+      B2,23:30:00,23:30:00,BANK,1
+      B2,23:50:00,23:50:00,MILL,2
+      B3,23:30:00,23:30:00,YARD,1
+      B3,24:10:00,24:10:00,AIR,2
+      """,
+    stops: """
+      ST,Stadium,53.480,-2.200,0,
+      C,Central,53.478,-2.240,1,
+      C1,Central metro,53.479,-2.241,0,C
+      COACH,Coach Station,53.476,-2.238,0,
+      BANK,Bank,53.48034,-2.240,0,
+      YARD,Yard,53.474,-2.238,0,
+      AIR,Airport,53.360,-2.270,0,
+      MILL,Millbrook,53.410,-2.250,0,
+      HILL,Hilltop,53.440,-2.210,0,
+      """,
+  )
+  fields = `"walking":{"metres_per_minute":80,"change_metres":259}`
+  report = """
+    Match night 2027-03-16, boarding until 28:00
+
+    After full time (21:50), fans can reach 2 stops (2 without the plan)
+    Stop            Leave by  Departs  Arrives  Journey
+    Central [C]     22:20     22:30    22:48    Metro [M] from Stadium
+    Hilltop [HILL]  22:20     22:30    23:55    Metro [M] from Stadium, then walk 259 m from Central, then Bus [B1] from Coach Station at 23:30
+    """
+  with_feed(feed, () => { expect_printed(report, fields) })
+}
+
+test "a station's coordinates are needed only for walking" with scenarios {
+  feed = small_feed(
+    trips: "METRO,DAILY,M\nBUS,DAILY,B1\n",
+    calls: """
+      M,22:30:00,22:30:00,ST,1
+      M,22:48:00,22:48:00,C1,2
+      B1,22:55:00,22:55:00,COACH,1
+      B1,23:20:00,23:20:00,HILL,2
+      """,
+    stops: """
+      ST,Stadium,53.480,-2.200,0,
+      C,Central,53.478,-2.240,1,
+      C1,Central metro,53.479,-2.241,0,C
+      COACH,Coach Station,53.476,-2.238,0,
+      HILL,Hilltop,,-2.210,0,
+      """,
+  )
+  fields = `"walking":{"metres_per_minute":80,"change_metres":400}`
+  report = """
+    Match night 2027-03-16, boarding until 28:00
+
+    After full time (21:50), fans can reach 1 stop (1 without the plan)
+    Stop         Leave by  Departs  Arrives  Journey
+    Central [C]  22:20     22:30    22:48    Metro [M] from Stadium
+    """
+  with_feed(feed, () => {
+    write_plan(fields)
+    expect run_command("feed plan.json --out new") == failure(
+      1,
+      `in the feed, stops.txt line 6: stop "HILL" needs a stop_lat from -90 to 90 for walking, `
+        + `but has ""`,
+    )
+    expect_printed(report, `"delays":[]`)
+  })
+}
+
+test "without transfers.txt, the example reaches the buses on foot" with scenarios {
+  with_example(() => {
+    write_file("feed/transfers.txt", "")
+    expect not run_command("feed plan.json").stdout.contains("[UNIVERSITY]")
+
+    walking = `"walking":{"metres_per_minute":80,"change_metres":400},"delays"`
+    write_file("walking.json", example_plan.replace(`"delays"`, walking))
+    report = run_command("feed walking.json").stdout
+    expect report.contains("[UNIVERSITY]") and report.contains("[HILLTOP]")
+  })
 }

@@ -1,5 +1,6 @@
 // Which stations fans can reach after a final whistle, on one feed.
 import ./feed { Feed }
+import ./footpaths { read_footpaths }
 import ./night { Window, runs_in }
 import ./plan { Plan, PlanError, find_stop }
 import ./search { Journey, Network, has_as_good, last_journeys }
@@ -29,9 +30,10 @@ pub fn Reach.new(feed: Feed, timetable: Timetable, plan: Plan) -> Reach {
   }
 
   window = Window { opens: plan.first_whistle(), closes: plan.night_ends.seconds }
+  footpaths = plan.walking.map(terms => read_footpaths(feed, timetable, terms))
   network = Network {
     runs: runs_in(timetable, plan.date, window),
-    transfers: read_transfers(feed, timetable, plan.transfer_minutes * minute),
+    transfers: read_transfers(feed, timetable, plan.transfer_minutes * minute, footpaths),
     walks: walks_from_stadium(timetable, plan),
   }
 

@@ -2,6 +2,7 @@
 import printf
 import unicode
 import ./changes { Changes, NewTrip }
+import ./footpaths { Walk }
 import ./plan { Plan }
 import ./reach { Reach }
 import ./search { Journey, Leg, Network }
@@ -89,7 +90,9 @@ fn Report.label(self, station: StopId) -> Text {
 fn Report.journey_row(self, station: StopId, journey: Journey) -> List<Text> {
   network = @reach.network
   var route = @boarding(journey.legs[0])
-  for leg in journey.legs[1..] {
+  for index in 1..journey.legs.size {
+    (previous, leg) = (journey.legs[index - 1], journey.legs[index])
+    if network.walk_between(previous, leg) is some(walk) { route.add(@walk_after(previous, walk)) }
     route.add(", then {@boarding(leg)} at {departure(network, leg)}")
   }
 
@@ -110,6 +113,11 @@ fn Report.boarding(self, leg: Leg) -> Text {
   run = @reach.network.runs[leg.run]
   stop = @timetable.stops[run.visits[leg.board].stop]
   "{@timetable.route_names[run.route]} [{run.trip}] from {stop.name}"
+}
+
+fn Report.walk_after(self, leg: Leg, walk: Walk) -> Text {
+  station = @timetable.stops[@reach.network.visit(leg.run, leg.alight).station]
+  ", then walk {walk.metres} m from {station.name}"
 }
 
 fn table_of(header: List<Text>, rows: [List<Text>]) -> Text {

@@ -5,6 +5,7 @@
 // that's found to a station is the last one that gets there. search_proof.stet shows why.
 part search_proof
 
+import ./footpaths { Walk }
 import ./night { Run, Visit }
 import ./timetable { StopId }
 import ./transfers { Transfers, Vehicle }
@@ -28,6 +29,11 @@ fn Network.vehicle(self, run: Size, position: Size) -> Vehicle {
     route: @runs[run].route,
     trip: @runs[run].trip,
   }
+}
+
+// The walk from the end of one leg to the start of the next, if that change is made on foot.
+pub fn Network.walk_between(self, first: Leg, second: Leg) -> Walk? {
+  @transfers.walk_in(@vehicle(first.run, first.alight), @vehicle(second.run, second.board))
 }
 
 // Fans can make this journey, and it ends at `station`.
@@ -181,13 +187,19 @@ fn departures_by_station(network: Network) -> Map<StopId, List<Departure>> {
   waiting
 }
 
-// For each station, where else a rule lets fans change to.
+// For each station, where else a rule or a walk lets fans change to.
 fn linked_stations(transfers: Transfers) -> Map<StopId, List<StopId>> {
   claim has_every_link(result, transfers)
 
   var linked = Map<StopId, List<StopId>>()
   for (from, to), _ in transfers.rules {
     if from != to { linked.get_or_insert(from, []).push(to) }
+  }
+
+  footpaths = transfers.footpaths else return linked
+  for from, near in footpaths.nearby {
+    walkable = near.keys().filter(to => footpaths.change_walk(from, to) is not none)
+    linked.get_or_insert(from, []).extend(walkable)
   }
 
   linked

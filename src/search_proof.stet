@@ -46,7 +46,8 @@ spec fn has_departures_before(
 
 spec fn has_every_link(linked: Map<StopId, List<StopId>>, transfers: Transfers) -> Bool {
   every from: StopId, to: StopId {
-    if from != to and transfers.rules.has((from, to)) {
+    if from != to
+        and (transfers.rules.has((from, to)) or transfers.allowed_walk(from, to) is not none) {
       linked.get(from) is some(others) and others.has(to)
     }
   }

@@ -1,5 +1,6 @@
 // How long it takes to change from one vehicle to another, by transfers.txt and the plan.
 import ./feed { Feed, Row }
+import ./footpaths { Footpaths, Walk }
 import ./timetable { Call, StopId, Timetable }
 
 // One of the two vehicles in a change, and where it's standing.
@@ -17,16 +18,27 @@ pub type Need =
   | stated(Size)  // The rule's min_transfer_time.
   | impossible
 
-// `rules` is keyed by the stations that a rule leads from and to.
-pub data Transfers { usual_seconds: Size, rules: Map<(StopId, StopId), List<Rule>> = Map() }
+// `rules` is keyed by the stations that a rule leads from and to. `footpaths` is none if the plan
+// has no walking.
+pub data Transfers {
+  usual_seconds: Size,
+  rules: Map<(StopId, StopId), List<Rule>> = Map(),
+  footpaths: Footpaths? = none,
+}
 
 // Returns none if fans can't make this change, however long they have.
 pub fn Transfers.required_seconds(self, from: Vehicle, to: Vehicle) -> Size? {
   spec rules = @rules_between(from.station, to.station)
 
-  // Without a rule, fans change only within a station, and in the usual time.
+  // Without a rule, fans change within a station in the usual time, or take a walk as well.
   claim if not rules.any(rule => rule.applies(from, to)) {
-    result == if from.station == to.station { @usual_seconds } else { none }
+    if from.station == to.station {
+      result == @usual_seconds
+    } else if @allowed_walk(from.station, to.station) is some(walk) {
+      result is some(seconds) and seconds == walk.seconds + @usual_seconds
+    } else {
+      result is none
+    }
   }
 
   // Otherwise the highest-ranking rule gives the answer.
@@ -53,7 +65,8 @@ pub fn Transfers.required_seconds(self, from: Vehicle, to: Vehicle) -> Size? {
   }
 
   rule = highest(@rules_between(from.station, to.station), from, to, only_stated: false) else {
-    return if from.station == to.station { @usual_seconds } else { none }
+    if from.station == to.station { return @usual_seconds }
+    return (try @allowed_walk(from.station, to.station)).seconds + @usual_seconds
   }
 
   match rule.need {
@@ -62,6 +75,16 @@ pub fn Transfers.required_seconds(self, from: Vehicle, to: Vehicle) -> Size? {
     :stated(seconds) => seconds
     :impossible => none
   }
+}
+
+// The walk in a change that's made on foot, which is one that no rule decides.
+pub fn Transfers.walk_in(self, from: Vehicle, to: Vehicle) -> Walk? {
+  if @rules_between(from.station, to.station).any(rule => rule.applies(from, to)) { return none }
+  @allowed_walk(from.station, to.station)
+}
+
+pub fn Transfers.allowed_walk(self, from: StopId, to: StopId) -> Walk? {
+  (try @footpaths).change_walk(from, to)
 }
 
 // Recommending a change doesn't make the walk any shorter, so a less specific rule's time holds.
@@ -191,8 +214,13 @@ pub fn Terms.kind_for_extra_trip(self) -> Kind? {
   }
 }
 
-pub fn read_transfers(feed: Feed, timetable: Timetable, usual_seconds: Size) -> Transfers {
-  var transfers = Transfers { usual_seconds }
+pub fn read_transfers(
+  feed: Feed,
+  timetable: Timetable,
+  usual_seconds: Size,
+  take footpaths: Footpaths? = none,
+) -> Transfers {
+  var transfers = Transfers { usual_seconds, footpaths }
   feed.each_row("transfers.txt", row => {
     rule = read_rule(row, timetable) else return
     from = timetable.stops[rule.from.place].station
