@@ -32,6 +32,11 @@ fn Footpaths.walk_within(self, limit: Metres, from: StopId, to: StopId) -> Walk?
   Walk { metres, seconds: @seconds_for(metres) }
 }
 
+// For a change that the feed gives, so neither the limits nor never_between bear on it.
+pub fn Footpaths.seconds_between(self, from: StopId, to: StopId) -> Size {
+  @seconds_for(@points[from].metres_to(@points[to]))
+}
+
 fn Footpaths.seconds_for(self, metres: Metres) -> Size {
   metres.ceil_div(@terms.metres_per_minute) * minute
 }

@@ -576,3 +576,90 @@ test "without transfers.txt, the example reaches the buses on foot" with scenari
     expect report.contains("[UNIVERSITY]") and report.contains("[HILLTOP]")
   })
 }
+
+test "a rule decides a change, and takes the walk's time if it gives none" with scenarios {
+  feed = small_feed(
+    trips: "METRO,DAILY,M\nBUS,DAILY,B1\nBUS,DAILY,B2\nBUS,DAILY,B3\nBUS,DAILY,B4\nBUS,DAILY,B5\n",
+    calls: """
+      M,22:30:00,22:30:00,ST,1
+      M,22:48:00,22:48:00,C1,2
+      B1,23:30:00,23:30:00,COACH,1
+      B1,23:55:00,23:55:00,HILL,2
+      B2,22:50:00,22:50:00,COACH,1
+      B2,23:10:00,23:10:00,MILL,2
+      B3,23:00:00,23:00:00,QUAY,1
+      B3,23:20:00,23:20:00,HAR,2
+      B4,23:02:00,23:02:00,FAR,1
+      B4,23:30:00,23:30:00,AIR,2
+      B5,23:03:00,23:03:00,FAR,1
+      B5,23:40:00,23:40:00,AIR,2
+      """,
+    transfers: "C,COACH,,,3,\nC,COACH,,B2,2,120\nC,QUAY,,,2,900\nC,FAR,,,0,\n",
+    stops: """
+      ST,Stadium,53.480,-2.200,0,
+      C,Central,53.478,-2.240,1,
+      C1,Central metro,53.479,-2.241,0,C
+      COACH,Coach Station,53.476,-2.238,0,
+      QUAY,Quay,53.480,-2.240,0,
+      FAR,Far Cross,53.470,-2.240,0,
+      AIR,Airport,53.360,-2.270,0,
+      MILL,Millbrook,53.410,-2.250,0,
+      HAR,Harbour,53.470,-2.290,0,
+      HILL,Hilltop,53.440,-2.210,0,
+      """,
+  )
+  fields = `"walking":{"metres_per_minute":80,"change_metres":400}`
+  report = """
+    Match night 2027-03-16, boarding until 28:00
+
+    After full time (21:50), fans can reach 3 stops (3 without the plan)
+    Stop              Leave by  Departs  Arrives  Journey
+    Airport [AIR]     22:20     22:30    23:40    Metro [M] from Stadium, then Bus [B5] from Far Cross at 23:03
+    Central [C]       22:20     22:30    22:48    Metro [M] from Stadium
+    Millbrook [MILL]  22:20     22:30    23:10    Metro [M] from Stadium, then Bus [B2] from Coach Station at 22:50
+    """
+  with_feed(feed, () => { expect_printed(report, fields) })
+}
+
+test "a change that's no longer timed takes the walk's time too" with scenarios {
+  feed = small_feed(
+    trips: "METRO,DAILY,M\nBUS,DAILY,B1\nBUS,DAILY,B2\nBUS,DAILY,B3\n",
+    calls: """
+      M,22:30:00,22:30:00,ST,1
+      M,22:48:00,22:48:00,C1,2
+      B1,22:56:00,22:56:00,COACH,1
+      B1,23:20:00,23:20:00,HILL,2
+      B2,22:54:00,22:54:00,QUAY,1
+      B2,23:10:00,23:10:00,HAR,2
+      B3,22:57:00,22:57:00,COACH,1
+      B3,23:15:00,23:15:00,MILL,2
+      """,
+    transfers: "C1,COACH,M,B1,1,\n",
+    stops: """
+      ST,Stadium,53.480,-2.200,0,
+      C,Central,53.478,-2.240,1,
+      C1,Central metro,53.479,-2.241,0,C
+      COACH,Coach Station,53.476,-2.238,0,
+      QUAY,Quay,53.480,-2.240,0,
+      MILL,Millbrook,53.410,-2.250,0,
+      HAR,Harbour,53.470,-2.290,0,
+      HILL,Hilltop,53.440,-2.210,0,
+      """,
+  )
+  fields = `"delays":[{"trip":"M","minutes":2}],`
+    + `"walking":{"metres_per_minute":80,"change_metres":400}`
+  report = """
+    Match night 2027-03-16, boarding until 28:00
+
+    New trip    Route  From           To                   Note
+    M_20270316  Metro  22:32 Stadium  22:50 Central metro  in place of M
+
+    After full time (21:50), fans can reach 2 stops (4 without the plan)
+    Stop              Leave by  Departs  Arrives  Journey
+    Central [C]       22:22     22:32    22:50    Metro [M_20270316] from Stadium
+    Millbrook [MILL]  22:22     22:32    23:15    Metro [M_20270316] from Stadium, then walk 259 m from Central, then Bus [B3] from Coach Station at 22:57
+    Cut off by the plan: Harbour [HAR]
+    Cut off by the plan: Hilltop [HILL]
+    """
+  with_feed(feed, () => { expect_printed(report, fields) })
+}

@@ -94,12 +94,17 @@ fn Transfers.stated_or_usual_seconds(self, from: Vehicle, to: Vehicle) -> Size {
     any chosen in rules {
       is_highest(chosen, rules, from, to, only_stated: true) and chosen.need == :stated(result)
     }
+  } else if from.station != to.station and @footpaths is some(footpaths) {
+    result == footpaths.seconds_between(from.station, to.station) + @usual_seconds
   } else {
     result == @usual_seconds
   }
 
   rule = highest(@rules_between(from.station, to.station), from, to, only_stated: true)
-  if rule?.need is some(:stated(seconds)) { seconds } else { @usual_seconds }
+  if rule?.need is some(:stated(seconds)) { return seconds }
+  if from.station == to.station { return @usual_seconds }
+  footpaths = @footpaths else return @usual_seconds
+  footpaths.seconds_between(from.station, to.station) + @usual_seconds
 }
 
 fn highest(rules: [Rule], from: Vehicle, to: Vehicle, only_stated: Bool) -> read Rule? {

@@ -1,16 +1,24 @@
 import ./feed { FeedError }
 import ./fixtures { riverton }
+import ./footpaths { read_footpaths }
+import ./plan { Walking }
 import ./timetable { read_timetable }
 
 const header = "from_stop_id,to_stop_id,transfer_type,min_transfer_time,"
   + "from_route_id,to_route_id,from_trip_id,to_trip_id\n"
 
 // The time for a change from the last metro to the last train, as if they stood at these stops.
-fn required(rows: Str, from: Str = "CENTRAL_M", to: Str = "CENTRAL_R") -> Size? {
+fn required(
+  rows: Str,
+  from: Str = "CENTRAL_M",
+  to: Str = "CENTRAL_R",
+  walking: Walking? = none,
+) -> Size? {
   feed = riverton([("transfers.txt", header + rows)])
   timetable = read_timetable(feed)
   (arriving, leaving) = (timetable.stop_ids[from], timetable.stop_ids[to])
-  read_transfers(feed, timetable, 180).required_seconds(
+  footpaths = walking.map(terms => read_footpaths(feed, timetable, terms))
+  read_transfers(feed, timetable, 180, footpaths).required_seconds(
     Vehicle {
       stop: arriving,
       station: timetable.stops[arriving].station,
@@ -94,4 +102,42 @@ test "a recommendation may name two trips and no stops, unless it has a time" {
 test "a rule that can't be understood is refused" {
   rule = each("GATE,GATE,6,,,,,", "GATE,GATE,2,-1,,,,", "GATE,,3,,,,,", ",,4,,,,M1-2230,")
   expect required(rule) fails FeedError { file: "transfers.txt", line: 2, .. }
+}
+
+// Coach Station is 4 minutes' walk from Central, and the airport is 166.
+fn on_foot(rows: Str, to: Str = "COACH", never_between: List<(Text, Text)> = []) -> Size? {
+  required(rows, "CENTRAL_M", to, Walking {
+    metres_per_minute: 80,
+    change_metres: 400,
+    never_between,
+  })
+}
+
+test "a walk never takes the place of a rule's ban, time or timed transfer" {
+  expect on_foot("") == 240 + 180
+  expect on_foot("CENTRAL,COACH,3,,,,,") is none
+  expect on_foot("CENTRAL,COACH,2,900,,,,") == 900
+  expect on_foot("CENTRAL,COACH,2,60,,,,") == 60
+  expect on_foot("CENTRAL,COACH,1,,,,,") == 0
+  expect on_foot("CENTRAL,COACH,2,60,,,,\nCENTRAL,COACH,0,,METRO,,,") == 60
+}
+
+test "fans may walk where the only rules are about other changes, or about leaving their seats" {
+  rule = each(
+    "CENTRAL_R,COACH,3,,,,,",
+    "COACH,CENTRAL,3,,,,,",
+    "CENTRAL,COACH,3,,BUS,,,",
+    "CENTRAL_M,COACH,5,900,,,M1-2230,R-2350",
+  )
+  expect on_foot(rule) == 240 + 180
+}
+
+test "a rule without a time takes the walk's too, however far or forbidden that is" {
+  kind = each("", "0", "2")
+  expect on_foot("CENTRAL,AIRPORT,{kind},,,,,", "AIRPORT") == 166 * 60 + 180
+  expect on_foot("CENTRAL,COACH,{kind},,,,,", "COACH", [("COACH", "CENTRAL")]) == 240 + 180
+}
+
+test "a change within a station has no walk" {
+  expect on_foot(each("", "CENTRAL_M,CENTRAL_R,0,,,,,"), "CENTRAL_R") == 180
 }
