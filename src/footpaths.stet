@@ -26,6 +26,11 @@ pub fn Footpaths.change_walk(self, from: StopId, to: StopId) -> Walk? {
   @walk_within(@terms.change_metres, from, to)
 }
 
+// The walk at the end of a journey, if the plan allows it.
+pub fn Footpaths.last_walk(self, from: StopId, to: StopId) -> Walk? {
+  @walk_within(try @terms.last_metres, from, to)
+}
+
 fn Footpaths.walk_within(self, limit: Metres, from: StopId, to: StopId) -> Walk? {
   metres = try (try @nearby.get(from)).get(to)
   if metres > limit or @forbidden.has((from, to)) or @forbidden.has((to, from)) { return none }

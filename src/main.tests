@@ -663,3 +663,93 @@ test "a change that's no longer timed takes the walk's time too" with scenarios 
     """
   with_feed(feed, () => { expect_printed(report, fields) })
 }
+
+test "a journey may end with one walk, and a vehicle wins a tie" with scenarios {
+  feed = small_feed(
+    trips: "METRO,DAILY,M\nBUS,DAILY,B1\n",
+    calls: """
+      M,22:30:00,22:30:00,ST,1
+      M,22:48:00,22:48:00,C1,2
+      M,22:51:00,22:51:00,QUAY,3
+      B1,22:10:00,22:10:00,ST,1
+      B1,22:35:00,22:35:00,TOP,2
+      """,
+    transfers: "C,COACH,,,3,\n",
+    stops: """
+      ST,Stadium,53.480,-2.200,0,
+      GATE,Stadium Gate,53.481,-2.200,0,
+      C,Central,53.478,-2.240,1,
+      C1,Central metro,53.479,-2.241,0,C
+      CE,Central east door,53.478,-2.239,2,C
+      COACH,Coach Station,53.476,-2.238,0,
+      QUAY,Quay,53.480,-2.240,0,
+      YARD,Yard,53.474,-2.238,0,
+      HILL,Hilltop,53.440,-2.210,0,
+      TOP,Hilltop Church,53.439,-2.210,0,
+      """,
+  )
+  fields = `"shuttles":[{"name":"Late Bus",`
+    + `"stops":[{"stop":"ST","minutes":0},{"stop":"HILL","minutes":25}],`
+    + `"departures":["23:00"]}],`
+    + `"walking":{"metres_per_minute":80,"change_metres":100,"last_metres":300}`
+  report = """
+    Match night 2027-03-16, boarding until 28:00
+
+    New trip               Route     From           To             Note
+    shuttle_2300_20270316  Late Bus  23:00 Stadium  23:25 Hilltop  shuttle
+
+    After full time (21:50), fans can reach 5 stops (5 without the plan)
+    Stop                   Leave by  Departs  Arrives  Journey
+    Central [C]            22:20     22:30    22:48    Metro [M] from Stadium
+    Coach Station [COACH]  22:20     22:30    22:52    Metro [M] from Stadium, then walk 259 m from Central
+    Hilltop [HILL]         22:50     23:00    23:25    Late Bus [shuttle_2300_20270316] from Stadium
+    Hilltop Church [TOP]   22:50     23:00    23:27    Late Bus [shuttle_2300_20270316] from Stadium, then walk 111 m from Hilltop
+    Quay [QUAY]            22:20     22:30    22:51    Metro [M] from Stadium
+
+    After extra time (22:30), fans can reach 2 stops (0 without the plan)
+    Stop                  Leave by  Departs  Arrives  Journey
+    Hilltop [HILL]        22:50     23:00    23:25    Late Bus [shuttle_2300_20270316] from Stadium
+    Hilltop Church [TOP]  22:50     23:00    23:27    Late Bus [shuttle_2300_20270316] from Stadium, then walk 111 m from Hilltop
+    Only after an earlier whistle: Central [C]
+    Only after an earlier whistle: Coach Station [COACH]
+    Only after an earlier whistle: Quay [QUAY]
+    """
+  with_feed(feed, () => {
+    expect_printed(report, fields, whistles: `"full time":"21:50","extra time":"22:30"`)
+  })
+}
+
+test "never_between forbids both kinds of walk, but not a rule's change" with scenarios {
+  feed = small_feed(
+    trips: "METRO,DAILY,M\nBUS,DAILY,B1\nBUS,DAILY,B2\n",
+    calls: """
+      M,22:30:00,22:30:00,ST,1
+      M,22:48:00,22:48:00,C1,2
+      B1,23:00:00,23:00:00,COACH,1
+      B1,23:25:00,23:25:00,HILL,2
+      B2,23:00:00,23:00:00,QUAY,1
+      B2,23:20:00,23:20:00,HAR,2
+      """,
+    transfers: "C,COACH,,,2,480\n",
+    stops: """
+      ST,Stadium,53.480,-2.200,0,
+      C,Central,53.478,-2.240,1,
+      C1,Central metro,53.479,-2.241,0,C
+      COACH,Coach Station,53.476,-2.238,0,
+      QUAY,Quay,53.480,-2.240,0,
+      HAR,Harbour,53.470,-2.290,0,
+      HILL,Hilltop,53.440,-2.210,0,
+      """,
+  )
+  fields = `"walking":{"metres_per_minute":80,"change_metres":400,"last_metres":400,`
+    + `"never_between":[["QUAY","C1"],["C","COACH"]]}`
+  report = """
+    Match night 2027-03-16, boarding until 28:00
+
+    After full time (21:50), fans can reach 2 stops (2 without the plan)
+    Stop            Leave by  Departs  Arrives  Journey
+    Central [C]     22:20     22:30    22:48    Metro [M] from Stadium
+    Hilltop [HILL]  22:20     22:30    23:25    Metro [M] from Stadium, then Bus [B1] from Coach Station at 23:00
+    """
+  with_feed(feed, () => { expect_printed(report, fields) })
+}

@@ -96,6 +96,10 @@ fn Report.journey_row(self, station: StopId, journey: Journey) -> List<Text> {
     route.add(", then {@boarding(leg)} at {departure(network, leg)}")
   }
 
+  if journey.last_walk is some(walk) {
+    route.add(@walk_after(journey.legs[journey.legs.size - 1], walk))
+  }
+
   [
     @label(station),
     for_people(journey.leave_by),

@@ -3,9 +3,10 @@
 // The departures from the stadium are tried from last to first, and each is followed through every
 // change that fits. What a later departure has reached isn't explored again, so the first journey
 // that's found to a station is the last one that gets there. search_proof.stet shows why.
+// Last walks are added afterwards, from the best journey to each station where fans can get off.
 part search_proof
 
-import ./footpaths { Walk }
+import ./footpaths { Footpaths, Walk }
 import ./night { Run, Visit }
 import ./timetable { StopId }
 import ./transfers { Transfers, Vehicle }
@@ -16,8 +17,9 @@ pub data Network { runs: List<Run>, transfers: Transfers, walks: Map<StopId, Siz
 // A position in `Network.runs`, and two in that run's visits.
 pub data Leg { run: Size, board: Size, alight: Size }
 
-// `leave_by` is when fans have to set off from the stadium on foot.
-pub data Journey { leave_by: Int, legs: List<Leg>, arrival: Int }
+// `leave_by` is when fans have to set off from the stadium on foot. `arrival` is after any last
+// walk.
+pub data Journey { leave_by: Int, legs: List<Leg>, arrival: Int, last_walk: Walk? = none }
 
 pub fn Network.visit(self, run: Size, position: Size) -> read Visit { @runs[run].visits[position] }
 
@@ -38,9 +40,21 @@ pub fn Network.walk_between(self, first: Leg, second: Leg) -> Walk? {
 
 // Fans can make this journey, and it ends at `station`.
 pub spec fn Network.allows(self, journey: Journey, station: StopId) -> Bool {
+  walk = journey.last_walk else return @allows_ride(journey, station)
+  last = journey.legs.last() else return false
+  @allows_legs(journey.leave_by, journey.legs)
+    and @transfers.footpaths is some(footpaths)
+    and footpaths.last_walk(@runs[last.run].visits[last.alight].station, station) == walk
+    and @runs[last.run].visits[last.alight].arrival is some(gets_off)
+    and gets_off + walk.seconds == journey.arrival
+}
+
+// The same, for a journey that ends on a vehicle.
+spec fn Network.allows_ride(self, journey: Journey, station: StopId) -> Bool {
   legs = journey.legs
   last = legs.last() else return false
-  @allows_legs(journey.leave_by, legs)
+  journey.last_walk is none
+    and @allows_legs(journey.leave_by, legs)
     and @runs[last.run].visits[last.alight].station == station
     and @runs[last.run].visits[last.alight].arrival == journey.arrival
 }
@@ -108,15 +122,67 @@ pub spec fn has_as_good(
     and (best.leave_by > leave_by or (best.leave_by == leave_by and best.arrival <= arrival))
 }
 
+// A journey in `found` ends on foot only if it's better than every one that ends on a vehicle.
+pub spec fn prefers_vehicles(found: Map<StopId, Journey>, network: Network) -> Bool {
+  every station: StopId, ride: Journey {
+    if network.allows_ride(ride, station) and found.get(station) is some(best) {
+      best.last_walk is none
+        or best.leave_by > ride.leave_by
+        or (best.leave_by == ride.leave_by and best.arrival < ride.arrival)
+    }
+  }
+}
+
 // Returns a journey for each station that has one. Of those that leave equally late, it's the first
 // to arrive.
 pub fn last_journeys(network: Network) -> Map<StopId, Journey> {
   claim every station, journey in result { network.allows(journey, station) }
+  claim prefers_vehicles(result, network)
 
   // No station is left out, and no journey that fans could make is better than the one that's
   // given.
   claim every station: StopId, other: Journey {
     if network.allows(other, station) {
+      has_as_good(result, station, other.leave_by, other.arrival)
+    }
+  }
+
+  rides = last_rides(network)
+  footpaths = network.transfers.footpaths else return rides
+  var found = copy rides
+  for from, ride in rides { add_last_walks(edit found, footpaths, from, ride) }
+  found
+}
+
+// `ride` ends on a vehicle at `from`.
+fn add_last_walks(
+  edit found: Map<StopId, Journey>,
+  footpaths: Footpaths,
+  from: StopId,
+  ride: Journey,
+) {
+  near = footpaths.nearby.get(from) else return
+  for to, _ in near {
+    walk = footpaths.last_walk(from, to) else continue
+    arrival = ride.arrival + walk.seconds
+    if improves_on(found, to, ride.leave_by, arrival) {
+      found[to] = Journey { ..ride, arrival, last_walk: walk }
+    }
+  }
+}
+
+fn improves_on(found: Map<StopId, Journey>, station: StopId, leave_by: Int, arrival: Int) -> Bool {
+  claim result == not has_as_good(found, station, leave_by, arrival)
+
+  best = found.get(station) else return true
+  leave_by > best.leave_by or (leave_by == best.leave_by and arrival < best.arrival)
+}
+
+// Like `last_journeys`, but only of the journeys that end on a vehicle.
+fn last_rides(network: Network) -> Map<StopId, Journey> {
+  claim every station, journey in result { network.allows_ride(journey, station) }
+  claim every station: StopId, other: Journey {
+    if network.allows_ride(other, station) {
       has_as_good(result, station, other.leave_by, other.arrival)
     }
   }
@@ -225,7 +291,7 @@ type Search {
   claim every ride in @rides {
     @network.can_board(ride.leave_by, ride.earlier, ride.run, ride.board)
   }
-  claim every station, journey in @found { @network.allows(journey, station) }
+  claim every station, journey in @found { @network.allows_ride(journey, station) }
 
 fn Search.new(network: Network) -> Search {
   Search {
@@ -373,15 +439,10 @@ fn Network.fits(self, leg: Leg, run: Size, position: Size) -> Bool {
 }
 
 fn Search.keep_if_best(edit self, station: StopId, take journey: Journey) {
-  proved require @network.allows(journey, station)
+  proved require @network.allows_ride(journey, station)
   claim identical(self, Search { ..old self, found: @found })
   claim is_no_worse(@found, old @found)
   claim has_as_good(@found, station, old journey.leave_by, old journey.arrival)
 
-  if @found.get(station) is some(best) {
-    if best.leave_by > journey.leave_by { return }
-    if best.leave_by == journey.leave_by and best.arrival <= journey.arrival { return }
-  }
-
-  @found[station] = journey
+  if improves_on(@found, station, journey.leave_by, journey.arrival) { @found[station] = journey }
 }

@@ -137,7 +137,7 @@ spec fn Search.builds_on(self, before: Search, leave_by: Int) -> Bool {
 // `found` is as good as any journey whose first vehicle fans can just catch from `leave_by`.
 spec fn has_journeys_at(found: Map<StopId, Journey>, network: Network, leave_by: Int) -> Bool {
   every station: StopId, journey: Journey {
-    if network.allows(journey, station)
+    if network.allows_ride(journey, station)
         and network.last_chance(journey.legs[0].run, journey.legs[0].board) == leave_by {
       has_as_good(found, station, leave_by, journey.arrival)
     }
@@ -155,7 +155,7 @@ proof fn finds_every_journey(search: Search, leave_by: Int) {
   claim has_journeys_at(search.found, search.network, leave_by)
 
   prove every station: StopId, journey: Journey {
-    if search.network.allows(journey, station)
+    if search.network.allows_ride(journey, station)
         and search.network.last_chance(journey.legs[0].run, journey.legs[0].board) == leave_by {
       has_as_good(search.found, station, leave_by, journey.arrival)
     }
@@ -180,6 +180,8 @@ proof fn finds_the_best(found: Map<StopId, Journey>, network: Network) {
   }
 
   claim every station: StopId, other: Journey {
-    if network.allows(other, station) { has_as_good(found, station, other.leave_by, other.arrival) }
+    if network.allows_ride(other, station) {
+      has_as_good(found, station, other.leave_by, other.arrival)
+    }
   }
 }
