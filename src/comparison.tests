@@ -1,7 +1,9 @@
 // Compares what the command wrote and printed for a town with the model. It reads both as plain
 // text, and calls nothing of the program's.
-import ./model { LastJourney, Night, Spot, new_rules, new_trips, night_in, trips_on, without_plan }
-import ./towns { Halt, Town, Trip, clock, is_at, station_of, stops, whistles }
+import ./model {
+  LastJourney, Night, Spot, Walk, new_rules, new_trips, night_in, trips_on, without_plan,
+}
+import ./towns { Halt, Town, Trip, clock, is_at, stops, whistles }
 
 // A town's cells have no commas or quotes.
 fn rows_of(text: Str) -> List<List<Text>> {
@@ -121,7 +123,8 @@ pub fn expect_report(town: Town, report: Str) {
     [stop, leave_by, departs, arrives, journey] = cells else return cells.join(" | ")
     if not stop.ends_with("]") { return cells.join(" | ") }
     expect night.can_follow("{journey}", stop, leave_by, departs, arrives)
-    "{stop} | {leave_by} | {arrives}"
+    ends_on_foot = journey.split_text(", then ").last() is some(step) and step.starts_with("walk ")
+    "{stop} | {leave_by} | {arrives} | {ends_on_foot}"
   })
 
   expect printed.join("\n") == expected.join("\n")
@@ -144,10 +147,11 @@ fn opening_lines(town: Town) -> List<Text> {
   lines
 }
 
-fn label(station: Str) -> Text {
-  name = station.to_int().map(stop => stops[stop].name[..]) else station
-  "{name} [{station}]"
+fn name_of(station: Str) -> Text {
+  station.to_int().map(stop => stops[stop].name[..]) else station
 }
+
+fn label(station: Str) -> Text { "{name_of(station)} [{station}]" }
 
 // The stations that fans can reach after a whistle, by name.
 fn reached(journeys: Map<Text, LastJourney>, whistle: Int) -> List<Text> {
@@ -171,7 +175,10 @@ fn section(
   ]
   if not listed.is_empty() { lines.push("Stop | Leave by | Departs | Arrives | Journey") }
   for station in listed {
-    lines.push("{label(station)} | {clock(now[station].leave_by)} | {clock(now[station].arrival)}")
+    best = now[station]
+    lines.push(
+      "{label(station)} | {clock(best.leave_by)} | {clock(best.arrival)} | {best.ends_on_foot}"
+    )
   }
 
   for station in reached(now, first_whistle) {
@@ -195,11 +202,18 @@ fn Night.can_follow(
   departs: Str,
   arrives: Str,
 ) -> Bool {
-  var exits = List<Spot>()
+  var exits = List<Spot>(), walk = ""
   for index, leg in journey.split_text(", then ").list() {
+    if leg.starts_with("walk ") and index > 0 and walk.is_empty() {
+      walk = leg
+      continue
+    }
+
     doors = @doors().filter(door => {
       if index > 0 {
-        return @boarding(door) == leg and exits.any(exit => @can_change(exit, door))
+        return @boarding(door) == leg and exits.any(exit => {
+          @can_change(exit, door) and @walk_from(exit, @change_walk(exit, door)) == walk
+        })
       }
 
       @boarding(door) == "{leg} at {departs}"
@@ -207,11 +221,18 @@ fn Night.can_follow(
     })
 
     exits = doors.flat_map(door => @exits(door))
+    walk = ""
   }
 
-  exits.any(
-    exit => label(station_of(@halt(exit).stop)) == stop and clock(@halt(exit).arrival) == arrives
-  )
+  exits.any(exit => @endings(exit).any(((station, last_walk)) => {
+    label(station) == stop
+      and @walk_from(exit, last_walk) == walk
+      and clock(@halt(exit).arrival + (last_walk?.minutes else 0)) == arrives
+  }))
+}
+
+fn Night.walk_from(self, exit: Spot, walk: Walk?) -> Text {
+  walk.map(found => "walk {found.metres} m from {name_of(@station(exit))}") else ""
 }
 
 fn Night.boarding(self, door: Spot) -> Text {

@@ -5,7 +5,7 @@ import server/scenarios {
 import ./comparison { expect_feed, expect_report }
 import ./feed { Feed }
 import ./fixtures { example_files, riverton, small_feed }
-import ./towns { random_town }
+import ./towns { Town, random_town, random_town_with_walking }
 
 const example_plan: [u8] = embed "../example/plan.json"
 const example_report: [u8] = embed "../example/report.txt"
@@ -147,6 +147,23 @@ test "in a random town, the new feed and the report match the model's" (seed: u6
     expect result.exit_code == 0
     expect_feed(town, Map.of(feed.keys(), name => (name, read_file("new/{name}") else "")))
     expect_report(town, result.stdout)
+  })
+}
+
+test "with walking, the report matches the model's, and the new feed is the same" (seed: u64)
+    with scenarios {
+  town = random_town_with_walking(seed)
+  feed = town.feed()
+  scenarios.run(main, autostart: false, () => {
+    for name, text in feed { write_file("feed/{name}", text) }
+    write_file("plan.json", town.plan())
+    result = run_command("feed plan.json --out new")
+    expect result.exit_code == 0
+    expect_report(town, result.stdout)
+
+    write_file("plain.json", Town { ..town, walking: none }.plan())
+    expect run_command("feed plain.json --out plain").exit_code == 0
+    for name, _ in feed { expect read_file("new/{name}") == read_file("plain/{name}") }
   })
 }
 

@@ -1,7 +1,8 @@
 // A slow, plain model of what the command should do with a town. It works from the town itself and
 // not from its files, and calls nothing of the program's.
 import ./towns {
-  Delay, Halt, Rule, RuleKind, Side, Town, Trip, clock, is_at, station_of, stops, usual_transfer,
+  Delay, Halt, Rule, RuleKind, Side, Town, Trip, Walking, clock, is_at, station_of, stops,
+  usual_transfer,
 }
 
 fn later(take trip: Trip, minutes: Int) -> Trip {
@@ -241,7 +242,7 @@ fn vehicles_of(trip: Trip) -> List<Trip> {
 }
 
 // The vehicles around match night, on match day's clock. Nobody boards after the night has ended.
-pub data Night { vehicles: List<Trip>, rules: List<Rule> }
+pub data Night { vehicles: List<Trip>, rules: List<Rule>, walking: Walking? }
 
 pub fn night_in(town: Town, first_whistle: Int) -> Night {
   var vehicles = List<Trip>()
@@ -256,7 +257,7 @@ pub fn night_in(town: Town, first_whistle: Int) -> Night {
     }
   }
 
-  Night { vehicles, rules: new_rules(town) }
+  Night { vehicles, rules: new_rules(town), walking: town.walking }
 }
 
 // A position in `Night.vehicles`, and one in that vehicle's halts.
@@ -312,19 +313,71 @@ fn most_specific(rules: [Rule]) -> List<Rule> {
   rules.filter(rule => rules.all(other => rank(other) <= rank(rule)))
 }
 
+// By the haversine formula.
+fn Walking.metres(self, from: Str, to: Str) -> Int {
+  (here, there) = (@places[from], @places[to])
+  north = ((there.0 - here.0).to_radians() / 2.0).sin()
+  east = ((there.1 - here.1).to_radians() / 2.0).sin()
+  share = north * north + here.0.to_radians().cos() * there.0.to_radians().cos() * east * east
+  (2.0 * 6_371_000.0 * share.sqrt().asin()).round().to_int() else panic("it's a number")
+}
+
+pub data Walk { metres: Int, minutes: Int }
+
+fn Walking.walk(self, from: Str, to: Str) -> Walk {
+  metres = @metres(from, to)
+  Walk { metres, minutes: (metres + @pace - 1) / @pace }
+}
+
+fn Walking.allowed_walk(self, from: Str, to: Str, limit: Int) -> Walk? {
+  is_forbidden = @never_between.any(((first, second)) => {
+    pair = [first, second].map(place => place.to_int().map(stop => station_of(stop)) else place)
+    pair.has(from) and pair.has(to)
+  })
+
+  walk = @walk(from, to)
+  if from == to or is_forbidden or walk.metres > limit { none } else { walk }
+}
+
+pub fn Night.station(self, spot: Spot) -> Text { station_of(@halt(spot).stop) }
+
+fn Night.rules_for(self, exit: Spot, door: Spot) -> List<Rule> {
+  @rules.filter(rule => {
+    rule.kind != :not_in_seat and @is_on(rule.from, exit) and @is_on(rule.to, door)
+  })
+}
+
+// The walk that the report should show between two vehicles.
+pub fn Night.change_walk(self, exit: Spot, door: Spot) -> Walk? {
+  walking = try @walking
+  if not @rules_for(exit, door).is_empty() { return none }
+  walking.allowed_walk(@station(exit), @station(door), walking.change_metres)
+}
+
+// Each station where a journey can end if fans get off at `exit`, with the walk to it if any.
+pub fn Night.endings(self, exit: Spot) -> List<(Text, Walk?)> {
+  var endings: List<(Text, Walk?)> = [(@station(exit), none)]
+  walking = @walking else return endings
+  limit = walking.last_metres else return endings
+  for to, _ in walking.places {
+    if walking.allowed_walk(@station(exit), to, limit) is some(walk) { endings.push((to, walk)) }
+  }
+
+  endings
+}
+
 pub fn Night.can_change(self, exit: Spot, door: Spot) -> Bool {
   wait = @halt(door).departure - @halt(exit).arrival
   if wait < 0 { return false }
-  rules = @rules.filter(rule => {
-    rule.kind != :not_in_seat and @is_on(rule.from, exit) and @is_on(rule.to, door)
-  })
-
+  rules = @rules_for(exit, door)
+  (from, to) = (@station(exit), @station(door))
+  usual = usual_transfer + (@walking.map(walking => walking.walk(from, to).minutes) else 0)
   if rules.is_empty() {
-    return station_of(@halt(exit).stop) == station_of(@halt(door).stop) and wait >= usual_transfer
+    return (from == to or @change_walk(exit, door) is not none) and wait >= usual
   }
 
   minimums = rules.filter(rule => rule.kind != :forbidden and rule.minutes is not none)
-  walk = most_specific(minimums).filter_map(rule => rule.minutes).max() else usual_transfer
+  walk = most_specific(minimums).filter_map(rule => rule.minutes).max() else usual
   most_specific(rules).all(rule => {
     unless_given = if rule.kind is :timed | :in_seat { 0 } else { walk }
     rule.kind != :forbidden and wait >= (rule.minutes else unless_given)
@@ -347,7 +400,13 @@ fn Night.all_exits(self, first: Spot) -> List<Spot> {
   exits
 }
 
-pub data LastJourney { leave_by: Int, arrival: Int }
+pub data LastJourney { leave_by: Int, arrival: Int, ends_on_foot: Bool }
+
+fn LastJourney.merit(self) -> (Int, Int, Bool) { (@leave_by, -@arrival, not @ends_on_foot) }
+
+fn is_at_stadium(station: Str) -> Bool {
+  any id, stop in stops { station_of(id) == station and stop.walk is not none }
+}
 
 // For each station away from the stadium, the last time to set off, and the earliest arrival for
 // fans who do.
@@ -356,11 +415,13 @@ pub fn Night.last_journeys(self) -> Map<Text, LastJourney> {
   for door in @doors() {
     leave_by = @leave_by(door) else continue
     for exit in @all_exits(door) {
-      halt = @halt(exit)
-      if stops[halt.stop].walk is not none { continue }
-      journey = LastJourney { leave_by, arrival: halt.arrival }
-      edit best = last.get_or_insert(station_of(halt.stop), journey)
-      if (leave_by, -halt.arrival) > (best.leave_by, -best.arrival) { best = journey }
+      for (station, walk) in @endings(exit) {
+        if is_at_stadium(station) { continue }
+        arrival = @halt(exit).arrival + (walk?.minutes else 0)
+        journey = LastJourney { leave_by, arrival, ends_on_foot: walk is not none }
+        edit best = last.get_or_insert(station, journey)
+        if journey.merit() > best.merit() { best = journey }
+      }
     }
   }
 

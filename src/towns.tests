@@ -64,6 +64,15 @@ pub data Extra { like: Int, at: Text?, departures: List<Int> }
 // Its halts count from its departure.
 pub data Shuttle { name: Text, halts: List<Halt>, departures: List<Int> }
 
+// `places` has each station's latitude and longitude. `never_between` names stops or stations.
+pub data Walking {
+  places: Map<Text, (F64, F64)>,
+  pace: Int,
+  change_metres: Int,
+  last_metres: Int?,
+  never_between: List<(Text, Text)>,
+}
+
 // Days are those of March or November 2027, which both begin on a Monday. The town's clocks go
 // forward on 14 March, and back on 7 November.
 pub data Town {
@@ -76,6 +85,7 @@ pub data Town {
   delays: List<Delay> = [],
   extras: List<Extra> = [],
   shuttles: List<Shuttle> = [],
+  walking: Walking? = none,
 }
 
 // The days that have exceptions, and that the tests look at.
@@ -124,6 +134,34 @@ pub fn random_town(seed: u64) -> Town {
   town.add_random_plan(edit rng)
   for _ in 0..rng.below(12) { town.rules += town.random_rule_about_copies(edit rng) }
   town
+}
+
+// Its stations are within a kilometre of each other. No vehicle serves the park.
+pub fn random_town_with_walking(seed: u64) -> Town {
+  var rng = random.new(~seed), places = Map<Text, (F64, F64)>()
+  for station in List.filled_by(stops.size, stop => station_of(stop)) + ["Park"] {
+    // They're on a coarse grid, so some walks are equally long, and a few have no length.
+    places[station] = (40.7 + 0.001 * F64(rng.below(6)), -74.0 + 0.001 * F64(rng.below(6)))
+  }
+
+  var never_between = List<(Text, Text)>()
+  for _ in 0..rng.below(6) {
+    (first, second) = (rng.below(stops.size), rng.below(stops.size))
+    if station_of(first) == station_of(second) { continue }
+    never_between.push((random_place(edit rng, first), random_place(edit rng, second)))
+  }
+
+  // One step north is 111 m, and three east are 253 m.
+  limits = [1, 110, 111, 252, 253, 400, 2000]
+  walking = Walking {
+    places,
+    pace: [50, 111, 300, 2000][rng.below(4)],
+    change_metres: limits[rng.below(limits.size)],
+    last_metres: if rng.below(3) > 0 { limits[rng.below(limits.size)] } else { none },
+    never_between,
+  }
+
+  Town { ..random_town(seed), walking }
 }
 
 fn Town.random_service(self, edit rng: Rng) -> Service {
@@ -353,11 +391,25 @@ pub fn Rule.cells(self) -> Text {
   "{sides.join(",")},{Int(@kind)},{@minutes.map(minutes => "{minutes * 60}") else ""}"
 }
 
+// Only stations have coordinates, and only in a town with walking.
+fn Town.stops_file(self) -> Text {
+  var rows: List<Text> = ["Arena,Arena,1,"]
+  for id, stop in stops { rows.push("{id},{stop.name},0,{stop.station}") }
+  rows += ["Mill,Mill,1,", "Park,Park,1,", "Door,Door,2,Mill"]
+
+  header = "stop_id,stop_name,location_type,parent_station"
+  walking = @walking else return "{header}\n{rows.join("\n")}\n"
+  var text = "{header},stop_lat,stop_lon\n"
+  for row in rows {
+    place = walking.places.get(row.cut(',').0).map(((north, east)) => "{north},{east}")
+    text.add("{row},{place else ","}\n")
+  }
+
+  text
+}
+
 // Each of the feed's files by its name.
 pub fn Town.feed(self) -> Map<Text, Text> {
-  var places = "stop_id,stop_name,location_type,parent_station\nArena,Arena,1,\n"
-  for id, stop in stops { places.add("{id},{stop.name},0,{stop.station}\n") }
-
   var calendar =
     "service_id,monday,tuesday,wednesday,thursday,friday,saturday,sunday,start_date,end_date\n"
   var dates = "service_id,date,exception_type\n"
@@ -386,7 +438,7 @@ pub fn Town.feed(self) -> Map<Text, Text> {
   Map.of_pairs([
     ("agency.txt", "agency_timezone\nAmerica/New_York\n"),
     ("routes.txt", "route_id,route_long_name,route_type\nred,Red,3\ngreen,Green,3\nblue,Blue,3\n"),
-    ("stops.txt", places + "Mill,Mill,1,\n"),
+    ("stops.txt", @stops_file()),
     ("calendar.txt", calendar),
     ("calendar_dates.txt", dates),
     ("trips.txt", trips),
@@ -400,6 +452,13 @@ fn at_field(at: Text?) -> Text { at.map(place => ",'at':'{place}'") else "" }
 
 fn departures_field(times: [Int]) -> Text {
   "'departures':[{times.map(time => "'{clock(time)}'").join(",")}]"
+}
+
+fn Walking.field(self) -> Text {
+  last = @last_metres.map(metres => ",'last_metres':{metres}") else ""
+  pairs = @never_between.map(((first, second)) => "['{first}','{second}']")
+  ",'walking':\{'metres_per_minute':{@pace},'change_metres':{@change_metres}{last},"
+    + "'never_between':[{pairs.join(",")}]}"
 }
 
 pub fn Town.plan(self) -> Text {
@@ -420,6 +479,6 @@ pub fn Town.plan(self) -> Text {
     + "'whistles':\{{whistles.map(((name, time)) => "'{name}':'{clock(time)}'").join(",")}},"
     + "'stadium_walk_minutes':\{'0':2,'2':4,'Arena':6},'transfer_minutes':{usual_transfer},"
     + "'delays':[{delays.join(",")}],'extra_trips':[{extras.join(",")}],"
-    + "'shuttles':[{shuttles.join(",")}]}"
+    + "'shuttles':[{shuttles.join(",")}]{@walking.map(walking => walking.field()) else ""}}"
   text.replace("'", "\"")
 }
