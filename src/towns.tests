@@ -161,7 +161,18 @@ pub fn random_town_with_walking(seed: u64) -> Town {
     never_between,
   }
 
-  Town { ..random_town(seed), walking }
+  var town = Town { ..random_town(seed), walking }
+  for _ in 0..rng.below(12) { town.rules.push(random_rule_without_time(edit rng)) }
+  town
+}
+
+// Few of the other rules fall back on the walk's time.
+fn random_rule_without_time(edit rng: Rng) -> Rule {
+  sides = List.filled_by(2, _ => {
+    Side { place: random_place(edit rng, rng.below(stops.size)), route: "", trip: "" }
+  })
+
+  Rule { from: sides[0], to: sides[1], kind: :recommended, minutes: none }
 }
 
 fn Town.random_service(self, edit rng: Rng) -> Service {
