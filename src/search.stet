@@ -253,22 +253,31 @@ fn departures_by_station(network: Network) -> Map<StopId, List<Departure>> {
   waiting
 }
 
+// Another station that fans may be able to change to, though never in less than this time.
+data Link { station: StopId, least_seconds: Size }
+
 // For each station, where else a rule or a walk lets fans change to.
-fn linked_stations(transfers: Transfers) -> Map<StopId, List<StopId>> {
+fn linked_stations(transfers: Transfers) -> Map<StopId, List<Link>> {
   claim has_every_link(result, transfers)
 
-  var linked = Map<StopId, List<StopId>>()
-  for (from, to), _ in transfers.rules {
-    if from != to { linked.get_or_insert(from, []).push(to) }
-  }
+  var linked = Map<StopId, List<Link>>()
+  for (from, to), _ in transfers.rules { add_link(edit linked, transfers, from, to) }
 
   footpaths = transfers.footpaths else return linked
   for from, near in footpaths.nearby {
-    walkable = near.keys().filter(to => footpaths.change_walk(from, to) is not none)
-    linked.get_or_insert(from, []).extend(walkable)
+    for to, _ in near {
+      if not transfers.rules.has((from, to)) { add_link(edit linked, transfers, from, to) }
+    }
   }
 
   linked
+}
+
+fn add_link(edit linked: Map<StopId, List<Link>>, transfers: Transfers, from: StopId, to: StopId) {
+  least_seconds = transfers.least_seconds(from, to) else return
+  if from != to {
+    linked.get_or_insert(from, []).push(Link { station: to, least_seconds })
+  }
 }
 
 // Fans who are on a vehicle. Its visits after `last` have been explored already.
@@ -276,7 +285,7 @@ data Ride { leave_by: Int, earlier: List<Leg>, run: Size, board: Size, last: Siz
 
 type Search {
   network: read Network,
-  linked_stations: Map<StopId, List<StopId>>,
+  linked_stations: Map<StopId, List<Link>>,
   waiting: Map<StopId, List<Departure>>,  // It has at least the unexplored departures.
   explored_after: List<Size>,             // For each run, the first visit that was boarded.
   rides: Deque<Ride> = Deque(),           // Those with the fewest changes come first.
@@ -370,21 +379,22 @@ fn Search.get_off(edit self, ride: Ride, alight: Size) {
   station = visit.station
   legs = ride.earlier + [Leg { run: ride.run, board: ride.board, alight }]
   journey = Journey { leave_by: ride.leave_by, legs, arrival }
-  @change_at(station, journey)
+  @change_at(station, journey, arrival)
   linked = copy (@linked_stations.get(station) else [])
   for at, other in linked {
     invariant @builds_on(old self, ride.leave_by)
     invariant @has_changed_at(station, ride.run, alight)
-    invariant every done in linked[..at] { @has_changed_at(done, ride.run, alight) }
+    invariant every done in linked[..at] { @has_changed_at(done.station, ride.run, alight) }
 
-    @change_at(other, journey)
+    @change_at(other.station, journey, arrival + other.least_seconds)
   }
 
   @keep_if_best(station, journey)
 }
 
-// Boards every unexplored departure from `station` that fans can make at the end of `journey`.
-fn Search.change_at(edit self, station: StopId, journey: Journey) {
+// Boards every unexplored departure from `station` that fans can make at the end of `journey`. They
+// can't make any that's before `earliest`.
+fn Search.change_at(edit self, station: StopId, journey: Journey, earliest: Int) {
   proved require @network.allows_legs(journey.leave_by, journey.legs)
   proved require journey.legs.last() is some(leg)
     and @network.runs[leg.run].visits[leg.alight].arrival == journey.arrival
@@ -392,7 +402,7 @@ fn Search.change_at(edit self, station: StopId, journey: Journey) {
   claim @builds_on(old self, journey.leave_by)
 
   last_leg = journey.legs[journey.legs.size - 1]
-  departures = @unexplored_departures(station, journey.arrival)
+  departures = @unexplored_departures(station, earliest)
   for at, departure in departures {
     invariant @builds_on(old self, journey.leave_by)
     invariant every done in departures[..at] {
@@ -421,6 +431,7 @@ fn Search.unexplored_departures(edit self, station: StopId, time: Int) -> List<D
   }
 
   edit waiting = @waiting.get(station) else return []
+  if waiting.last() is some(latest) and latest.time < time { return [] }  // The usual case.
   first = waiting.partition_point(departure => departure.time < time)
   later = waiting[first..].filter(departure => departure.position < @explored_after[departure.run])
   waiting.truncate(first)

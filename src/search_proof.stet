@@ -44,11 +44,10 @@ spec fn has_departures_before(
   }
 }
 
-spec fn has_every_link(linked: Map<StopId, List<StopId>>, transfers: Transfers) -> Bool {
+spec fn has_every_link(linked: Map<StopId, List<Link>>, transfers: Transfers) -> Bool {
   every from: StopId, to: StopId {
-    if from != to
-        and (transfers.rules.has((from, to)) or transfers.allowed_walk(from, to) is not none) {
-      linked.get(from) is some(others) and others.has(to)
+    if from != to and transfers.least_seconds(from, to) is some(least_seconds) {
+      linked.get(from) is some(links) and links.has(Link { station: to, least_seconds })
     }
   }
 }

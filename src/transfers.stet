@@ -64,6 +64,10 @@ pub fn Transfers.required_seconds(self, from: Vehicle, to: Vehicle) -> Size? {
     }
   }
 
+  claim if result is some(seconds) {
+    @least_seconds(from.station, to.station) is some(least) and least <= seconds
+  }
+
   rule = highest(@rules_between(from.station, to.station), from, to, only_stated: false) else {
     if from.station == to.station { return @usual_seconds }
     return (try @allowed_walk(from.station, to.station)).seconds + @usual_seconds
@@ -77,13 +81,19 @@ pub fn Transfers.required_seconds(self, from: Vehicle, to: Vehicle) -> Size? {
   }
 }
 
+// No change between these stations is quicker than this, and none can be made if it's none.
+pub fn Transfers.least_seconds(self, from: StopId, to: StopId) -> Size? {
+  if from == to or @rules.has((from, to)) { return 0 }
+  (try @allowed_walk(from, to)).seconds + @usual_seconds
+}
+
 // The walk in a change that's made on foot, which is one that no rule decides.
 pub fn Transfers.walk_in(self, from: Vehicle, to: Vehicle) -> Walk? {
   if @rules_between(from.station, to.station).any(rule => rule.applies(from, to)) { return none }
   @allowed_walk(from.station, to.station)
 }
 
-pub fn Transfers.allowed_walk(self, from: StopId, to: StopId) -> Walk? {
+fn Transfers.allowed_walk(self, from: StopId, to: StopId) -> Walk? {
   (try @footpaths).change_walk(from, to)
 }
 
