@@ -6,7 +6,7 @@
 // Last walks are added afterwards, from the best journey to each station where fans can get off.
 part search_proof
 
-import ./footpaths { Footpaths, Walk }
+import ./footpaths { Walk }
 import ./night { Run, Visit }
 import ./timetable { StopId }
 import ./transfers { Transfers, Vehicle }
@@ -148,21 +148,34 @@ pub fn last_journeys(network: Network) -> Map<StopId, Journey> {
   }
 
   rides = last_rides(network)
-  footpaths = network.transfers.footpaths else return rides
   var found = copy rides
-  for from, ride in rides { add_last_walks(edit found, footpaths, from, ride) }
+  for from, ride in rides {
+    invariant is_improved(found, rides, network)
+    invariant every done, earlier in rides {
+      _rest.has(done) or has_walks_from(found, network, done, earlier)
+    }
+
+    add_last_walks(edit found, network, from, ride)
+  }
+
+  proof finds_the_best_walks(found, rides, network)
   found
 }
 
 // `ride` ends on a vehicle at `from`.
-fn add_last_walks(
-  edit found: Map<StopId, Journey>,
-  footpaths: Footpaths,
-  from: StopId,
-  ride: Journey,
-) {
+fn add_last_walks(edit found: Map<StopId, Journey>, network: Network, from: StopId, ride: Journey) {
+  proved require network.allows_ride(ride, from)
+  claim is_improved(found, old found, network)
+  claim has_walks_from(found, network, from, ride)
+
+  footpaths = network.transfers.footpaths else return
   near = footpaths.nearby.get(from) else return
   for to, _ in near {
+    invariant is_improved(found, old found, network)
+    invariant every done, _ in near {
+      _rest.has(done) or has_walk(found, network, from, done, ride)
+    }
+
     walk = footpaths.last_walk(from, to) else continue
     arrival = ride.arrival + walk.seconds
     if improves_on(found, to, ride.leave_by, arrival) {
@@ -253,19 +266,36 @@ fn departures_by_station(network: Network) -> Map<StopId, List<Departure>> {
   waiting
 }
 
-// Another station that fans may be able to change to, though never in less than this time.
+// A station that fans may be able to change to, though never in less than this time.
 data Link { station: StopId, least_seconds: Size }
 
 // For each station, where else a rule or a walk lets fans change to.
 fn linked_stations(transfers: Transfers) -> Map<StopId, List<Link>> {
-  claim has_every_link(result, transfers)
+  claim has_every_link(result, transfers) and has_true_times(result, transfers)
 
   var linked = Map<StopId, List<Link>>()
-  for (from, to), _ in transfers.rules { add_link(edit linked, transfers, from, to) }
+  for (from, to), _ in transfers.rules {
+    invariant has_true_times(linked, transfers)
+    invariant every pair, _ in transfers.rules {
+      _rest.has(pair) or has_link(linked, transfers, pair.0, pair.1)
+    }
+
+    add_link(edit linked, transfers, from, to)
+  }
 
   footpaths = transfers.footpaths else return linked
+  spec by_rules = linked
   for from, near in footpaths.nearby {
+    invariant keeps_links(linked, by_rules, transfers) and has_true_times(linked, transfers)
+    invariant every done, others in footpaths.nearby {
+      _rest.has(done) or every other, _ in others { has_link(linked, transfers, done, other) }
+    }
+
+    spec so_far = linked
     for to, _ in near {
+      invariant keeps_links(linked, so_far, transfers) and has_true_times(linked, transfers)
+      invariant every done, _ in near { _rest.has(done) or has_link(linked, transfers, from, done) }
+
       if not transfers.rules.has((from, to)) { add_link(edit linked, transfers, from, to) }
     }
   }
@@ -274,6 +304,9 @@ fn linked_stations(transfers: Transfers) -> Map<StopId, List<Link>> {
 }
 
 fn add_link(edit linked: Map<StopId, List<Link>>, transfers: Transfers, from: StopId, to: StopId) {
+  claim has_link(linked, transfers, from, to) and keeps_links(linked, old linked, transfers)
+  claim if has_true_times(old linked, transfers) { has_true_times(linked, transfers) }
+
   least_seconds = transfers.least_seconds(from, to) else return
   if from != to {
     linked.get_or_insert(from, []).push(Link { station: to, least_seconds })
@@ -293,6 +326,7 @@ type Search {
 }
   claim @explored_after.size == @network.runs.size
   claim has_every_link(@linked_stations, @network.transfers)
+  claim has_true_times(@linked_stations, @network.transfers)
   claim every _, departures in @waiting { is_by_time(departures) }
   claim every run: Size, position: Size {
     is_waiting(@waiting, @network, run, position) or has_boarded(@explored_after, run, position)
@@ -379,30 +413,33 @@ fn Search.get_off(edit self, ride: Ride, alight: Size) {
   station = visit.station
   legs = ride.earlier + [Leg { run: ride.run, board: ride.board, alight }]
   journey = Journey { leave_by: ride.leave_by, legs, arrival }
-  @change_at(station, journey, arrival)
+  @change_at(Link { station, least_seconds: 0 }, journey)
   linked = copy (@linked_stations.get(station) else [])
   for at, other in linked {
     invariant @builds_on(old self, ride.leave_by)
     invariant @has_changed_at(station, ride.run, alight)
     invariant every done in linked[..at] { @has_changed_at(done.station, ride.run, alight) }
 
-    @change_at(other.station, journey, arrival + other.least_seconds)
+    @change_at(other, journey)
   }
 
   @keep_if_best(station, journey)
 }
 
-// Boards every unexplored departure from `station` that fans can make at the end of `journey`. They
-// can't make any that's before `earliest`.
-fn Search.change_at(edit self, station: StopId, journey: Journey, earliest: Int) {
+// Boards every unexplored departure from a linked station that fans can make after `journey`.
+fn Search.change_at(edit self, link: Link, journey: Journey) {
   proved require @network.allows_legs(journey.leave_by, journey.legs)
   proved require journey.legs.last() is some(leg)
     and @network.runs[leg.run].visits[leg.alight].arrival == journey.arrival
-  claim journey.legs.last() is some(leg) and @has_changed_at(station, leg.run, leg.alight)
+    and @network.transfers.least_seconds(
+      @network.runs[leg.run].visits[leg.alight].station,
+      link.station,
+    ) == link.least_seconds
+  claim journey.legs.last() is some(leg) and @has_changed_at(link.station, leg.run, leg.alight)
   claim @builds_on(old self, journey.leave_by)
 
   last_leg = journey.legs[journey.legs.size - 1]
-  departures = @unexplored_departures(station, earliest)
+  departures = @unexplored_departures(link.station, journey.arrival + link.least_seconds)
   for at, departure in departures {
     invariant @builds_on(old self, journey.leave_by)
     invariant every done in departures[..at] {

@@ -44,11 +44,35 @@ spec fn has_departures_before(
   }
 }
 
+spec fn has_link(
+  linked: Map<StopId, List<Link>>,
+  transfers: Transfers,
+  from: StopId,
+  to: StopId,
+) -> Bool {
+  least_seconds = transfers.least_seconds(from, to) else return true
+  from == to or (linked.get(from) is some(links) and links.has(Link { station: to, least_seconds }))
+}
+
 spec fn has_every_link(linked: Map<StopId, List<Link>>, transfers: Transfers) -> Bool {
-  every from: StopId, to: StopId {
-    if from != to and transfers.least_seconds(from, to) is some(least_seconds) {
-      linked.get(from) is some(links) and links.has(Link { station: to, least_seconds })
+  every from: StopId, to: StopId { has_link(linked, transfers, from, to) }
+}
+
+spec fn has_true_times(linked: Map<StopId, List<Link>>, transfers: Transfers) -> Bool {
+  every from, links in linked {
+    every link in links {
+      transfers.least_seconds(from, link.station) == link.least_seconds
     }
+  }
+}
+
+spec fn keeps_links(
+  now: Map<StopId, List<Link>>,
+  before: Map<StopId, List<Link>>,
+  transfers: Transfers,
+) -> Bool {
+  every from: StopId, to: StopId {
+    if has_link(before, transfers, from, to) { has_link(now, transfers, from, to) }
   }
 }
 
@@ -181,6 +205,73 @@ proof fn finds_the_best(found: Map<StopId, Journey>, network: Network) {
   claim every station: StopId, other: Journey {
     if network.allows_ride(other, station) {
       has_as_good(found, station, other.leave_by, other.arrival)
+    }
+  }
+}
+
+// A journey is new or replaced only by one that fans can make, and that's strictly better.
+spec fn is_improved(
+  now: Map<StopId, Journey>,
+  before: Map<StopId, Journey>,
+  network: Network,
+) -> Bool {
+  is_no_worse(now, before) and every station, journey in now {
+    before.get(station) == journey
+      or (network.allows(journey, station)
+        and not has_as_good(before, station, journey.leave_by, journey.arrival))
+  }
+}
+
+// If fans can walk on to `to` after `ride`, `found` has a journey that's as good.
+spec fn has_walk(
+  found: Map<StopId, Journey>,
+  network: Network,
+  from: StopId,
+  to: StopId,
+  ride: Journey,
+) -> Bool {
+  footpaths = network.transfers.footpaths else return true
+  walk = footpaths.last_walk(from, to) else return true
+  found.get(to) is some(best)
+    and (best.leave_by > ride.leave_by
+      or (best.leave_by == ride.leave_by and best.arrival <= ride.arrival + walk.seconds))
+}
+
+spec fn has_walks_from(
+  found: Map<StopId, Journey>,
+  network: Network,
+  from: StopId,
+  ride: Journey,
+) -> Bool {
+  every to: StopId { has_walk(found, network, from, to, ride) }
+}
+
+// A last walk takes as long whenever it begins, so it's best taken after the best ride to its
+// start.
+proof fn finds_the_best_walks(
+  found: Map<StopId, Journey>,
+  rides: Map<StopId, Journey>,
+  network: Network,
+) {
+  require every station: StopId, other: Journey {
+    if network.allows_ride(other, station) {
+      has_as_good(rides, station, other.leave_by, other.arrival)
+    }
+  }
+
+  require is_no_worse(found, rides)
+  require every from, ride in rides { has_walks_from(found, network, from, ride) }
+  claim every station: StopId, other: Journey {
+    if network.allows(other, station) { has_as_good(found, station, other.leave_by, other.arrival) }
+  } by {
+    if network.allows(other, station) and other.last_walk is not none {
+      last = other.legs[other.legs.size - 1]
+      visit = network.runs[last.run].visits[last.alight]
+      if visit.arrival is some(arrival) {
+        prove network.allows_ride(Journey { ..other, arrival, last_walk: none }, visit.station)
+        prove has_as_good(rides, visit.station, other.leave_by, arrival)
+        prove has_walk(found, network, visit.station, station, rides[visit.station])
+      }
     }
   }
 }
