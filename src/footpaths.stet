@@ -1,6 +1,6 @@
 // Where the plan lets fans walk from one station to another, and how long that takes.
 import ./feed { Feed, Row }
-import ./globe { Metres, Neighbours, Point, neighbours }
+import ./globe { Metres, Neighbours, Point, are_measured, is_distance, neighbours }
 import ./plan { PlanError, Walking, find_stop }
 import ./service_time { minute }
 import ./timetable { StopId, Timetable }
@@ -13,6 +13,7 @@ pub type Footpaths {
   forbidden: Set<(StopId, StopId)>,  // Each pair is in the order that the plan gives.
   pub readonly nearby: Neighbours,   // It goes as far as the longer of the two limits.
 }
+  claim are_measured(@nearby, @points)
 
 pub fn read_footpaths(feed: Feed, timetable: Timetable, terms: Walking) -> Footpaths {
   points = read_points(feed, timetable)
@@ -23,12 +24,46 @@ pub fn read_footpaths(feed: Feed, timetable: Timetable, terms: Walking) -> Footp
 
 // The walk between two vehicles, if the plan allows it.
 pub fn Footpaths.change_walk(self, from: StopId, to: StopId) -> Walk? {
+  claim if result is some(walk) {
+    @is_sound(walk, from, to) and walk.metres <= @terms.change_metres
+  }
+
+  claim if @is_open_within(@terms.change_metres, from, to) { result is not none }
+
   @walk_within(@terms.change_metres, from, to)
 }
 
 // The walk at the end of a journey, if the plan allows it.
 pub fn Footpaths.last_walk(self, from: StopId, to: StopId) -> Walk? {
+  claim if result is some(walk) {
+    @is_sound(walk, from, to) and @terms.last_metres is some(limit) and walk.metres <= limit
+  }
+
+  claim if @terms.last_metres is some(limit) and @is_open_within(limit, from, to) {
+    result is not none
+  }
+
   @walk_within(try @terms.last_metres, from, to)
+}
+
+// It joins two stations that aren't a forbidden pair, and fans have the time to cover its true
+// length.
+spec fn Footpaths.is_sound(self, walk: Walk, from: StopId, to: StopId) -> Bool {
+  from != to
+    and not @is_forbidden(from, to)
+    and is_distance(walk.metres, @points, from, to)
+    and walk.seconds * @terms.metres_per_minute >= walk.metres * 60
+}
+
+spec fn Footpaths.is_open_within(self, limit: Int, from: StopId, to: StopId) -> Bool {
+  @nearby.get(from) is some(near)
+    and near.get(to) is some(metres)
+    and metres <= limit
+    and not @is_forbidden(from, to)
+}
+
+spec fn Footpaths.is_forbidden(self, from: StopId, to: StopId) -> Bool {
+  any pair in @forbidden { pair == (from, to) or pair == (to, from) }
 }
 
 fn Footpaths.walk_within(self, limit: Metres, from: StopId, to: StopId) -> Walk? {
@@ -43,6 +78,10 @@ pub fn Footpaths.seconds_between(self, from: StopId, to: StopId) -> Size {
 }
 
 fn Footpaths.seconds_for(self, metres: Metres) -> Size {
+  // It's the fewest whole minutes that are enough.
+  claim result % 60 == 0
+  claim (result - 60) * @terms.metres_per_minute < metres * 60 <= result * @terms.metres_per_minute
+
   metres.ceil_div(@terms.metres_per_minute) * minute
 }
 

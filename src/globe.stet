@@ -32,10 +32,30 @@ fn length(x: F64, y: F64, z: F64) -> F64 { (x * x + y * y + z * z).sqrt() }
 // For each station, the others that are near it, and how far away they are.
 pub type Neighbours = Map<StopId, Map<StopId, Metres>>
 
+pub spec fn are_measured(found: Neighbours, points: Map<StopId, Point>) -> Bool {
+  every from, near in found { are_measured_from(from, near, points) }
+}
+
+spec fn are_measured_from(
+  from: StopId,
+  near: Map<StopId, Metres>,
+  points: Map<StopId, Point>,
+) -> Bool {
+  every to, metres in near { to != from and is_distance(metres, points, from, to) }
+}
+
+pub spec fn is_distance(metres: Int, points: Map<StopId, Point>, from: StopId, to: StopId) -> Bool {
+  points.get(from) is some(here)
+    and points.get(to) is some(there)
+    and metres == here.metres_to(there)
+}
+
 // Space is cut into cubes that are wider than any distance which rounds to `limit`. A straight line
 // is no longer than the great circle, so a station's neighbours are all in the cubes around its
 // own.
 pub fn neighbours(points: Map<StopId, Point>, limit: Metres) -> Neighbours {
+  claim are_measured(result, points)
+
   cubes = points.keys().group_by(station => points[station].cube(F64(limit + 1)))
   var found = Neighbours()
   for cube, stations in cubes {
@@ -72,6 +92,8 @@ fn within(
   candidates: [StopId],
   limit: Metres,
 ) -> Map<StopId, Metres> {
+  claim are_measured_from(from, result, points)
+
   var near = Map<StopId, Metres>()
   for to in candidates {
     metres = points[from].metres_to(points[to])

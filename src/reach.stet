@@ -3,7 +3,7 @@ import ./feed { Feed }
 import ./footpaths { read_footpaths }
 import ./night { Window, runs_in }
 import ./plan { Plan, PlanError, find_stop }
-import ./search { Journey, Network, has_as_good, last_journeys }
+import ./search { Journey, Network, has_as_good, last_journeys, prefers_vehicles }
 import ./service_time { minute }
 import ./timetable { StopId, Timetable }
 import ./transfers { read_transfers }
@@ -16,6 +16,7 @@ pub type Reach {
   journeys: Map<StopId, Journey>,
 }
   claim every station, journey in @journeys { @network.allows(journey, station) }
+  claim prefers_vehicles(@journeys, @network)
   claim every station: StopId, other: Journey {
     if @network.allows(other, station) {
       has_as_good(@journeys, station, other.leave_by, other.arrival)
@@ -54,6 +55,13 @@ pub fn Reach.journey_to(self, station: StopId, whistle: Int) -> read Journey? {
       result is some(found)
         and found.leave_by >= other.leave_by
         and (found.leave_by > other.leave_by or found.arrival <= other.arrival)
+    }
+  }
+
+  // Nor are they told to walk the last part, if a vehicle would do as well.
+  claim every other: Journey {
+    if result is some(found) and @network.allows(other, station) and other.last_walk is none {
+      found.last_walk is none or found.leave_by > other.leave_by or found.arrival < other.arrival
     }
   }
 

@@ -64,6 +64,15 @@ pub fn Transfers.required_seconds(self, from: Vehicle, to: Vehicle) -> Size? {
     }
   }
 
+  // Nor do they get round a ban, on foot or otherwise, unless a more specific rule lets them.
+  claim every rule in rules {
+    if rule.applies(from, to) and rule.need is :impossible and result is not none {
+      any other in rules {
+        other.applies(from, to) and other.specificity() > rule.specificity()
+      }
+    }
+  }
+
   claim if result is some(seconds) {
     @least_seconds(from.station, to.station) is some(least) and least <= seconds
   }
@@ -89,6 +98,26 @@ pub fn Transfers.least_seconds(self, from: StopId, to: StopId) -> Size? {
 
 // The walk in a change that's made on foot, which is one that no rule decides.
 pub fn Transfers.walk_in(self, from: Vehicle, to: Vehicle) -> Walk? {
+  spec has_rule = @rules_between(from.station, to.station).any(rule => rule.applies(from, to))
+
+  // A walk that's shown is one that the plan allows and no rule overrides, and it gets its time.
+  claim if result is some(walk) {
+    not has_rule
+      and @footpaths is some(footpaths)
+      and footpaths.change_walk(from.station, to.station) == walk
+  }
+
+  claim if @required_seconds(from, to) returns required {
+    if result is some(walk) {
+      required is some(seconds) and seconds == walk.seconds + @usual_seconds
+    }
+  }
+
+  // Fans are never sent to another station without a rule or a walk.
+  claim if result is none and @required_seconds(from, to) is not none {
+    has_rule or from.station == to.station
+  }
+
   if @rules_between(from.station, to.station).any(rule => rule.applies(from, to)) { return none }
   @allowed_walk(from.station, to.station)
 }
