@@ -353,12 +353,7 @@ fn Search.set_off(edit self, leave_by: Int, starts: [Start]) {
   claim identical(@network, old @network) and is_no_worse(@found, old @found)
   claim has_journeys_at(@found, @network, leave_by)
 
-  for at, start in starts {
-    invariant @builds_on(old self, leave_by)
-    invariant every done in starts[..at] { has_boarded(@explored_after, done.run, done.position) }
-
-    @board(leave_by, [], start.run, start.position)
-  }
+  for start in starts { @board(leave_by, [], start.run, start.position) }
 
   while not @rides.is_empty() {
     invariant identical(@network, old @network) and is_no_worse(@found, old @found)

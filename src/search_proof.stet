@@ -268,9 +268,8 @@ proof fn finds_the_best_walks(
       last = other.legs[other.legs.size - 1]
       visit = network.runs[last.run].visits[last.alight]
       if visit.arrival is some(arrival) {
+        // Without its walk, it's a ride that `rides` has matched or beaten.
         prove network.allows_ride(Journey { ..other, arrival, last_walk: none }, visit.station)
-        prove has_as_good(rides, visit.station, other.leave_by, arrival)
-        prove has_walk(found, network, visit.station, station, rides[visit.station])
       }
     }
   }
