@@ -1,12 +1,14 @@
 # Notes
 
 ## Open questions
-- **Should the min_transfer_time of a type 5 row bind a change on foot?** Such a row only says that
-  fans can't stay on board. It has never decided a change, even within a station, so it isn't taken
-  as a rule that applies, and fans may walk in the usual way. The alternative is to give them the
-  longer of the two times.
-- **May `never_between` name an entrance?** The ticket only speaks of platforms. An entrance, a node
-  or a boarding area is taken to stand for its station too, and is refused if it has none.
+- **May a trip that makes up time get ahead of its timetable?** The ticket's gains add up with no
+  end, so a trip that's held for 2 minutes and gains 2 on each run would leave its third stop early.
+  That breaks rule 2, and strands fans who come for the published time. So a trip gains only until
+  it's back on time, even on its last run, and keeps to its timetable from there.
+- **Is a change tighter at a stop without times, on a run that gains time?** The feed doesn't say
+  where on the run the time is gained. A timed transfer there is judged as the report judges it: the
+  trip arrives as late as it gets to the next timed stop, and leaves as late as it left the last.
+  The alternative is to assume the worse end of the run, which would keep fewer timed transfers.
 
 ## Rules that must always hold
 1. Service on every other date stays exactly the same.
@@ -24,6 +26,8 @@
 10. Every walk that's shown is within its limit, isn't forbidden and gets its full time.
 11. No change on foot gets round a ban or a stated time.
 12. The new feed is the same with or without `walking`.
+13. No run gains more than `make_up_minutes`, or more than half of its timetabled time.
+14. Without `make_up_minutes`, a held trip is late by the whole delay to the end of its line.
 
 ## Other rules
 The report:
@@ -58,14 +62,16 @@ Walking:
   The distance is the great circle on a sphere of radius 6,371,000 m, to the nearest metre. The time
   is that distance at the plan's pace, rounded up to a whole minute.
 - Where no transfer rule applies, fans may walk once between two vehicles, at most `change_metres`.
-  That takes the walk's time plus `transfer_minutes`.
+  That takes the walk's time plus `transfer_minutes`. A type 5 row isn't such a rule, so its
+  min_transfer_time doesn't bind the change.
 - A rule between two stations that falls back on `transfer_minutes` takes the walk's time as well,
   however far it is, and even if `never_between` names them. Its walk isn't printed.
 - A last walk is at most `last_metres`, takes the walk's time alone, and ignores transfer rules. It
   may start from a station of the stadium's, if fans have ridden there.
 - Of two journeys that leave and arrive together, one that ends on a vehicle wins.
-- `never_between` forbids both kinds of walk, in both directions. A platform stands for its station.
-  A pair with an unknown stop, or within one station, is refused.
+- `never_between` forbids both kinds of walk, in both directions. A platform, entrance, node or
+  boarding area stands for its station, and one of the last three is refused if it has none. A pair
+  with an unknown stop, or within one station, is refused.
 - The count "without the plan" and the "Cut off" lines allow the same walks.
 - A station whose coordinates are missing, not numbers or off the globe is refused, even if no
   vehicle serves it.
@@ -77,6 +83,12 @@ The patch:
 - The next service day's trips can't be delayed, even if the report shows one as a last departure.
 - Delaying one portion of a train that divides or joins doesn't copy the others.
 - If a trip leaves `at` more than once, the last time is meant. It has to have a time there.
+- With `make_up_minutes`, a held trip gains that much on each run after the hold, from one stop with
+  times to the next. It gains less if that would leave the run under half of its timetabled time, and
+  then takes the most whole minutes that leave it half. It stands at each later stop as long as
+  before. The report, timed transfers, blocks and links all go by the new times, but an extra trip
+  that copies it keeps the timetabled ones.
+- `make_up_minutes` is a whole number from 1 to 30. Anything else is refused, even null.
 - A delayed trip keeps its transfer rules, except as follows. If it would be late for its vehicle's
   next trip, it loses its block and its link to that trip, and the report says so. The next trip
   isn't delayed. A link (transfer_type 4 or 5) to a trip that leaves before the first arrives is to
