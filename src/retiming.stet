@@ -1,11 +1,17 @@
 // Moves a trip's calls in time. Each function returns none if a time would leave ServiceTime's
 // range.
-import ./service_time { ServiceTime }
+import ./service_time { ServiceTime, minute }
 import ./timetable { Call, Times }
 
 // Keeps the vehicle waiting at `calls[hold]` for longer, so that the rest of its trip is late too.
-pub fn held(calls: [Call], hold: Size, seconds: ServiceTime) -> List<Call>? {
-  claim if result is some(late) {
+// It then gains up to `make_up` seconds on each run between two stops with times.
+pub fn held(
+  calls: [Call],
+  hold: Size,
+  seconds: ServiceTime,
+  make_up: ServiceTime = 0,
+) -> List<Call>? {
+  claim if make_up == 0 and result is some(late) {
     late.size == calls.size and every i in 0..calls.size {
       is_moved(
         calls[i],
@@ -25,14 +31,26 @@ pub fn held(calls: [Call], hold: Size, seconds: ServiceTime) -> List<Call>? {
     }
   }
 
-  var late = List<Call>()
+  var late = List<Call>(), lateness: Size = 0, last_departure: ServiceTime = 0
   for i, call in calls {
-    arrival_by = if i > hold { seconds } else { 0 }
-    departure_by = if i >= hold { seconds } else { 0 }
-    late.push(try moved(call, arrival_by, departure_by))
+    if call.times is some(times) {
+      lateness -= gain(Size(times.arrival - last_departure), make_up, lateness)
+      last_departure = times.departure
+    }
+
+    arrival_by = lateness
+    if i == hold { lateness = seconds }
+    late.push(try moved(call, arrival_by, departure_by: lateness))
   }
 
   late
+}
+
+// The seconds that a trip gains on a run that's timetabled to take `run`. It never gets ahead of
+// its timetable, or it would leave without the fans who come on time.
+fn gain(run: Size, make_up: Size, lateness: Size) -> Size {
+  spare_minutes = run / 2 / minute
+  min(min(make_up, spare_minutes * minute), lateness)
 }
 
 // Moves the whole trip, so that it leaves `calls[anchor]` at `departure`.
