@@ -62,7 +62,7 @@ fn Changes.add_delay(edit self, delay: Delay, timetable: Timetable) {
     )
   }
 
-  calls = retiming.held(trip.calls, hold, delay.minutes * minute)
+  calls = retiming.held(trip.calls, hold, delay.minutes * minute, delay.make_up_seconds())
     else fail trip_error(delay.trip, out_of_range)
   @add_trip(delay.trip, :delayed(delay.trip), calls, timetable)
 }

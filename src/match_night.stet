@@ -111,14 +111,33 @@ fn is_delayed_copy(trip: Trip, delay: Delay, before: Timetable, date: Date) -> B
     and was.headways.is_empty()
     and trip.headways.is_empty()
     and (trip.block == was.block or trip.block.is_empty())
-    and is_moved(was, trip, delay.minutes * minute, hold)
+    and is_moved(was, trip, lateness(was, delay, hold), hold)
+}
+
+// How late a delayed trip is at each call, from its departure at `hold` on. It's never early.
+fn lateness(was: Trip, delay: Delay, hold: Size) -> List<Int> {
+  var seconds = List<Int>(), gained = 0, left: ServiceTime? = none
+  for i, call in was.calls {
+    if i >= hold and call.times is some(times) {
+      if left is some(departure) {
+        gained += min(delay.make_up_seconds(), (times.arrival - departure) / (2 * minute) * minute)
+      }
+
+      left = times.departure
+    }
+
+    seconds.push(max(delay.minutes * minute - gained, 0))
+  }
+
+  seconds
 }
 
 fn is_extra_copy(trip: Trip, like: Str, at: Text?, departure: Int, before: Timetable) -> Bool {
   was = before.trips.get(like) else return false
   anchor = departure_from(was, at, before) else return false
   times = was.calls.get(anchor)?.times else return false
-  is_one_off(trip) and is_moved(was, trip, departure - times.departure, hold: none)
+  offsets = List.filled(was.calls.size, departure - times.departure)
+  is_one_off(trip) and is_moved(was, trip, offsets, hold: none)
 }
 
 fn is_shuttle(trip: Trip, shuttle: Shuttle, departure: Int, after: Timetable) -> Bool {
@@ -150,15 +169,17 @@ fn departure_from(trip: Trip, at: Text?, timetable: Timetable) -> Size? {
   none
 }
 
-// Whether `now` is `was`, moved by `seconds` from its departure at `hold`, or else all the way.
-fn is_moved(was: Trip, now: Trip, seconds: Int, hold: Size?) -> Bool {
+// Whether `now` is `was`, with each call moved by its `seconds` from the departure at `hold` on, or
+// else all the way.
+fn is_moved(was: Trip, now: Trip, seconds: [Int], hold: Size?) -> Bool {
   first_moved: Int = hold else -1
   now.route == was.route and now.calls.size == was.calls.size and every i, call in now.calls {
     call == (Call { ..was.calls[i], times: call.times })
       and if was.calls[i].times is some(published) {
         call.times is some(times)
-          and times.arrival - published.arrival == (if i > first_moved { seconds } else { 0 })
-          and times.departure - published.departure == (if i >= first_moved { seconds } else { 0 })
+          and times.arrival - published.arrival == (if i > first_moved { seconds[i] } else { 0 })
+          and times.departure - published.departure
+            == (if i >= first_moved { seconds[i] } else { 0 })
       } else {
         call.times is none
       }

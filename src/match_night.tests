@@ -88,3 +88,26 @@ test "a feed that was patched for another plan is caught" {
   )
   expect fields.contains(text) and not meets(fields.replace(text, replacement))
 }
+
+// The metro's runs take 5, 7 and 12 minutes.
+fn making_up(minutes: Int, make_up: Int) -> Text {
+  "\"delays\":[\{\"trip\":\"M1-2230\",\"minutes\":{minutes},\"make_up_minutes\":{make_up}}]"
+}
+
+test "a trip that gains too much time, or too little, is caught" {
+  (minutes, make_up, text, replacement) = each(
+    (15, 1, "23:07:00,23:07:00", "23:06:00,23:06:00"),  // It gains more than the plan says,
+    (15, 1, "23:07:00,23:07:00", "23:08:00,23:08:00"),  // or less,
+    (15, 3, "22:48:00,22:48:00", "22:47:00,22:47:00"),  // or over half of a run.
+    (15, 1, "22:55:00,22:56:00", "22:55:00,22:55:00"),  // It cuts a stop short.
+    (2, 1, "20270316,22:55:00,22:55:00", "20270316,22:54:00,22:54:00"),  // It's early.
+  )
+  before = read_timetable(riverton())
+  plan = plan_with(making_up(minutes, make_up))
+  var feed = patched_files(riverton(), before, changes_for(plan, before))
+  expect runs_plan(before, read_timetable(feed), plan)
+
+  expect feed.files["stop_times.txt"].contains(text)
+  feed.files["stop_times.txt"] = feed.files["stop_times.txt"].replace(text, replacement)
+  expect not runs_plan(before, read_timetable(feed), plan)
+}

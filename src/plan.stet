@@ -23,8 +23,21 @@ pub fn Plan.first_whistle(self) -> Int {
   @whistles.map((_, time) => time.seconds).min() else panic("a plan has a whistle")
 }
 
-pub data Delay is Json { trip: Text, at: Text?, minutes: Minutes }
-  where minutes > 0, "a delay has to be at least a minute"
+pub data Delay is Json {
+  trip: Text,
+  at: Text?,
+  minutes: Minutes,
+  make_up_minutes: MakeUpMinutes??,  // A null is read as some(none), so that it can be refused.
+}
+  where minutes > 0, "a delay has to be at least a minute",
+    make_up_minutes is not some(none), "make_up_minutes must be 1 to 30"
+
+pub type MakeUpMinutes = Int where 1 <= it <= 30
+
+// The most that the trip gains on one run.
+pub fn Delay.make_up_seconds(self) -> ServiceTime {
+  if @make_up_minutes is some(some(minutes)) { minutes * minute } else { 0 }
+}
 
 pub data ExtraTrips is Json { like: Text, at: Text?, departures: Departures }
 

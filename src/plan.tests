@@ -13,6 +13,14 @@ test "a mistake in a plan is reported with its place" {
     == `"delays[0].minutes": must be 0 to 59999`
 }
 
+test "make_up_minutes is a whole number from 1 to 30" {
+  delay = `"delays":[{"trip":"a","minutes":5,"make_up_minutes":N}]`
+  expect problem_with(delay.replace("N", each("1", "30"))) == "none"
+
+  wrong = each("0", "31", "-1", "1.5", "99999999999999999999", `"2"`, "true", "[2]", "null")
+  expect problem_with(delay.replace("N", wrong)).contains("make_up_minutes")
+}
+
 test "a time after midnight has to be written as one" {
   expect PlanTime.read("24:15") == PlanTime { seconds: 87_300 }
   expect PlanTime.read("06:00") is not none and PlanTime.read("05:59:59") is none
