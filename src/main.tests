@@ -5,7 +5,7 @@ import server/scenarios {
 import ./comparison { expect_feed, expect_report }
 import ./feed { Feed }
 import ./fixtures { example_files, riverton, small_feed }
-import ./towns { Town, random_town, random_town_with_walking }
+import ./towns { Town, random_town, random_town_making_up_time, random_town_with_walking }
 
 const example_plan: [u8] = embed "../example/plan.json"
 const example_report: [u8] = embed "../example/report.txt"
@@ -137,8 +137,7 @@ test "the report says what each new trip is, and when a vehicle would be late" w
   })
 }
 
-test "in a random town, the new feed and the report match the model's" (seed: u64) with scenarios {
-  town = random_town(seed)
+fn expect_as_modelled(town: Town) {
   feed = town.feed()
   scenarios.run(main, autostart: false, () => {
     for name, text in feed { write_file("feed/{name}", text) }
@@ -148,6 +147,15 @@ test "in a random town, the new feed and the report match the model's" (seed: u6
     expect_feed(town, Map.of(feed.keys(), name => (name, read_file("new/{name}") else "")))
     expect_report(town, result.stdout)
   })
+}
+
+test "in a random town, the new feed and the report match the model's" (seed: u64) with scenarios {
+  expect_as_modelled(random_town(seed))
+}
+
+test "when held trips make up time, the new feed and the report match the model's" (seed: u64)
+    with scenarios {
+  expect_as_modelled(random_town_making_up_time(seed))
 }
 
 test "with walking, the report matches the model's, and the new feed is the same" (seed: u64)

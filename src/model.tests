@@ -20,9 +20,24 @@ pub data NewTrip { trip: Trip, note: Text }
 // A trip's halts on match night, whether or not it's delayed.
 fn Town.halts_tonight(self, trip: Trip) -> List<Halt> {
   delay = @delays.first_where(delay => @trips[delay.trip].id == trip.id) else return trip.halts
-  hold = trip.leaves(delay.at)
-  var halts = trip.halts[..hold] + later(trip, delay.minutes).halts[hold..]
-  halts[hold].arrival = trip.halts[hold].arrival
+  var halts = copy trip.halts, late = delay.minutes, from = trip.leaves(delay.at)
+  halts[from].departure += late
+  for to in from + 1..halts.size {
+    if not halts[to].is_timed { continue }
+    run = trip.halts[to].arrival - trip.halts[from].departure
+    var gain = delay.make_up else 0
+    while 2 * (run - gain) < run or gain > late { gain -= 1 }
+
+    // A halt without times is reached as late as the run ends, and left as late as it began.
+    for index in from + 1..=to {
+      halts[index].arrival += late - gain
+      halts[index].departure += if index == to { late - gain } else { late }
+    }
+
+    late -= gain
+    from = to
+  }
+
   halts
 }
 
@@ -133,25 +148,27 @@ fn Town.delay_of(self, side: Side) -> Delay? {
   @delays.first_where(delay => @delayed(@trips[delay.trip]).trip.id == side.trip)
 }
 
-// The positions of the halts that a delayed trip has at a place, counting from where it's held.
-fn Town.positions_at(self, delay: Delay, place: Str) -> List<Int> {
+// How much later a delayed trip arrives and leaves, at each of its halts at a place.
+fn Town.lateness_at(self, delay: Delay, place: Str) -> List<(Int, Int)> {
   trip = @trips[delay.trip]
-  var positions = List<Int>()
-  for index, halt in trip.halts {
-    if is_at(halt.stop, place) { positions.push(index - trip.leaves(delay.at)) }
+  var lateness = List<(Int, Int)>()
+  for index, now in @halts_tonight(trip) {
+    was = trip.halts[index]
+    if not is_at(was.stop, place) { continue }
+    lateness.push((now.arrival - was.arrival, now.departure - was.departure))
   }
 
-  positions
+  lateness
 }
 
 // Whether a timed transfer stays timed between these two sides.
 fn Town.stays_timed(self, from: Side, to: Side) -> Bool {
   delay = @delay_of(from) else return true
-  if @positions_at(delay, from.place).all(position => position <= 0) { return true }
-  onward = @delay_of(to) else return false
-  @positions_at(onward, to.place).min() is some(first)
-    and first >= 0
-    and onward.minutes >= delay.minutes
+  @lateness_at(delay, from.place).all(((arrives, _)) => {
+    if arrives == 0 { return true }
+    onward = @lateness_at(@delay_of(to) else return false, to.place)
+    not onward.is_empty() and onward.all(((_, leaves)) => leaves >= arrives)
+  })
 }
 
 // The side with each of its trip's extra copies.

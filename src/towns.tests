@@ -58,7 +58,7 @@ pub type RuleKind = recommended | timed | minimum | forbidden | in_seat | not_in
 pub data Rule { from: Side, to: Side, kind: RuleKind, minutes: Int?, omits_stops: Bool = false }
 
 // These name a trip by its position in the town's list. `at` is a stop or a station.
-pub data Delay { trip: Int, at: Text?, minutes: Int }
+pub data Delay { trip: Int, at: Text?, minutes: Int, make_up: Int? = none }
 pub data Extra { like: Int, at: Text?, departures: List<Int> }
 
 // Its halts count from its departure.
@@ -132,6 +132,18 @@ pub fn random_town(seed: u64) -> Town {
   for _ in 0..rng.below(25) { town.rules += town.random_rules(edit rng) }
   for _ in 0..rng.below(6) { town.rules += town.random_link_overnight(edit rng) }
   town.add_random_plan(edit rng)
+  for _ in 0..rng.below(12) { town.rules += town.random_rule_about_copies(edit rng) }
+  town
+}
+
+// Most of its held trips make up time, and some are held so briefly that they catch up.
+pub fn random_town_making_up_time(seed: u64) -> Town {
+  var rng = random.new(~seed), town = random_town(seed)
+  for edit delay in town.delays {
+    if rng.below(5) > 0 { delay.make_up = [1, 1, 2, 3, 30][rng.below(5)] }
+    if rng.below(2) == 0 { delay.minutes = 1 + rng.below(6) }
+  }
+
   for _ in 0..rng.below(12) { town.rules += town.random_rule_about_copies(edit rng) }
   town
 }
@@ -474,7 +486,8 @@ fn Walking.field(self) -> Text {
 
 pub fn Town.plan(self) -> Text {
   delays = @delays.map(delay => {
-    "\{'trip':'{@trips[delay.trip].id}','minutes':{delay.minutes}{at_field(delay.at)}}"
+    make_up = delay.make_up.map(minutes => ",'make_up_minutes':{minutes}") else ""
+    "\{'trip':'{@trips[delay.trip].id}','minutes':{delay.minutes}{at_field(delay.at)}{make_up}}"
   })
 
   extras = @extras.map(extra => {
