@@ -114,8 +114,10 @@ fn is_delayed_copy(trip: Trip, delay: Delay, before: Timetable, date: Date) -> B
     and is_moved(was, trip, lateness(was, delay, hold), hold)
 }
 
-// How late a delayed trip is at each call, from its departure at `hold` on. It's never early.
+// How late a delayed trip is at each call, from its departure at `hold` on.
 fn lateness(was: Trip, delay: Delay, hold: Size) -> List<Int> {
+  claim every late_by in result { late_by >= 0 }
+
   var seconds = List<Int>(), gained = 0, left: ServiceTime? = none
   for i, call in was.calls {
     if i >= hold and call.times is some(times) {

@@ -11,6 +11,7 @@ pub fn held(
   seconds: ServiceTime,
   make_up: ServiceTime = 0,
 ) -> List<Call>? {
+  require hold < calls.size and calls[hold].times is not none
   claim if make_up == 0 and result is some(late) {
     late.size == calls.size and every i in 0..calls.size {
       is_moved(
@@ -19,6 +20,21 @@ pub fn held(
         arrival_by: if i > hold { seconds } else { 0 },
         departure_by: if i >= hold { seconds } else { 0 },
       )
+    }
+  }
+
+  // It's on time until the hold, and stands at each later stop for as long as before.
+  claim if result is some(late) {
+    late.size == calls.size
+      and every i in 0..calls.size { stands_as_planned(calls[i], late[i], i - hold, seconds) }
+  }
+
+  // No run gains more than `make_up` or half of its time, and each gains all that it may.
+  claim if result is some(late) {
+    every to in 0..calls.size {
+      every from in hold..to {
+        if is_run(calls, from, to) { gains_what_it_may(calls, late, from, to, make_up) }
+      }
     }
   }
 
@@ -32,10 +48,36 @@ pub fn held(
   }
 
   var late = List<Call>(), lateness: Size = 0, last_departure: ServiceTime = 0
+  spec var last_timed = 0
   for i, call in calls {
+    invariant late.size == i
+    invariant if i <= hold {
+      lateness == 0
+    } else {
+      hold <= last_timed < i
+        and (make_up > 0 or lateness == seconds)
+        and (every j in last_timed + 1..i { calls[j].times is none })
+        and calls[last_timed].times is some(was)
+        and late[last_timed].times is some(now)
+        and was.departure == last_departure
+        and now.departure == last_departure + lateness
+    }
+
+    invariant every j in 0..i { stands_as_planned(calls[j], late[j], j - hold, seconds) }
+    invariant every j in hold + 1..i {
+      if make_up == 0 { is_moved(calls[j], late[j], seconds, seconds) }
+    }
+
+    invariant every to in 0..i {
+      every from in hold..to {
+        if is_run(calls, from, to) { gains_what_it_may(calls, late, from, to, make_up) }
+      }
+    }
+
     if call.times is some(times) {
       lateness -= gain(Size(times.arrival - last_departure), make_up, lateness)
       last_departure = times.departure
+      spec last_timed = i
     }
 
     arrival_by = lateness
@@ -73,6 +115,34 @@ fn moved(call: Call, arrival_by: Int, departure_by: Int) -> Call? {
   arrival = try ServiceTime.of(times.arrival + arrival_by)
   departure = try ServiceTime.of(times.departure + departure_by)
   Call { ..call, times: Times { arrival, departure } }
+}
+
+// `position` counts calls from the hold.
+spec fn stands_as_planned(before: Call, after: Call, position: Int, seconds: Int) -> Bool {
+  if position <= 0 {
+    return is_moved(before, after, 0, if position == 0 { seconds } else { 0 })
+  }
+
+  slip = (after.times?.arrival else 0) - (before.times?.arrival else 0)
+  is_moved(before, after, slip, slip)
+}
+
+// Whether `to` is the next call with times after `from`, which has them too.
+spec fn is_run(calls: [Call], from: Int, to: Int) -> Bool {
+  calls[from].times is not none
+    and calls[to].times is not none
+    and every i in from + 1..to { calls[i].times is none }
+}
+
+spec fn gains_what_it_may(calls: [Call], late: [Call], from: Int, to: Int, make_up: Int) -> Bool {
+  (some(left), some(arrived)) = (calls[from].times, calls[to].times) else return false
+  (some(leaves), some(arrives)) = (late[from].times, late[to].times) else return false
+  (had, has) = (arrived.arrival - left.departure, arrives.arrival - leaves.departure)
+  is_back_on_time = arrives.arrival == arrived.arrival
+  has_no_minute_to_spare = (had - has) % minute == 0 and 2 * (has - minute) < had
+  0 <= had - has <= make_up
+    and 2 * has >= had
+    and (had - has == make_up or is_back_on_time or has_no_minute_to_spare)
 }
 
 // The sums are exact, so a time that passes 24:00 stays on its service day.
