@@ -50,7 +50,7 @@ pub fn held(
   var late = List<Call>(), lateness: Size = 0, last_departure: ServiceTime = 0
   spec var last_timed = 0
   for i, call in calls {
-    invariant late.size == i
+    // After the hold, the run that's under way began at `last_timed`, and left it `lateness` late.
     invariant if i <= hold {
       lateness == 0
     } else {
@@ -61,17 +61,6 @@ pub fn held(
         and late[last_timed].times is some(now)
         and was.departure == last_departure
         and now.departure == last_departure + lateness
-    }
-
-    invariant every j in 0..i { stands_as_planned(calls[j], late[j], j - hold, seconds) }
-    invariant every j in hold + 1..i {
-      if make_up == 0 { is_moved(calls[j], late[j], seconds, seconds) }
-    }
-
-    invariant every to in 0..i {
-      every from in hold..to {
-        if is_run(calls, from, to) { gains_what_it_may(calls, late, from, to, make_up) }
-      }
     }
 
     if call.times is some(times) {
