@@ -1013,3 +1013,32 @@ test "a trip that's back on time doesn't leave before the fans who change to it"
     """
   with_feed(feed, () => { expect_printed(report, fields) })
 }
+
+test "a timed transfer's 0 is lost along with its timing" with scenarios {
+  feed = small_feed(
+    trips: "METRO,DAILY,M\nRAIL,DAILY,R\n",
+    calls: """
+      M,22:30:00,22:30:00,ST,1
+      M,22:48:00,22:48:00,C1,2
+      R,22:54:00,22:54:00,C2,1
+      R,23:10:00,23:10:00,MILL,2
+      """,
+    transfers: "C1,C2,,,2,360\nC1,C2,M,R,1,0\n",
+  )
+  report = """
+    Match night 2027-03-16, boarding until 28:00
+
+    New trip    Route  From           To                   Note
+    M_20270316  Metro  22:34 Stadium  22:52 Central metro  in place of M
+
+    After full time (21:50), fans can reach 1 stop (2 without the plan)
+    Stop         Leave by  Departs  Arrives  Journey
+    Central [C]  22:24     22:34    22:52    Metro [M_20270316] from Stadium
+    Cut off by the plan: Millbrook [MILL]
+    """
+  with_feed(feed, () => {
+    expect_printed(report, `"delays":[{"trip":"M","minutes":4}]`)
+    expect read_file("new/transfers.txt") is some(rules)
+      and rules.ends_with("C1,C2,M,R,1,0\nC1,C2,M_20270316,R,0,\n")
+  })
+}
