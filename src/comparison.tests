@@ -85,7 +85,8 @@ fn expect_no_false_promise(town: Town, rows: [List<Text>]) {
 fn expect_no_escape(trips: [Text], rows: [List<Text>]) {
   for row in rows {
     [_, _, from_trip, _, _, to_trip, kind, seconds] = row else panic("a rule has eight cells")
-    is_restriction = kind == "3" or (kind is not "4" | "5" and not seconds.is_empty())
+    has_time = not seconds.is_empty() and (kind, seconds) != ("1", "0")
+    is_restriction = kind == "3" or (kind is not "4" | "5" and has_time)
     if not is_restriction { continue }
 
     // An empty id stands for any trip, and is its own original.

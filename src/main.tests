@@ -175,6 +175,28 @@ test "with walking, the report matches the model's, and the new feed is the same
   })
 }
 
+// The report, and the new feed's transfer rules that aren't timed.
+fn report_and_untimed_rules(town: Town, name: Str) -> List<Text> {
+  for file, text in town.feed() { write_file("{name}/{file}", text) }
+  write_file("plan.json", town.plan())
+  result = run_command("{name} plan.json --out new_{name}")
+  rules = read_file("new_{name}/transfers.txt") else panic("{result.stderr}")
+  [result.stdout] + rules.lines().filter(row => row.split(',').get(6) != "1").map(row => Text(row))
+}
+
+test "it makes no difference whether a timed row has a 0 or no time" (seed: u64) with scenarios {
+  var empty = random_town(seed), zero = copy empty
+  for index in 0..empty.rules.size {
+    if empty.rules[index].kind != :timed { continue }
+    empty.rules[index].minutes = none
+    zero.rules[index].minutes = 0
+  }
+
+  scenarios.run(main, autostart: false, () => {
+    expect report_and_untimed_rules(zero, "zero") == report_and_untimed_rules(empty, "empty")
+  })
+}
+
 test "transfer times that can't be read aren't passed over" with scenarios {
   with_example(() => {
     write_file("feed/transfers.txt", riverton().files["transfers.txt"].replace(",", ";"))

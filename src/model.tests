@@ -1,8 +1,7 @@
 // A slow, plain model of what the command should do with a town. It works from the town itself and
 // not from its files, and calls nothing of the program's.
 import ./towns {
-  Delay, Halt, Rule, RuleKind, Side, Town, Trip, Walking, clock, is_at, station_of, stops,
-  usual_transfer,
+  Delay, Halt, Rule, Side, Town, Trip, Walking, clock, is_at, station_of, stops, usual_transfer,
 }
 
 fn later(take trip: Trip, minutes: Int) -> Trip {
@@ -178,16 +177,27 @@ fn Town.extra_versions(self, side: Side) -> List<Side> {
     .map(added => Side { ..side, trip: added.trip.id })
 }
 
+// On a timed row, a 0 means the same as an empty cell.
+fn Rule.stated_minutes(self) -> Int? {
+  if @kind == :timed and @minutes == 0 { none } else { @minutes }
+}
+
+fn Rule.without_timing(self) -> Rule {
+  if @kind != :timed { return self }
+  Rule { ..self, kind: :recommended, minutes: @stated_minutes() }
+}
+
 // The copies of a rule that have an extra trip on one side or on both.
 fn Town.rules_for_extra_trips(self, rule: Rule) -> List<Rule> {
   if rule.kind is :in_seat | :not_in_seat { return [] }
-  if rule.kind != :forbidden and rule.minutes is none { return [] }
-  kind = if rule.kind == :timed { RuleKind.recommended } else { rule.kind }
+  if rule.kind != :forbidden and rule.stated_minutes() is none { return [] }
   (arriving, leaving) = (@extra_versions(rule.from), @extra_versions(rule.to))
   var rules = List<Rule>()
   for from in @versions(rule.from).map(((side, _)) => side) + arriving {
     for to in @versions(rule.to).map(((side, _)) => side) + leaving {
-      if arriving.has(from) or leaving.has(to) { rules.push(Rule { ..rule, from, to, kind }) }
+      if arriving.has(from) or leaving.has(to) {
+        rules.push(Rule { ..rule.without_timing(), from, to })
+      }
     }
   }
 
@@ -205,13 +215,8 @@ pub fn new_rules(town: Town) -> List<Rule> {
     for (from, first) in arriving {
       for (to, second) in leaving {
         if is_handover and not town.can_follow_on(day, first, second) { continue }
-        loses_timing = rule.kind == :timed and not town.stays_timed(from, to)
-        rules.push(Rule {
-          ..rule,
-          from,
-          to,
-          kind: if loses_timing { :recommended } else { rule.kind },
-        })
+        copied = Rule { ..rule, from, to }
+        rules.push(if town.stays_timed(from, to) { copied } else { copied.without_timing() })
       }
     }
   }
@@ -393,7 +398,7 @@ pub fn Night.can_change(self, exit: Spot, door: Spot) -> Bool {
     return (from == to or @change_walk(exit, door) is not none) and wait >= usual
   }
 
-  minimums = rules.filter(rule => rule.kind != :forbidden and rule.minutes is not none)
+  minimums = rules.filter(rule => rule.kind != :forbidden and rule.stated_minutes() is not none)
   walk = most_specific(minimums).filter_map(rule => rule.minutes).max() else usual
   most_specific(rules).all(rule => {
     unless_given = if rule.kind is :timed | :in_seat { 0 } else { walk }
