@@ -48,6 +48,8 @@ The report:
 - The most specific transfer rule wins, and the stricter one wins a tie. A timed or in-seat transfer
   needs no time unless it gives one. Any other rule without a time takes it from the most specific
   one that gives a time, or else from the plan.
+- On a timed row, a min_transfer_time of 0 means the same as an empty cell, in the patch too. A copy
+  that becomes type 0 has that cell empty, and an extra trip gets no copy.
 - Staying on board counts only where transfers.txt says so, and the stops let fans off and on.
   Sharing a block doesn't make a connection.
 - Fans board and alight unless pickup_type or drop_off_type is 1. On-demand service isn't counted.

@@ -227,6 +227,12 @@ test "a timed transfer that's lost keeps its other cells, and one from any trip 
   ]
 }
 
+test "a timed transfer's 0 is kept only in a copy that's still timed" {
+  fields = `"delays":[{"trip":"M","minutes":5},{"trip":"R","minutes":5}]`
+  expect new_lines(loops("C1,C2,M,R,1,0"), fields, "transfers.txt")
+    == ["C1,C2,M,R_20270316,1,0", "C1,C2,M_20270316,R,0,", "C1,C2,M_20270316,R_20270316,1,0"]
+}
+
 const extra_metro = `"extra_trips":[{"like":"M","departures":["23:30"]}]`
 
 test "an extra trip gets bans and stated times on either side, and no other rows" {
@@ -236,6 +242,7 @@ test "an extra trip gets bans and stated times on either side, and no other rows
     ("0,0", "0,0"),
     ("1,", ""),
     ("1, ", ""),
+    ("1,0", ""),
     ("1,60", "0,60"),
     ("2,", ""),
     ("2,60", "2,60"),

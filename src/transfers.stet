@@ -222,11 +222,11 @@ pub type Kind = recommended | timed | minimum_time | impossible | stay_seated | 
 // A row's transfer_type and min_transfer_time.
 pub data Terms { kind: Kind, seconds: Size? }
 
+// A timed row's 0 says only that the next vehicle waits, and not how long the change takes.
 pub fn read_terms(row: Row) -> Terms {
-  Terms {
-    kind: Kind.all[row.number("transfer_type", 0, Kind.all.size - 1) else 0],
-    seconds: row.number("min_transfer_time", 0, Size.largest()).map(seconds => Size(seconds)),
-  }
+  kind = Kind.all[row.number("transfer_type", 0, Kind.all.size - 1) else 0]
+  seconds = row.number("min_transfer_time", 0, Size.largest()).map(number => Size(number))
+  Terms { kind, seconds: if kind is :timed and seconds == 0 { none } else { seconds } }
 }
 
 // Returns none for terms that say nothing about whether a change can be made.

@@ -90,7 +90,7 @@ test "a rule without a time takes only a stated time from those that it outranks
   untimed = "CENTRAL,CENTRAL,{each("", "0", "2")},,METRO,RAIL,,\n"
   expect required(untimed + "CENTRAL,CENTRAL,2,60,,,,") == 60
   expect required(untimed + "CENTRAL,CENTRAL,2,60,METRO,RAIL,,") == 60
-  expect required(untimed + "CENTRAL,CENTRAL,{each("1,", "3,", "3,60")},,,,") == 180
+  expect required(untimed + "CENTRAL,CENTRAL,{each("1,", "1,0", "3,", "3,60")},,,,") == 180
   expect required(untimed + "CENTRAL,CENTRAL,1,,METRO,,,\nCENTRAL,CENTRAL,2,360,,,,") == 360
 }
 

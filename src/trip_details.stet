@@ -57,7 +57,12 @@ fn transfer_rules(feed: Feed, timetable: Timetable, changes: Changes) -> List<Re
         var record = row.record()
         record["from_trip_id"] = arriving.id
         record["to_trip_id"] = leaving.id
-        if kind != read_terms(row).kind { record["transfer_type"] = "{Int(kind)}" }
+        terms = read_terms(row)
+        if kind != terms.kind {
+          record["transfer_type"] = "{Int(kind)}"
+          if terms.seconds is none { record["min_transfer_time"] = "" }  // It may have been 0.
+        }
+
         records.push(record)
       }
     }
