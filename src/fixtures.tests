@@ -36,6 +36,12 @@ const small_stops = """
   HILL,Hilltop,53.440,-2.210,0,
   """
 
+const columns_without_routes =
+  "from_stop_id,to_stop_id,from_trip_id,to_trip_id,transfer_type,min_transfer_time\n"
+
+pub const columns_with_routes = "from_stop_id,to_stop_id,from_route_id,to_route_id,"
+  + "from_trip_id,to_trip_id,transfer_type,min_transfer_time\n"
+
 // A small town's feed, with these rows in the files about its trips and stops.
 pub fn small_feed(
   trips: Str,
@@ -43,6 +49,7 @@ pub fn small_feed(
   transfers: Str = "",
   frequencies: Str = "",
   stops: Str = small_stops,
+  transfer_columns: Str = columns_without_routes,
 ) -> Feed {
   agency = """
     agency_id,agency_name,agency_url,agency_timezone
@@ -58,8 +65,6 @@ pub fn small_feed(
     RAIL,RT,Rail,,2
     BUS,RT,Bus,,3
     """
-  transfer_columns =
-    "from_stop_id,to_stop_id,from_trip_id,to_trip_id,transfer_type,min_transfer_time\n"
   feed_of([
     ("agency.txt", agency),
     ("calendar.txt", calendar),

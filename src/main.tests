@@ -4,7 +4,7 @@ import server/scenarios {
 }
 import ./comparison { expect_feed, expect_report }
 import ./feed { Feed }
-import ./fixtures { example_files, riverton, small_feed }
+import ./fixtures { columns_with_routes, example_files, riverton, small_feed }
 import ./towns { Town, random_town, random_town_making_up_time, random_town_with_walking }
 
 const example_plan: [u8] = embed "../example/plan.json"
@@ -1062,5 +1062,147 @@ test "a timed transfer's 0 is lost along with its timing" with scenarios {
     expect_printed(report, `"delays":[{"trip":"M","minutes":4}]`)
     expect read_file("new/transfers.txt") is some(rules)
       and rules.ends_with("C1,C2,M,R,1,0\nC1,C2,M_20270316,R,0,\n")
+  })
+}
+
+test "a timed transfer between routes doesn't outlast a delay" with scenarios {
+  feed = small_feed(
+    trips: "METRO,DAILY,M\nRAIL,DAILY,R1\n",
+    calls: """
+      M,22:30:00,22:30:00,ST,1
+      M,22:48:00,22:48:00,C1,2
+      R1,22:50:00,22:50:00,C2,1
+      R1,23:20:00,23:20:00,AIR,2
+      """,
+    transfers: "C1,C2,,,,,2,360\nC1,C2,METRO,RAIL,,,1,\n",
+    transfer_columns: columns_with_routes,
+  )
+  fields = `"delays":[{"trip":"M","minutes":2}]`
+  report = """
+    Match night 2027-03-16, boarding until 28:00
+
+    New trip    Route  From           To                   Note
+    M_20270316  Metro  22:32 Stadium  22:50 Central metro  in place of M
+
+    After full time (21:50), fans can reach 1 stop (2 without the plan)
+    Stop         Leave by  Departs  Arrives  Journey
+    Central [C]  22:22     22:32    22:50    Metro [M_20270316] from Stadium
+    Cut off by the plan: Airport [AIR]
+    """
+  with_feed(feed, () => { expect_printed(report, fields) })
+}
+
+test "a timed transfer between routes holds for a trip that's delayed as much" with scenarios {
+  feed = small_feed(
+    trips: "METRO,DAILY,M\nRAIL,DAILY,R1\nRAIL,DAILY,R2\nRAIL,DAILY,R3\n",
+    calls: """
+      M,22:30:00,22:30:00,ST,1
+      M,22:48:00,22:48:00,C1,2
+      R1,22:50:00,22:50:00,C2,1
+      R1,23:20:00,23:20:00,AIR,2
+      R2,22:50:00,22:50:00,C2,1
+      R2,23:05:00,23:05:00,MILL,2
+      R3,23:04:00,23:04:00,C2,1
+      R3,23:15:00,23:15:00,HAR,2
+      """,
+    transfers: "C1,C2,,,,,2,360\nC1,C2,METRO,RAIL,,,1,\n",
+    transfer_columns: columns_with_routes,
+  )
+  fields =
+    `"delays":[{"trip":"M","minutes":10},{"trip":"R1","minutes":10},` + `{"trip":"R2","minutes":9}]`
+  report = """
+    Match night 2027-03-16, boarding until 28:00
+
+    New trip     Route  From                To                   Note
+    M_20270316   Metro  22:40 Stadium       22:58 Central metro  in place of M
+    R1_20270316  Rail   23:00 Central rail  23:30 Airport        in place of R1
+    R2_20270316  Rail   22:59 Central rail  23:14 Millbrook      in place of R2
+
+    After full time (21:50), fans can reach 3 stops (4 without the plan)
+    Stop           Leave by  Departs  Arrives  Journey
+    Airport [AIR]  22:30     22:40    23:30    Metro [M_20270316] from Stadium, then Rail [R1_20270316] from Central rail at 23:00
+    Central [C]    22:30     22:40    22:58    Metro [M_20270316] from Stadium
+    Harbour [HAR]  22:30     22:40    23:15    Metro [M_20270316] from Stadium, then Rail [R3] from Central rail at 23:04
+    Cut off by the plan: Millbrook [MILL]
+    """
+  with_feed(feed, () => { expect_printed(report, fields) })
+}
+
+test "no transfer to or from an extra trip or a shuttle is timed" with scenarios {
+  feed = small_feed(
+    trips: "METRO,DAILY,M\nRAIL,DAILY,R1\nRAIL,DAILY,R2\nRAIL,DAILY,R3\n",
+    calls: """
+      M,22:30:00,22:30:00,ST,1
+      M,22:48:00,22:48:00,C1,2
+      R1,22:50:00,22:50:00,C2,1
+      R1,23:20:00,23:20:00,AIR,2
+      R2,23:20:00,23:20:00,C2,1
+      R2,23:35:00,23:35:00,MILL,2
+      R3,21:00:00,21:00:00,C2,1
+      R3,21:10:00,21:10:00,HAR,2
+      """,
+    transfers: "C,C,,,,,1,\n",
+    transfer_columns: columns_with_routes,
+  )
+  fields = `"extra_trips":[{"like":"M","departures":["23:00"]},`
+    + `{"like":"R3","departures":["22:50"]}],`
+    + `"shuttles":[{"name":"Late Bus","departures":["23:05"],`
+    + `"stops":[{"stop":"ST","minutes":0},{"stop":"C1","minutes":14}]}]`
+  report = """
+    Match night 2027-03-16, boarding until 28:00
+
+    New trip               Route     From                To                   Note
+    M_2300_20270316        Metro     23:00 Stadium       23:18 Central metro  as well as M
+    R3_2250_20270316       Rail      22:50 Central rail  23:00 Harbour        as well as R3
+    shuttle_2305_20270316  Late Bus  23:05 Stadium       23:19 Central metro  shuttle
+
+    After full time (21:50), fans can reach 3 stops (3 without the plan)
+    Stop              Leave by  Departs  Arrives  Journey
+    Airport [AIR]     22:20     22:30    23:20    Metro [M] from Stadium, then Rail [R1] from Central rail at 22:50
+    Central [C]       22:55     23:05    23:19    Late Bus [shuttle_2305_20270316] from Stadium
+    Millbrook [MILL]  22:20     22:30    23:35    Metro [M] from Stadium, then Rail [R2] from Central rail at 23:20
+    """
+  with_feed(feed, () => { expect_printed(report, fields) })
+}
+
+test "a row from any trip isn't copied as timed if a held one is too late" with scenarios {
+  feed = small_feed(
+    trips: "METRO,DAILY,M\nRAIL,DAILY,R1\nRAIL,DAILY,R2\n",
+    calls: """
+      M,22:30:00,22:30:00,ST,1
+      M,22:48:00,22:48:00,C1,2
+      R1,22:50:00,22:50:00,C2,1
+      R1,23:20:00,23:20:00,AIR,2
+      R2,22:54:00,22:54:00,C2,1
+      R2,23:10:00,23:10:00,MILL,2
+      """,
+    transfers: "C1,C2,,,,,2,360\nC1,C2,METRO,,,R1,1,\nC1,C2,,,M,R2,1,0\n",
+    transfer_columns: columns_with_routes,
+  )
+  fields = `"delays":[{"trip":"M","minutes":4},{"trip":"R1","minutes":2}]`
+  report = """
+    Match night 2027-03-16, boarding until 28:00
+
+    New trip     Route  From                To                   Note
+    M_20270316   Metro  22:34 Stadium       22:52 Central metro  in place of M
+    R1_20270316  Rail   22:52 Central rail  23:22 Airport        in place of R1
+
+    After full time (21:50), fans can reach 1 stop (3 without the plan)
+    Stop         Leave by  Departs  Arrives  Journey
+    Central [C]  22:24     22:34    22:52    Metro [M_20270316] from Stadium
+    Cut off by the plan: Airport [AIR]
+    Cut off by the plan: Millbrook [MILL]
+    """
+  with_feed(feed, () => {
+    expect_printed(report, fields)
+
+    from_new_feed = """
+      Match night 2027-03-16, boarding until 28:00
+
+      After full time (21:50), fans can reach 1 stop (1 without the plan)
+      Stop         Leave by  Departs  Arrives  Journey
+      Central [C]  22:24     22:34    22:52    Metro [M_20270316] from Stadium
+      """
+    expect_printed(from_new_feed, `"delays":[]`, args: "new plan.json")
   })
 }
