@@ -67,11 +67,23 @@ fn Town.halts_at(self, id: Str, place: Str) -> List<(Halt, Halt)> {
     .filter(((halt, _)) => is_at(halt.stop, place))
 }
 
+// The trip that a side of a row names, or else each delayed trip's copy on its route.
+fn Town.trips_covered(self, route: Str, trip: Str) -> List<Text> {
+  if not trip.is_empty() { return [trip] }
+  new_trips(self)
+    .filter(added => added.note.starts_with("in place of"))
+    .filter(added => route.is_empty() or route == added.trip.route.lower_ascii())
+    .map(added => added.trip.id)
+}
+
 // However the rows were chosen, no vehicle is said to wait where fans have less time than they had.
 fn expect_no_false_promise(town: Town, rows: [List<Text>]) {
   for row in rows {
-    [from_stop, _, from_trip, to_stop, _, to_trip, "1", _] = row else continue
-    for (was, now) in town.halts_at(from_trip, from_stop) {
+    [from_stop, from_route, from_trip, to_stop, _, to_trip, "1", _] = row else continue
+    is_added = [from_trip, to_trip].any(id => original_id(id) != id)
+    if not is_added { continue }
+    arriving = town.trips_covered(from_route, from_trip)
+    for (was, now) in arriving.flat_map(id => town.halts_at(id, from_stop)) {
       // With no onward trip, the promise is about every vehicle that keeps to its times.
       if to_trip.is_empty() { expect now.arrival <= was.arrival }
       for (onward_was, onward_now) in town.halts_at(to_trip, to_stop) {
@@ -213,7 +225,9 @@ fn Night.can_follow(
     doors = @doors().filter(door => {
       if index > 0 {
         return @boarding(door) == leg and exits.any(exit => {
-          @can_change(exit, door) and @walk_from(exit, @change_walk(exit, door)) == walk
+          @can_change(exit, door)
+            and not @has_false_wait(exit, door)
+            and @walk_from(exit, @change_walk(exit, door)) == walk
         })
       }
 
@@ -230,6 +244,23 @@ fn Night.can_follow(
       and @walk_from(exit, last_walk) == walk
       and clock(@halt(exit).arrival + (last_walk?.minutes else 0)) == arrives
   }))
+}
+
+// Whether a change fits only if the next vehicle waits, though the feed never had these two meet
+// with so little time.
+fn Night.has_false_wait(self, exit: Spot, door: Spot) -> Bool {
+  if @with_nobody_waiting().can_change(exit, door) { return false }
+  (arrived, arrives) = @was_and_is(exit) else return true
+  (left, leaves) = @was_and_is(door) else return true
+  leaves.departure - arrives.arrival < left.departure - arrived.arrival
+}
+
+// A halt as it was published and as it is now. An extra trip's or a shuttle's wasn't published.
+fn Night.was_and_is(self, spot: Spot) -> (Halt, Halt)? {
+  (id, halt) = (@vehicles[spot.vehicle].id, @halt(spot))
+  added = new_trips(@town).first_where(added => added.trip.id == id) else return (halt, halt)
+  was = try @town.trips.first_where(trip => added.note.cut(',').0 == "in place of {trip.id}")
+  (was.halts[spot.halt], added.trip.halts[spot.halt])
 }
 
 fn Night.walk_from(self, exit: Spot, walk: Walk?) -> Text {

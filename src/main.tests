@@ -5,7 +5,10 @@ import server/scenarios {
 import ./comparison { expect_feed, expect_report }
 import ./feed { Feed }
 import ./fixtures { columns_with_routes, example_files, riverton, small_feed }
-import ./towns { Town, random_town, random_town_making_up_time, random_town_with_walking }
+import ./towns {
+  Town, random_town, random_town_making_up_time, random_town_with_timed_transfers,
+  random_town_with_walking,
+}
 
 const example_plan: [u8] = embed "../example/plan.json"
 const example_report: [u8] = embed "../example/report.txt"
@@ -156,6 +159,11 @@ test "in a random town, the new feed and the report match the model's" (seed: u6
 test "when held trips make up time, the new feed and the report match the model's" (seed: u64)
     with scenarios {
   expect_as_modelled(random_town_making_up_time(seed))
+}
+
+test "no journey or added row relies on a wait that the plan has undone" (seed: u64)
+    with scenarios {
+  expect_as_modelled(random_town_with_timed_transfers(seed))
 }
 
 test "with walking, the report matches the model's, and the new feed is the same" (seed: u64)

@@ -170,6 +170,15 @@ fn Town.stays_timed(self, from: Side, to: Side) -> Bool {
   })
 }
 
+// A copy that names no arriving trip has to stay timed for each held trip that it covers.
+fn Town.is_copied_as_timed(self, from: Side, to: Side) -> Bool {
+  if not from.trip.is_empty() or @delay_of(to) is none { return @stays_timed(from, to) }
+  @delays
+    .map(delay => @delayed(@trips[delay.trip]).trip)
+    .filter(held => from.route.is_empty() or from.route == held.route)
+    .all(held => @stays_timed(Side { ..from, trip: held.id }, to))
+}
+
 // The side with each of its trip's extra copies.
 fn Town.extra_versions(self, side: Side) -> List<Side> {
   new_trips(self)
@@ -216,7 +225,7 @@ pub fn new_rules(town: Town) -> List<Rule> {
       for (to, second) in leaving {
         if is_handover and not town.can_follow_on(day, first, second) { continue }
         copied = Rule { ..rule, from, to }
-        rules.push(if town.stays_timed(from, to) { copied } else { copied.without_timing() })
+        rules.push(if town.is_copied_as_timed(from, to) { copied } else { copied.without_timing() })
       }
     }
   }
@@ -264,7 +273,7 @@ fn vehicles_of(trip: Trip) -> List<Trip> {
 }
 
 // The vehicles around match night, on match day's clock. Nobody boards after the night has ended.
-pub data Night { vehicles: List<Trip>, rules: List<Rule>, walking: Walking? }
+pub data Night { town: Town, vehicles: List<Trip>, rules: List<Rule> }
 
 pub fn night_in(town: Town, first_whistle: Int) -> Night {
   var vehicles = List<Trip>()
@@ -279,7 +288,11 @@ pub fn night_in(town: Town, first_whistle: Int) -> Night {
     }
   }
 
-  Night { vehicles, rules: new_rules(town), walking: town.walking }
+  Night { town, vehicles, rules: new_rules(town) }
+}
+
+pub fn Night.with_nobody_waiting(self) -> Night {
+  Night { ..self, rules: @rules.map(rule => rule.without_timing()) }
 }
 
 // A position in `Night.vehicles`, and one in that vehicle's halts.
@@ -363,15 +376,28 @@ fn Walking.allowed_walk(self, from: Str, to: Str, limit: Int) -> Walk? {
 
 pub fn Night.station(self, spot: Spot) -> Text { station_of(@halt(spot).stop) }
 
+fn Town.is_extra_or_shuttle(self, side: Side) -> Bool {
+  @trips.all(trip => trip.id != side.trip) and @delay_of(side) is none
+}
+
+// Whatever a timed rule names, it's judged by the two vehicles in the change.
+fn Night.as_read(self, rule: Rule, exit: Spot, door: Spot) -> Rule {
+  if rule.kind != :timed { return rule }
+  from = Side { ..rule.from, trip: @vehicles[exit.vehicle].id }
+  to = Side { ..rule.to, trip: @vehicles[door.vehicle].id }
+  has_new_vehicle = @town.is_extra_or_shuttle(from) or @town.is_extra_or_shuttle(to)
+  if not has_new_vehicle and @town.stays_timed(from, to) { rule } else { rule.without_timing() }
+}
+
 fn Night.rules_for(self, exit: Spot, door: Spot) -> List<Rule> {
-  @rules.filter(rule => {
-    rule.kind != :not_in_seat and @is_on(rule.from, exit) and @is_on(rule.to, door)
-  })
+  @rules
+    .filter(rule => rule.kind != :not_in_seat and @is_on(rule.from, exit) and @is_on(rule.to, door))
+    .map(rule => @as_read(rule, exit, door))
 }
 
 // The walk that the report should show between two vehicles.
 pub fn Night.change_walk(self, exit: Spot, door: Spot) -> Walk? {
-  walking = try @walking
+  walking = try @town.walking
   if not @rules_for(exit, door).is_empty() { return none }
   walking.allowed_walk(@station(exit), @station(door), walking.change_metres)
 }
@@ -379,7 +405,7 @@ pub fn Night.change_walk(self, exit: Spot, door: Spot) -> Walk? {
 // Each station where a journey can end if fans get off at `exit`, with the walk to it if any.
 pub fn Night.endings(self, exit: Spot) -> List<(Text, Walk?)> {
   var endings: List<(Text, Walk?)> = [(@station(exit), none)]
-  walking = @walking else return endings
+  walking = @town.walking else return endings
   limit = walking.last_metres else return endings
   for to, _ in walking.places {
     if walking.allowed_walk(@station(exit), to, limit) is some(walk) { endings.push((to, walk)) }
@@ -393,7 +419,7 @@ pub fn Night.can_change(self, exit: Spot, door: Spot) -> Bool {
   if wait < 0 { return false }
   rules = @rules_for(exit, door)
   (from, to) = (@station(exit), @station(door))
-  usual = usual_transfer + (@walking.map(walking => walking.walk(from, to).minutes) else 0)
+  usual = usual_transfer + (@town.walking.map(walking => walking.walk(from, to).minutes) else 0)
   if rules.is_empty() {
     return (from == to or @change_walk(exit, door) is not none) and wait >= usual
   }

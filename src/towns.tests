@@ -148,6 +148,25 @@ pub fn random_town_making_up_time(seed: u64) -> Town {
   town
 }
 
+// Many of its changes are slow unless the next vehicle waits, and few of those rows name a trip.
+pub fn random_town_with_timed_transfers(seed: u64) -> Town {
+  var rng = random.new(seed ^ 1), town = random_town_making_up_time(seed)
+  for _ in 0..20 {
+    sides = List.filled_by(2, _ => {
+      held = if rng.below(2) == 0 { rng.choice(town.delays)?.trip } else { none }
+      trip = town.trips[held else rng.below(town.trips.size)]
+      halt = trip.halts[rng.below(trip.halts.size)]
+      station = Side { place: station_of(halt.stop), route: "", trip: "" }
+      (random_side(edit rng, trip, halt), station)
+    })
+
+    town.rules.push(Rule { from: sides[0].0, to: sides[1].0, kind: :timed, minutes: none })
+    town.rules.push(Rule { from: sides[0].1, to: sides[1].1, kind: :minimum, minutes: 40 })
+  }
+
+  town
+}
+
 // Its stations are within a kilometre of each other. No vehicle serves the park.
 pub fn random_town_with_walking(seed: u64) -> Town {
   var rng = random.new(~seed), places = Map<Text, (F64, F64)>()
