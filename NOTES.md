@@ -21,7 +21,7 @@
    departure gets there than the one that's listed.
 6. Every reference in the new feed resolves.
 7. The original feed is never changed, and the new one is written whole or not at all.
-8. No added row promises a wait at a change that a delay has made tighter.
+8. No journey or added row relies on a wait at a change that a delay has made tighter.
 9. An extra trip is bound by every ban and stated time that names its original, other than in a link.
 10. Every walk that's shown is within its limit, isn't forbidden and gets its full time.
 11. No change on foot gets round a ban or a stated time.
@@ -48,6 +48,11 @@ The report:
 - The most specific transfer rule wins, and the stricter one wins a tie. A timed or in-seat transfer
   needs no time unless it gives one. Any other rule without a time takes it from the most specific
   one that gives a time, or else from the plan.
+- Whatever a timed row names, it counts as timed only if neither vehicle is an extra trip or a
+  shuttle, and no hold has made the change tighter. Otherwise it's a recommended one of the same rank.
+- A change is tighter if the first vehicle now arrives later at the row's stop or station, unless the
+  second leaves later by at least as much. For a trip that calls there twice, the worse case counts,
+  even if that call is closed to fans.
 - On a timed row, a min_transfer_time of 0 means the same as an empty cell, in the patch too. A copy
   that becomes type 0 has that cell empty, and an extra trip gets no copy.
 - Staying on board counts only where transfers.txt says so, and the stops let fans off and on.
@@ -96,9 +101,11 @@ The patch:
   isn't delayed. A link (transfer_type 4 or 5) to a trip that leaves before the first arrives is to
   the next service day's.
 - A timed transfer (type 1) from a delayed trip is copied as a recommended one (type 0), with its
-  other cells as before, if the trip now arrives there later. It stays timed if it names an onward
-  trip that leaves there later by at least as much. For a trip that calls there twice, the worse case
-  counts, even if that call is closed to fans. One that names no arriving trip isn't affected.
+  other cells as before, if the change is tighter. If it names no onward trip, that's taken to be on
+  time.
+- A timed transfer that names no arriving trip is copied for a held onward trip as type 0 if the change
+  is tighter for any held trip that it covers, even the onward trip itself. The report reads that
+  copy, so the change is then untimed from every trip.
 - An extra trip gets each transfer row that names its original, on either side, and that bans a
   change or gives a min_transfer_time. A timed one becomes type 0. It gets no other rows, and never a
   link, even one with a time. A row that names two trips holds between every pair of their copies.

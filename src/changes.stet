@@ -7,6 +7,7 @@ import ./plan {
 }
 import ./retiming
 import ./service_time { for_people, minute }
+import ./timed_transfer { Timing, held_timing }
 import ./timetable { Call, Times, Timetable, Trip }
 
 pub data Changes { date: Date, routes: List<NewRoute> = [], trips: List<NewTrip> = [] }
@@ -15,7 +16,13 @@ pub data NewRoute { id: Text, name: Text, agency: Text }
 
 // A trip that runs on match night alone. A delayed one leaves its block if its vehicle would be
 // late for another trip, since a block's trips can't overlap.
-pub data NewTrip { id: Text, source: Source, calls: List<Call>, misses_next_trip: Bool = false }
+pub data NewTrip {
+  id: Text,
+  source: Source,
+  calls: List<Call>,
+  timing: Timing,
+  misses_next_trip: Bool = false,
+}
 
 pub type Source =
   | delayed(original: Text)  // It runs in place of the original.
@@ -176,7 +183,12 @@ const out_of_range = "would have a time before 00:00 or after 999:59"
 
 fn Changes.add_trip(edit self, stem: Str, source: Source, calls: [Call], timetable: Timetable) {
   id = @fresh_id(stem, id => timetable.trips.has(id) or @trips.any(trip => trip.id == id))
-  @trips.push(NewTrip { id, source, calls })
+  timing: Timing = match source {
+    :delayed(original) => held_timing(timetable, timetable.trips[original].calls, calls)
+    :extra(_) | :shuttle(_) => :added
+  }
+
+  @trips.push(NewTrip { id, source, calls, timing })
 }
 
 // Names something new after `stem` and the date, and numbers it if that name is taken.

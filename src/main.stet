@@ -60,7 +60,7 @@ fn run(options: Options) {
   changes = changes_for(plan, timetable)
   unpatched = Reach(feed, timetable, plan)
   checked = check_patch(feed, timetable, patched_files(feed, timetable, changes), plan)
-  reach = Reach(checked.feed, checked.timetable, plan)
+  reach = Reach(checked.feed, checked.timetable, plan, changes.trips)
   report = Report { plan, changes, timetable: checked.timetable, reach, unpatched }.render()
 
   // A day without service may be a holiday, but is more likely to be a slip.

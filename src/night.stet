@@ -2,10 +2,11 @@
 import time { Date, TimeOfDay }
 import zone { LocalTime, Zone }
 import ./service_time { ServiceTime, day }
+import ./timed_transfer { Timing }
 import ./timetable { Call, StopId, Timetable, Trip }
 
 // One vehicle's pass along a trip.
-pub data Run { trip: Text, route: Text, visits: List<Visit> }
+pub data Run { trip: Text, route: Text, visits: List<Visit>, timing: Timing = :published }
 
 // `arrival` is none if fans can't get off, and `departure` if they can't get on during the night.
 pub data Visit { stop: StopId, station: StopId, arrival: Int?, departure: Int? }

@@ -1,5 +1,5 @@
 import ./changes { changes_for }
-import ./fixtures { plan_with, riverton, small_feed }
+import ./fixtures { columns_with_routes, plan_with, riverton, small_feed }
 import ./timetable { read_timetable }
 
 fn patched(feed: Feed, fields: Str) -> Feed {
@@ -216,7 +216,7 @@ test "a stop without times is late only if it's after the hold" {
   expect not stays_timed("HILL", "COACH", "ST", "MILL")
 }
 
-test "a timed transfer that's lost keeps its other cells, and one from any trip isn't lost" {
+test "a timed transfer that's lost keeps its other cells, and one that names no trip isn't copied" {
   feed = loops("C1,C2,M,R, 1,45\nC1,C2,,R,1,\nC1,C2,,,1,\n")
   fields = `"delays":[{"trip":"M","minutes":5},{"trip":"R","minutes":5}]`
   expect new_lines(feed, fields, "transfers.txt") == [
@@ -225,6 +225,21 @@ test "a timed transfer that's lost keeps its other cells, and one from any trip 
     "C1,C2,M_20270316,R_20270316, 1,45",
     "C1,C2,,R_20270316,1,",
   ]
+}
+
+test "a copy that names no arriving trip is timed unless a held trip that it covers is too late" {
+  (row, metro_minutes, kind) = each(
+    ("C1,AIR,,", 5, 1),
+    ("C1,AIR,,", 6, 0),
+    ("C1,AIR,METRO,", 6, 0),
+    ("C1,AIR,BUS,", 6, 1),
+    ("ST,AIR,,", 6, 1),
+    ("MILL,AIR,,", 6, 1),
+  )
+  var feed = loops("")
+  feed.files["transfers.txt"] = concat([columns_with_routes, "{row},,R,1,\n"])
+  fields = `"delays":[{"trip":"R","minutes":5},{"trip":"M","minutes":` + "{metro_minutes}}]"
+  expect new_lines(feed, fields, "transfers.txt") == ["{row},,R_20270316,{kind},"]
 }
 
 test "a timed transfer's 0 is kept only in a copy that's still timed" {

@@ -30,6 +30,7 @@ fn Network.vehicle(self, run: Size, position: Size) -> Vehicle {
     station: visit.station,
     route: @runs[run].route,
     trip: @runs[run].trip,
+    timing: @runs[run].timing,
   }
 }
 

@@ -1,70 +1,138 @@
-// Whether a delay leaves fans less time for a change. A timed transfer is a promise about the
-// published times, so it can't be counted on after such a delay.
+// Whether a timed transfer can still be counted on. It's a promise about the published times, so
+// nobody waits for a trip that the plan adds, or where a delay leaves fans less time.
 import ./night { earliest_departure, latest_arrival }
 import ./service_time { ServiceTime }
 import ./timetable { Call, StopId, Timetable }
 
-// One of the two trips in a change, and the stop or station where fans get off it or on it. It has
-// no calls if the rule names no trip.
-pub data Meeting { place: StopId, published: [Call], tonight: [Call] }
-  where published.size == tonight.size
+// How a trip stands to the published timetable. A held one has a slip for each stop that it calls
+// at, and for each of their stations.
+pub type Timing = published | held(Map<StopId, Slip>) | added
 
-// If a trip calls at its place more than once, the worst case decides.
-pub fn is_tighter(timetable: Timetable, from: Meeting, to: Meeting) -> Bool {
-  // If it isn't tighter, fans have as long as they had, whichever two calls they change between.
-  claim if not result {
-    every i in 0..from.tonight.size {
-      every j in 0..to.tonight.size {
-        if from.calls_there(timetable, i) and to.calls_there(timetable, j) {
-          if time_between(from.published, i, to.published, j) is some(had) {
-            if time_between(from.tonight, i, to.tonight, j) is some(has) { has >= had }
-          }
+// How much later than published a trip is at a place. If it calls there more than once, these are
+// the worst cases: the most that an arrival has moved, and the least that a departure has.
+pub data Slip { arrival: Int, departure: Int }
+
+// `exit` and `door` are the stops or stations that the timed transfer names.
+pub fn stays_timed(from: Timing, exit: StopId, to: Timing, door: StopId) -> Bool {
+  claim if result { from is not :added and to is not :added }
+
+  from is not :added and to is not :added and from.slip(exit).arrival <= to.slip(door).departure
+}
+
+fn Timing.slip(self, place: StopId) -> Slip {
+  if self is :held(slips) and slips.get(place) is some(slip) { return slip }
+  Slip { arrival: 0, departure: 0 }
+}
+
+pub fn held_timing(timetable: Timetable, published: [Call], tonight: [Call]) -> Timing {
+  require published.size == tonight.size
+  claim result is :held(found) and has_slips(found, timetable, published, tonight, tonight.size)
+
+  var slips = Map<StopId, Slip>()
+  for index, call in tonight {
+    invariant has_slips(slips, timetable, published, tonight, index)
+
+    stop = call.stop else continue
+    slip = Slip {
+      arrival: slip_of(latest_arrival, published, tonight, index),
+      departure: slip_of(earliest_departure, published, tonight, index),
+    }
+
+    add_slip(edit slips, stop, slip)
+    add_slip(edit slips, timetable.stops[stop].station, slip)
+  }
+
+  :held(slips)
+}
+
+fn add_slip(edit slips: Map<StopId, Slip>, place: StopId, slip: Slip) {
+  slips[place] = slip.worst(slips.get(place) else slip)
+}
+
+fn Slip.worst(self, other: Slip) -> Slip {
+  Slip { arrival: max(@arrival, other.arrival), departure: min(@departure, other.departure) }
+}
+
+fn slip_of(
+  time_at: fn([Call], Size) -> ServiceTime?,
+  published: [Call],
+  tonight: [Call],
+  index: Size,
+) -> Int {
+  (some(was), some(now)) = (time_at(published, index), time_at(tonight, index))
+    else panic("a trip that can be held has times at both ends")
+  now - was
+}
+
+// One of the two trips in a change, and the stop or station where fans get off it or on it.
+pub data Meeting { place: StopId, published: [Call], tonight: [Call], timing: Timing }
+
+// If a transfer stays timed, fans have as long as they had, whichever two calls they change
+// between.
+pub proof fn leaves_as_long(timetable: Timetable, from: Meeting, to: Meeting) {
+  require from.has_true_timing(timetable) and to.has_true_timing(timetable)
+  require stays_timed(from.timing, from.place, to.timing, to.place)
+
+  claim every i in 0..from.tonight.size {
+    every j in 0..to.tonight.size {
+      if calls_at(timetable, from.tonight[i], from.place)
+          and calls_at(timetable, to.tonight[j], to.place) {
+        if time_between(from.published, i, to.published, j) is some(had) {
+          if time_between(from.tonight, i, to.tonight, j) is some(has) { has >= had }
         }
       }
     }
   }
 
-  // With no onward trip, that means they arrive no later.
-  claim if not result and to.tonight.is_empty() {
+  // If the onward trip isn't held, or isn't named, that means they arrive no later.
+  claim if to.timing is :published {
     every i in 0..from.tonight.size {
-      if from.calls_there(timetable, i) and latest_arrival(from.published, i) is some(was) {
+      if calls_at(timetable, from.tonight[i], from.place)
+          and latest_arrival(from.published, i) is some(was) {
         if latest_arrival(from.tonight, i) is some(now) { now <= was }
       }
     }
   }
-
-  arrives_later_by = from.slips(timetable, latest_arrival).max() else 0
-  leaves_later_by = to.slips(timetable, earliest_departure).min() else 0
-  arrives_later_by > leaves_later_by
 }
 
 spec fn time_between(from: [Call], exit: Size, to: [Call], door: Size) -> Int? {
   (try earliest_departure(to, door)) - (try latest_arrival(from, exit))
 }
 
-// How much later than published a time is, at each of the trip's calls at the place.
-fn Meeting.slips(
-  self,
-  timetable: Timetable,
-  time_at: fn([Call], Size) -> ServiceTime?,
-) -> List<Int> {
-  claim every index in 0..@tonight.size {
-    if @calls_there(timetable, index) and time_at(@published, index) is some(was) {
-      if time_at(@tonight, index) is some(now) { result.has(now - was) }
-    }
+spec fn Meeting.has_true_timing(self, timetable: Timetable) -> Bool {
+  @published.size == @tonight.size and match @timing {
+    :published => @tonight == @published
+    :held(slips) => has_slips(slips, timetable, @published, @tonight, @tonight.size)
+    :added => true
   }
-
-  var slips = List<Int>()
-  for index in 0..@tonight.size {
-    if not @calls_there(timetable, index) { continue }
-    was = time_at(@published, index) else continue
-    now = time_at(@tonight, index) else continue
-    slips.push(now - was)
-  }
-
-  slips
 }
 
-fn Meeting.calls_there(self, timetable: Timetable, index: Size) -> Bool {
-  @tonight[index].stop is some(stop) and timetable.is_at(stop, @place)
+// None of the first `count` calls is worse than the slip of its stop, or that of its station.
+spec fn has_slips(
+  slips: Map<StopId, Slip>,
+  timetable: Timetable,
+  published: [Call],
+  tonight: [Call],
+  count: Int,
+) -> Bool {
+  every index: Size, place: StopId {
+    if index < count and calls_at(timetable, tonight[index], place) {
+      slips.get(place) is some(worst) and is_within(worst, published, tonight, index)
+    }
+  }
+}
+
+spec fn is_within(slip: Slip, published: [Call], tonight: [Call], index: Size) -> Bool {
+  (if latest_arrival(published, index) is some(was)
+      and latest_arrival(tonight, index) is some(now) {
+    now - was <= slip.arrival
+  })
+    and (if earliest_departure(published, index) is some(was)
+        and earliest_departure(tonight, index) is some(now) {
+          now - was >= slip.departure
+        })
+}
+
+spec fn calls_at(timetable: Timetable, call: Call, place: StopId) -> Bool {
+  call.stop is some(stop) and timetable.is_at(stop, place)
 }

@@ -1,15 +1,17 @@
 // How long it takes to change from one vehicle to another, by transfers.txt and the plan.
 import ./feed { Feed, Row }
 import ./footpaths { Footpaths, Walk }
+import ./timed_transfer { Timing, stays_timed }
 import ./timetable { Call, StopId, Timetable }
 
 // One of the two vehicles in a change, and where it's standing.
-pub data Vehicle { stop: StopId, station: StopId, route: Str, trip: Str }
+pub data Vehicle { stop: StopId, station: StopId, route: Str, trip: Str, timing: read Timing }
 
 // One side of a rule. `place` is a stop or a station, and an empty route or trip stands for any.
 pub data Side { place: StopId, is_platform: Bool, route: Text, trip: Text }
 
-pub data Rule { from: Side, to: Side, need: Need }
+// `need` is what it says of the published timetable.
+pub data Rule { from: Side, to: Side, need: Need, is_timed: Bool }
 
 // What a rule says about the time that a change takes.
 pub type Need =
@@ -44,7 +46,7 @@ pub fn Transfers.required_seconds(self, from: Vehicle, to: Vehicle) -> Size? {
   // Otherwise the highest-ranking rule gives the answer.
   claim if rules.any(rule => rule.applies(from, to)) {
     any chosen in rules {
-      is_highest(chosen, rules, from, to, only_stated: false) and match chosen.need {
+      is_highest(chosen, rules, from, to, only_stated: false) and match chosen.need_for(from, to) {
         :no_time => result == 0
         :unstated => result == @stated_or_usual_seconds(from, to)
         :stated(seconds) => result == seconds
@@ -59,7 +61,7 @@ pub fn Transfers.required_seconds(self, from: Vehicle, to: Vehicle) -> Size? {
       seconds >= minimum or any other in rules {
         other.applies(from, to)
           and other.specificity() > rule.specificity()
-          and (other.need is :no_time or other.need == :stated(seconds))
+          and (other.need_for(from, to) is :no_time or other.need == :stated(seconds))
       }
     }
   }
@@ -73,6 +75,18 @@ pub fn Transfers.required_seconds(self, from: Vehicle, to: Vehicle) -> Size? {
     }
   }
 
+  // A rule lets them skip the time that a change takes only if they stay on board, or if it's a
+  // timed transfer that the plan hasn't undone.
+  claim if rules.any(rule => rule.applies(from, to)) and result is some(seconds) {
+    seconds == @stated_or_usual_seconds(from, to) or any rule in rules {
+      rule.applies(from, to)
+        and rule.need is :no_time
+        and if rule.is_timed {
+          stays_timed(from.timing, rule.from.place, to.timing, rule.to.place)
+        }
+    }
+  }
+
   claim if result is some(seconds) {
     @least_seconds(from.station, to.station) is some(least) and least <= seconds
   }
@@ -82,7 +96,7 @@ pub fn Transfers.required_seconds(self, from: Vehicle, to: Vehicle) -> Size? {
     return (try @allowed_walk(from.station, to.station)).seconds + @usual_seconds
   }
 
-  match rule.need {
+  match rule.need_for(from, to) {
     :no_time => 0
     :unstated => @stated_or_usual_seconds(from, to)
     :stated(seconds) => seconds
@@ -156,7 +170,7 @@ fn highest(rules: [Rule], from: Vehicle, to: Vehicle, only_stated: Bool) -> read
   var best: (read Rule)? = none
   for rule in rules {
     if not rule.competes(from, to, only_stated) { continue }
-    if best is some(so_far) and not rule.outranks(so_far) { continue }
+    if best is some(so_far) and not rule.outranks(so_far, from, to) { continue }
     best = rule
   }
 
@@ -171,7 +185,7 @@ spec fn is_highest(
   only_stated: Bool,
 ) -> Bool {
   chosen.competes(from, to, only_stated) and every other in rules {
-    if other.competes(from, to, only_stated) { not other.outranks(chosen) }
+    if other.competes(from, to, only_stated) { not other.outranks(chosen, from, to) }
   }
 }
 
@@ -193,10 +207,20 @@ fn Side.matches(self, vehicle: Vehicle) -> Bool {
     and (@trip.is_empty() or @trip == vehicle.trip)
 }
 
+// A timed transfer that can't be counted on is read as a recommended one.
+fn Rule.need_for(self, from: Vehicle, to: Vehicle) -> Need {
+  is_a_wait = @is_timed and @need is :no_time
+  if is_a_wait and not stays_timed(from.timing, @from.place, to.timing, @to.place) {
+    return :unstated
+  }
+
+  @need
+}
+
 // The more specific rule wins. GTFS doesn't settle a tie, so then it's the stricter one.
-fn Rule.outranks(self, other: Rule) -> Bool {
+fn Rule.outranks(self, other: Rule, from: Vehicle, to: Vehicle) -> Bool {
   if @specificity() != other.specificity() { return @specificity() > other.specificity() }
-  @need.strictness() > other.need.strictness()
+  @need_for(from, to).strictness() > other.need_for(from, to).strictness()
 }
 
 fn Need.strictness(self) -> Int {
@@ -295,6 +319,7 @@ fn read_rule(row: Row, timetable: Timetable) -> Rule? {
     from: read_side(row, timetable, "from", from),
     to: read_side(row, timetable, "to", to),
     need,
+    is_timed: terms.kind is :timed,
   }
 }
 

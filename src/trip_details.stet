@@ -1,10 +1,9 @@
 // Gives each copied trip the rows that other files hold about its original.
-import time { Date }
 import ./changes { Changes }
 import ./feed { Feed, Record, Row }
 import ./handover { Handover }
-import ./timed_transfer { Meeting, is_tighter }
-import ./timetable { Call, StopId, Timetable }
+import ./timed_transfer { Timing, stays_timed }
+import ./timetable { Call, Timetable }
 import ./transfers { Kind, read_terms }
 
 pub fn copy_trip_details(edit feed: Feed, timetable: Timetable, changes: Changes) {
@@ -53,7 +52,7 @@ fn transfer_rules(feed: Feed, timetable: Timetable, changes: Changes) -> List<Re
     for i, arriving in from {
       for j, leaving in to {
         if i == 0 and j == 0 { continue }  // That's the row itself.
-        kind = inherited_kind(row, arriving, leaving, timetable, changes.date) else continue
+        kind = inherited_kind(row, arriving, leaving, timetable, changes) else continue
         var record = row.record()
         record["from_trip_id"] = arriving.id
         record["to_trip_id"] = leaving.id
@@ -78,44 +77,58 @@ fn inherited_kind(
   arriving: Version,
   leaving: Version,
   timetable: Timetable,
-  date: Date,
+  changes: Changes,
 ) -> Kind? {
   terms = read_terms(row)
-  if arriving.is_extra or leaving.is_extra { return terms.kind_for_extra_trip() }
+  if arriving.timing is :added or leaving.timing is :added { return terms.kind_for_extra_trip() }
   match terms.kind {
-    :timed => {
-      from = arriving.at(timetable.stop_ids[row.required("from_stop_id")])
-      to = leaving.at(timetable.stop_ids[row.required("to_stop_id")])
-      if is_tighter(timetable, from, to) { :recommended } else { :timed }
-    }
+    :timed if is_copy_timed(row, arriving, leaving, timetable, changes) => :timed
+    :timed => :recommended
     :stay_seated | :leave_seat => {
-      handover = Handover.by_link(arriving.published, leaving.published, date, timetable.zone)
+      handover =
+        Handover.by_link(arriving.published, leaving.published, changes.date, timetable.zone)
       if handover.is_broken_by(arriving.calls, leaving.calls) { none } else { terms.kind }
     }
     :recommended | :minimum_time | :impossible => terms.kind
   }
 }
 
-// `published` is the original's calls.
-type Version { id: Str, published: [Call], calls: [Call], is_extra: Bool = false }
+// A row that names no arriving trip has to hold for each held trip that it covers.
+fn is_copy_timed(
+  row: Row,
+  arriving: Version,
+  leaving: Version,
+  timetable: Timetable,
+  changes: Changes,
+) -> Bool {
+  exit = timetable.stop_ids[row.required("from_stop_id")]
+  door = timetable.stop_ids[row.required("to_stop_id")]
+  if not arriving.id.is_empty() {
+    return stays_timed(arriving.timing, exit, leaving.timing, door)
+  }
 
-fn Version.at(self, place: StopId) -> Meeting {
-  Meeting { place, published: @published, tonight: @calls }
+  route = row.cell("from_route_id")
+  changes.trips.all(trip => {
+    :delayed(original) = trip.source else return true
+    is_covered = route.is_empty() or route == timetable.trips[original].route
+    not is_covered or stays_timed(trip.timing, exit, leaving.timing, door)
+  })
 }
+
+// `published` is the original's calls.
+type Version { id: Str, published: [Call], calls: [Call], timing: read Timing }
+
+const as_published = Timing.published
 
 // The trip that a rule names, if it names one, and then each of its copies.
 fn versions(id: Str, timetable: Timetable, changes: Changes) -> List<Version> {
-  original = timetable.trips.get(id) else return [Version { id, published: [], calls: [] }]
+  original = timetable.trips.get(id)
+    else return [Version { id, published: [], calls: [], timing: as_published }]
   published = original.calls[..]
-  var found: List<Version> = [Version { id, published, calls: published }]
+  var found: List<Version> = [Version { id, published, calls: published, timing: as_published }]
   for trip in changes.trips {
     if not trip.is_copy_of(id) { continue }
-    found.push(Version {
-      id: trip.id,
-      published,
-      calls: trip.calls,
-      is_extra: trip.source is :extra(_),
-    })
+    found.push(Version { id: trip.id, published, calls: trip.calls, timing: trip.timing })
   }
 
   found
