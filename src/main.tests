@@ -1214,3 +1214,32 @@ test "a row from any trip isn't copied as timed if a held one is too late" with 
     expect_printed(from_new_feed, `"delays":[]`, args: "new plan.json")
   })
 }
+
+test "at a stop without times, a trip is as late as it began the run" with scenarios {
+  feed = small_feed(
+    trips: "METRO,DAILY,M\nBUS,DAILY,B\n",
+    calls: """
+      M,22:30:00,22:30:00,ST,1
+      M,,,COACH,2
+      M,22:50:00,22:50:00,HAR,3
+      B,22:50:00,22:50:00,COACH,1
+      B,23:20:00,23:20:00,HILL,2
+      """,
+    transfers: "COACH,COACH,,,M,B,1,\n",
+    transfer_columns: columns_with_routes,
+  )
+  fields = `"delays":[{"trip":"M","minutes":10,"make_up_minutes":10}]`
+  report = """
+    Match night 2027-03-16, boarding until 28:00
+
+    New trip    Route  From           To             Note
+    M_20270316  Metro  22:40 Stadium  22:50 Harbour  in place of M
+
+    After full time (21:50), fans can reach 2 stops (3 without the plan)
+    Stop                   Leave by  Departs  Arrives  Journey
+    Coach Station [COACH]  22:30     22:40    22:50    Metro [M_20270316] from Stadium
+    Harbour [HAR]          22:30     22:40    22:50    Metro [M_20270316] from Stadium
+    Cut off by the plan: Hilltop [HILL]
+    """
+  with_feed(feed, () => { expect_printed(report, fields) })
+}
