@@ -27,10 +27,11 @@ fn Town.halts_tonight(self, trip: Trip) -> List<Halt> {
     var gain = delay.make_up else 0
     while 2 * (run - gain) < run or gain > late { gain -= 1 }
 
-    // A halt without times is reached as late as the run ends, and left as late as it began.
+    // The time may be gained anywhere on the run. So at worst, a halt without times is reached as
+    // late as the run began, and left only as late as it ends.
     for index in from + 1..=to {
-      halts[index].arrival += late - gain
-      halts[index].departure += if index == to { late - gain } else { late }
+      halts[index].arrival += if index == to { late - gain } else { late }
+      halts[index].departure += late - gain
     }
 
     late -= gain
