@@ -1,14 +1,7 @@
 # Notes
 
 ## Open questions
-- **May a trip that makes up time get ahead of its timetable?** The ticket's gains add up with no
-  end, so a trip that's held for 2 minutes and gains 2 on each run would leave its third stop early.
-  That breaks rule 2, and strands fans who come for the published time. So a trip gains only until
-  it's back on time, even on its last run, and keeps to its timetable from there.
-- **Is a change tighter at a stop without times, on a run that gains time?** The feed doesn't say
-  where on the run the time is gained. A timed transfer there is judged as the report judges it: the
-  trip arrives as late as it gets to the next timed stop, and leaves as late as it left the last.
-  The alternative is to assume the worse end of the run, which would keep fewer timed transfers.
+None.
 
 ## Rules that must always hold
 1. Service on every other date stays exactly the same.
@@ -52,7 +45,8 @@ The report:
   shuttle, and no hold has made the change tighter. Otherwise it's a recommended one of the same rank.
 - A change is tighter if the first vehicle now arrives later at the row's stop or station, unless the
   second leaves later by at least as much. For a trip that calls there twice, the worse case counts,
-  even if that call is closed to fans.
+  even if that call is closed to fans. At a stop without times, the first is as late as it left the
+  previous timed stop, and the second as late as it reaches the next.
 - On a timed row, a min_transfer_time of 0 means the same as an empty cell, in the patch too. A copy
   that becomes type 0 has that cell empty, and an extra trip gets no copy.
 - Staying on board counts only where transfers.txt says so, and the stops let fans off and on.
@@ -92,9 +86,9 @@ The patch:
 - If a trip leaves `at` more than once, the last time is meant. It has to have a time there.
 - With `make_up_minutes`, a held trip gains that much on each run after the hold, from one stop with
   times to the next. It gains less if that would leave the run under half of its timetabled time, and
-  then takes the most whole minutes that leave it half. It stands at each later stop as long as
-  before. The report, timed transfers, blocks and links all go by the new times, but an extra trip
-  that copies it keeps the timetabled ones.
+  then takes the most whole minutes that leave it half. It gains only until it's back on time, and
+  stands at each later stop as long as before. The report, timed transfers, blocks and links all go by
+  the new times, but an extra trip that copies it keeps the timetabled ones.
 - `make_up_minutes` is a whole number from 1 to 30. Anything else is refused, even null.
 - A delayed trip keeps its transfer rules, except as follows. If it would be late for its vehicle's
   next trip, it loses its block and its link to that trip, and the report says so. The next trip

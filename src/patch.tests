@@ -216,6 +216,14 @@ test "a stop without times is late only if it's after the hold" {
   expect not stays_timed("HILL", "COACH", "ST", "MILL")
 }
 
+test "at a stop without times, an onward trip is only as late as it ends the run" {
+  (make_up, kind) = each((1, 1), (2, 0))
+  fields =
+    `"delays":[{"trip":"M","minutes":4},{"trip":"R","minutes":5,"make_up_minutes":` + "{make_up}}]"
+  expect new_lines(loops("C1,COACH,M,R,1,"), fields, "transfers.txt")
+    .has("C1,COACH,M_20270316,R_20270316,{kind},")
+}
+
 test "a timed transfer that's lost keeps its other cells, and one that names no trip isn't copied" {
   feed = loops("C1,C2,M,R, 1,45\nC1,C2,,R,1,\nC1,C2,,,1,\n")
   fields = `"delays":[{"trip":"M","minutes":5},{"trip":"R","minutes":5}]`

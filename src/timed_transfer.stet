@@ -33,11 +33,7 @@ pub fn held_timing(timetable: Timetable, published: [Call], tonight: [Call]) -> 
     invariant has_slips(slips, timetable, published, tonight, index)
 
     stop = call.stop else continue
-    slip = Slip {
-      arrival: slip_of(latest_arrival, published, tonight, index),
-      departure: slip_of(earliest_departure, published, tonight, index),
-    }
-
+    slip = slip_at(published, tonight, index)
     add_slip(edit slips, stop, slip)
     add_slip(edit slips, timetable.stops[stop].station, slip)
   }
@@ -53,7 +49,16 @@ fn Slip.worst(self, other: Slip) -> Slip {
   Slip { arrival: max(@arrival, other.arrival), departure: min(@departure, other.departure) }
 }
 
-fn slip_of(
+// At a stop without times, these are the slips at the end of the run and at its start. The feed
+// doesn't say where in between the time is gained, so the worse end counts.
+fn slip_at(published: [Call], tonight: [Call], index: Size) -> Slip {
+  arrival = later_by(latest_arrival, published, tonight, index)
+  departure = later_by(earliest_departure, published, tonight, index)
+  if tonight[index].times is not none { return Slip { arrival, departure } }
+  Slip { arrival: max(arrival, departure), departure: min(arrival, departure) }
+}
+
+fn later_by(
   time_at: fn([Call], Size) -> ServiceTime?,
   published: [Call],
   tonight: [Call],
