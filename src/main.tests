@@ -1243,3 +1243,19 @@ test "at a stop without times, a trip is as late as it began the run" with scena
     """
   with_feed(feed, () => { expect_printed(report, fields) })
 }
+
+test "the following night's sleeper isn't held in place of tonight's" with scenarios {
+  feed = small_feed(trips: "RAIL,DAILY,SLEEPER\n", calls: """
+    SLEEPER,20:00:00,20:00:00,HILL,1
+    SLEEPER,46:30:00,46:30:00,ST,2
+    SLEEPER,47:00:00,47:00:00,AIR,3
+    """)
+  with_feed(feed, () => {
+    write_plan(`"delays":[{"trip":"SLEEPER","minutes":15,"at":"ST"}]`)
+    expect run_command("feed plan.json") == failure(
+      1,
+      `in the plan, trip "SLEEPER" leaves at 46:30, after the night ends at 28:00, `
+        + "so that isn't one of match night's departures",
+    )
+  })
+}
