@@ -6,8 +6,8 @@ import ./comparison { expect_feed, expect_report }
 import ./feed { Feed }
 import ./fixtures { columns_with_routes, example_files, riverton, small_feed }
 import ./towns {
-  Town, random_town, random_town_making_up_time, random_town_with_timed_transfers,
-  random_town_with_walking,
+  Town, random_town, random_town_making_up_time, random_town_with_any_delay,
+  random_town_with_timed_transfers, random_town_with_walking,
 }
 
 const example_plan: [u8] = embed "../example/plan.json"
@@ -164,6 +164,24 @@ test "when held trips make up time, the new feed and the report match the model'
 test "no journey or added row relies on a wait that the plan has undone" (seed: u64)
     with scenarios {
   expect_as_modelled(random_town_with_timed_transfers(seed))
+}
+
+test "a delay holds one of the night's own departures, or is refused" (seed: u64) with scenarios {
+  town = random_town_with_any_delay(seed)
+  delay = town.delays.first_where(delay => town.departure_held(delay) > town.night_ends) else {
+    expect_as_modelled(town)
+    return
+  }
+
+  scenarios.run(main, autostart: false, () => {
+    for name, text in town.feed() { write_file("feed/{name}", text) }
+    write_file("plan.json", town.plan())
+    result = run_command("feed plan.json --out new")
+    expect result.exit_code == 1 and result.stdout.is_empty()
+    expect result.stderr.contains("trip \"{town.trips[delay.trip].id}\" leaves at")
+    expect result.stderr.contains("after the night ends")
+    expect read_file("new/trips.txt") is none
+  })
 }
 
 test "with walking, the report matches the model's, and the new feed is the same" (seed: u64)

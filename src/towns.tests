@@ -148,6 +148,19 @@ pub fn random_town_making_up_time(seed: u64) -> Town {
   town
 }
 
+// It has at most one delay, which may be on any night. Its own often ends within a minute of that.
+pub fn random_town_with_any_delay(seed: u64) -> Town {
+  var rng = random.new(~seed), town = Town { ..random_town(seed), delays: [] }
+  numbers = List.filled_by(town.trips.size, number => number)
+  trip =
+    rng.choice(numbers.filter(number => town.has_one_late_run(town.trips[number]))) else return town
+  delay = Delay { trip, at: random_at(edit rng, town.trips[trip]), minutes: 1 + rng.below(300) }
+  town.delays.push(delay)
+  close = town.departure_held(delay) + rng.below(3) - 1
+  if whistles.all(((_, time)) => time <= close) and close < 28 * 60 { town.night_ends = close }
+  town
+}
+
 // Many of its changes are slow unless the next vehicle waits, and few of those rows name a trip.
 pub fn random_town_with_timed_transfers(seed: u64) -> Town {
   var rng = random.new(seed ^ 1), town = random_town_making_up_time(seed)
@@ -367,15 +380,26 @@ fn random_departures(edit rng: Rng) -> List<Int> {
   List.filled_by(1 + rng.below(2), _ => 23 * 60 + 5 * rng.below(18))
 }
 
+fn Town.has_one_late_run(self, trip: Trip) -> Bool {
+  @runs(trip, @match_day) and trip.halts[0].departure > 12 * 60 and trip.headways.is_empty()
+}
+
+// When the trip is timetabled to leave the stop where it's held.
+pub fn Town.departure_held(self, delay: Delay) -> Int {
+  trip = @trips[delay.trip]
+  trip.halts[trip.leaves(delay.at)].departure
+}
+
 fn Town.add_random_plan(edit self, edit rng: Rng) {
   for number, trip in copy @trips {
-    can_be_delayed = trip.halts[0].departure > 12 * 60 and trip.headways.is_empty()
-    if @runs(trip, @match_day) and can_be_delayed and rng.below(4) == 0 {
-      @delays.push(Delay {
+    if @has_one_late_run(trip) and rng.below(4) == 0 {
+      delay = Delay {
         trip: number,
         at: random_at(edit rng, trip),
         minutes: if rng.below(2) == 0 { 10 } else { 1 + rng.below(30) },  // Some are equal.
-      })
+      }
+
+      if @departure_held(delay) <= @night_ends { @delays.push(delay) }
     }
 
     if rng.below(12) == 0 {
