@@ -79,9 +79,9 @@ Walking:
 
 The patch:
 - A trip can be delayed once, and only if it belongs to match day's service, leaves the stop where
-  it's held at 06:00 or later, and isn't repeated by frequencies.txt. An extra trip can copy a trip of
-  any day. Neither can be on demand.
-- The next service day's trips can't be delayed, even if the report shows one as a last departure.
+  it's held from 06:00 to the night's end, and isn't repeated by frequencies.txt. It may be held past
+  that end. An extra trip can copy a trip of any day. Neither can be on demand.
+- Another service day's trips can't be delayed, even if the report shows one as a last departure.
 - Delaying one portion of a train that divides or joins doesn't copy the others.
 - If a trip leaves `at` more than once, the last time is meant. It has to have a time there.
 - With `make_up_minutes`, a held trip gains that much on each run after the hold, from one stop with

@@ -31,7 +31,7 @@ pub type Source =
 
 pub fn changes_for(plan: Plan, timetable: Timetable) -> Changes {
   var changes = Changes { date: plan.date }
-  for delay in plan.delays { changes.add_delay(delay, timetable) }
+  for delay in plan.delays { changes.add_delay(delay, plan.night_ends, timetable) }
   changes.release_late_vehicles(timetable)
   for extra in plan.extra_trips { changes.add_extra_trips(extra, timetable) }
   for shuttle in plan.shuttles { changes.add_shuttle(shuttle, timetable) }
@@ -47,7 +47,7 @@ pub fn Changes.replacement(self, original: Str) -> read NewTrip? {
   @trips.first_where(trip => trip.source is :delayed(id) and id == original)
 }
 
-fn Changes.add_delay(edit self, delay: Delay, timetable: Timetable) {
+fn Changes.add_delay(edit self, delay: Delay, night_ends: PlanTime, timetable: Timetable) {
   trip = find_trip(timetable, delay.trip)
   if not timetable.runs_on(trip, @date) {
     fail trip_error(delay.trip, "doesn't belong to the service day {@date}")
@@ -66,6 +66,15 @@ fn Changes.add_delay(edit self, delay: Delay, timetable: Timetable) {
       delay.trip,
       "leaves at {for_people(times.departure)}, on the morning before the match. "
         + "That night it belongs to the next service day, so add an extra trip instead",
+    )
+  }
+
+  // Likewise it shows a daily 46:30 at 22:30, but that one belongs to the service day before.
+  if trip.calls[hold].times is some(times) and times.departure > night_ends.seconds {
+    fail trip_error(
+      delay.trip,
+      "leaves at {for_people(times.departure)}, after the night ends at {night_ends}, "
+        + "so that isn't one of match night's departures",
     )
   }
 

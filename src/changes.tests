@@ -117,3 +117,9 @@ test "a trip in the small hours of match day isn't mistaken for that night's" {
   expect outcome(`"extra_trips":[{"like":"R-2350","departures":["24:45"]}]`, [calls])
     == "R-2350_2445_20270316 24:45 25:05"
 }
+
+test "a trip can be held as the night ends, and past that, but no later" {
+  delay = `"delays":[{"trip":"R-2350","minutes":20}]`
+  expect outcome(delay + `,"night_ends":"23:50"`) == "R-2350_20270316 24:10 24:25"
+  expect outcome(delay + `,"night_ends":"23:49:59"`).contains("23:50, after the night ends")
+}
