@@ -7,7 +7,7 @@ import ./feed { Feed }
 import ./fixtures { columns_with_routes, example_files, riverton, small_feed }
 import ./towns {
   Town, random_town, random_town_making_up_time, random_town_with_any_delay,
-  random_town_with_timed_transfers, random_town_with_walking,
+  random_town_with_quick_loops, random_town_with_timed_transfers, random_town_with_walking,
 }
 
 const example_plan: [u8] = embed "../example/plan.json"
@@ -182,6 +182,10 @@ test "a delay holds one of the night's own departures, or is refused" (seed: u64
     expect result.stderr.contains("after the night ends")
     expect read_file("new/trips.txt") is none
   })
+}
+
+test "where calls share a minute, fans still ride only forward" (seed: u64) with scenarios {
+  expect_as_modelled(random_town_with_quick_loops(seed))
 }
 
 test "with walking, the report matches the model's, and the new feed is the same" (seed: u64)

@@ -417,7 +417,7 @@ pub fn Night.endings(self, exit: Spot) -> List<(Text, Walk?)> {
 
 pub fn Night.can_change(self, exit: Spot, door: Spot) -> Bool {
   wait = @halt(door).departure - @halt(exit).arrival
-  if wait < 0 { return false }
+  if wait < 0 or (door.vehicle == exit.vehicle and door.halt < exit.halt) { return false }
   rules = @rules_for(exit, door)
   (from, to) = (@station(exit), @station(door))
   usual = usual_transfer + (@town.walking.map(walking => walking.walk(from, to).minutes) else 0)

@@ -4,7 +4,7 @@ import ./feed { Feed }
 import ./footpaths { read_footpaths }
 import ./night { Run, Window, runs_in }
 import ./plan { Plan, PlanError, find_stop }
-import ./search { Journey, Network, has_as_good, last_journeys, prefers_vehicles }
+import ./search { Journey, Network, has_as_good, last_journeys, never_turns_back, prefers_vehicles }
 import ./service_time { minute }
 import ./timetable { StopId, Timetable }
 import ./transfers { read_transfers }
@@ -50,6 +50,8 @@ pub fn Reach.journey_to(self, station: StopId, whistle: Int) -> read Journey? {
   claim if result is some(found) {
     whistle <= found.leave_by and @network.allows(found, station)
   }
+
+  claim if result is some(found) { never_turns_back(found.legs) }
 
   // Nobody is told that there's no way home, or to leave sooner than they have to.
   claim every other: Journey {

@@ -112,6 +112,14 @@ spec fn Network.can_board(self, leave_by: Int, earlier: [Leg], run: Size, positi
     }
 }
 
+// No change puts fans back on the vehicle that they've just left, at a call that it has made
+// already.
+pub spec fn never_turns_back(legs: [Leg]) -> Bool {
+  every i in 1..legs.size {
+    if legs[i].run == legs[i - 1].run { legs[i].board >= legs[i - 1].alight }
+  }
+}
+
 // `found` has a journey to `station` that leaves later than this, or as late and arrives no later.
 pub spec fn has_as_good(
   found: Map<StopId, Journey>,

@@ -180,6 +180,31 @@ pub fn random_town_with_timed_transfers(seed: u64) -> Town {
   town
 }
 
+// Its last few trips pass the stadium and four other stops within a minute, and fans need no time
+// to get from the end of that loop to its start. Some run again a minute later.
+pub fn random_town_with_quick_loops(seed: u64) -> Town {
+  var rng = random.new(~seed), town = random_town(seed)
+  for _ in 0..3 {
+    start = town.night_ends - rng.below(4)
+    halts = List.filled_by(5, index => {
+      stop = if index == 2 { 0 } else { rng.below(stops.size) }
+      Halt { stop, arrival: start, departure: start, picks_up: true, drops_off: true }
+    })
+
+    var trip = Trip { ..random_trip(edit rng, town.trips.size), halts, headways: [] }
+    if rng.below(3) == 0 {
+      trip.headways.push(Headway { start, end: start + 2, interval: 1, is_exact: true })
+    }
+
+    from = random_side(edit rng, trip, trip.halts[3 + rng.below(2)])
+    to = random_side(edit rng, trip, trip.halts[0])
+    town.rules.push(Rule { from, to, kind: :minimum, minutes: 0 })
+    town.trips.push(trip)
+  }
+
+  town
+}
+
 // Its stations are within a kilometre of each other. No vehicle serves the park.
 pub fn random_town_with_walking(seed: u64) -> Town {
   var rng = random.new(~seed), places = Map<Text, (F64, F64)>()
