@@ -21,6 +21,7 @@ None.
 12. The new feed is the same with or without `walking`.
 13. No run gains more than `make_up_minutes`, or more than half of its timetabled time.
 14. Without `make_up_minutes`, a held trip is late by the whole delay to the end of its line.
+15. No change puts fans back on the vehicle that they've just left, at an earlier call.
 
 ## Other rules
 The report:
@@ -37,6 +38,8 @@ The report:
   first agency's.
 - Fans change within a stop or a station, where transfers.txt links two stops, or on foot if the plan
   has `walking`. Coordinates are read only then, and pathways.txt isn't used.
+- Another run of the same trip is another vehicle, so fans may change to any of its calls. A return
+  to their own through another vehicle, all within one second, isn't ruled out.
 - A time in transfers.txt overrides the plan's, even if it's shorter.
 - The most specific transfer rule wins, and the stricter one wins a tie. A timed or in-seat transfer
   needs no time unless it gives one. Any other rule without a time takes it from the most specific

@@ -92,10 +92,11 @@ spec fn Network.last_chance(self, run: Size, position: Size) -> Int? {
   (try visit.departure) - (try @walks.get(visit.stop))
 }
 
-// Fans who get off one run have time to get on another.
+// Fans who get off one run have time to get on another, or on the same one if it hasn't left yet.
 spec fn Network.can_change(self, from: Size, alight: Size, to: Size, board: Size) -> Bool {
   @has_visit(from, alight)
     and @has_visit(to, board)
+    and (to != from or board >= alight)
     and @runs[from].visits[alight].arrival is some(arrival)
     and @runs[to].visits[board].departure is some(departure)
     and @transfers.required_seconds(@vehicle(from, alight), @vehicle(to, board)) is some(required)
@@ -483,6 +484,9 @@ fn Search.unexplored_departures(edit self, station: StopId, time: Int) -> List<D
 // Whether there's time to change from the end of `leg` to a run's visit.
 fn Network.fits(self, leg: Leg, run: Size, position: Size) -> Bool {
   claim result == @can_change(leg.run, leg.alight, run, position)
+
+  // Several calls may have the same time, so the times alone don't rule this out.
+  if run == leg.run and position < leg.alight { return false }
 
   arrival = @visit(leg.run, leg.alight).arrival else return false
   departure = @visit(run, position).departure else return false

@@ -1,6 +1,6 @@
 // Each stop is its own station, and stop 0 is at the stadium, 5 seconds' walk away. A change takes
-// 3 seconds. Each run is a list of stops and times.
-fn journeys(runs: [List<(Int, Int)>]) -> Map<StopId, Journey> {
+// `change_seconds`. Each run is a list of stops and times.
+fn journeys(runs: [List<(Int, Int)>], change_seconds: Size = 3) -> Map<StopId, Journey> {
   last_journeys(Network {
     runs: runs.map(calls => Run {
       trip: "trip",
@@ -9,7 +9,7 @@ fn journeys(runs: [List<(Int, Int)>]) -> Map<StopId, Journey> {
         Visit { stop: StopId(stop), station: StopId(stop), arrival: time, departure: time }
       }),
     }),
-    transfers: Transfers { usual_seconds: 3 },
+    transfers: Transfers { usual_seconds: change_seconds },
     walks: Map.of_pairs([(StopId(0), Size(5))]),
   })
 }
@@ -35,6 +35,12 @@ test "staying on board takes no transfer time" {
 
 test "a vehicle doesn't take fans to the stops that it has passed" {
   expect journeys([[(1, 5), (0, 10), (2, 20)]]).keys() == [StopId(2)]
+}
+
+test "fans can't go back to an earlier call of their own run, but can to another run's" {
+  circuit: List<(Int, Int)> = [(1, 10), (2, 10), (0, 10), (1, 10)]
+  expect not journeys([circuit], change_seconds: 0).has(StopId(2))
+  expect journeys([circuit, [(1, 10), (2, 10)]], change_seconds: 0).has(StopId(2))
 }
 
 test "an earlier departure can board the same vehicle further back" {
