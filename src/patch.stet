@@ -52,30 +52,44 @@ fn withdraw_delayed_trips(
     service = timetable.trips[original].service
     if not copy_of_service.has(service) {
       copy_of_service[service] = new_service_id(edit service_ids, "{service}_except", changes)
-      add_service_without_date(edit feed, service, copy_of_service[service], changes)
     }
 
     service_of_trip[original] = copy_of_service[service]
   }
 
+  for file in ["calendar.txt", "calendar_dates.txt"] {
+    feed.append(file, services_without_date(feed, file, copy_of_service, changes))
+  }
+
   feed.set_cells("trips.txt", "trip_id", "service_id", service_of_trip)
 }
 
-fn add_service_without_date(edit feed: Feed, service: Str, id: Str, changes: Changes) {
-  for file in ["calendar.txt", "calendar_dates.txt"] {
-    var records = List<Record>()
-    feed.each_row(file, row => {
-      if row.cell("service_id") != service { return }
-      if file == "calendar_dates.txt" and calendar.read_date(row, "date") == changes.date { return }
-      var record = row.record()
-      record["service_id"] = id
-      records.push(record)
-    })
+// The rows of a calendar file for each service's copy. The file may be huge, so it's read just
+// once.
+fn services_without_date(
+  feed: Feed,
+  file: Str,
+  copy_of_service: Map<Text, Text>,
+  changes: Changes,
+) -> List<Record> {
+  if copy_of_service.is_empty() { return [] }
+  has_dates = file == "calendar_dates.txt"
+  var rows = Map.of(copy_of_service.values(), id => (id, List<Record>()))
+  feed.each_row(file, row => {
+    id = copy_of_service.get(row.cell("service_id")) else return
+    if has_dates and calendar.read_date(row, "date") == changes.date { return }
+    var record = row.record()
+    record["service_id"] = id
+    rows[id].push(record)
+  })
 
-    feed.append(file, records)
+  var records = List<Record>()
+  for id, copied in take rows {
+    records.append(copied)
+    if has_dates { records.push(exception(id, changes, calendar.removed)) }
   }
 
-  feed.append("calendar_dates.txt", [exception(id, changes, calendar.removed)])
+  records
 }
 
 const bus_route_type = "3"

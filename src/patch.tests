@@ -54,6 +54,19 @@ test "a service that's only a list of dates keeps its other dates" {
     == ["WEEKDAY_except_20270316,20270317,1", "WEEKDAY_except_20270316,20270316,2"]
 }
 
+test "each service's copy has its rows together, in the order of the plan's delays" {
+  dates = "service_id,date,exception_type\nDAILY,20270101,2\nWEEKDAY,20270102,1\nDAILY,20270103,2\n"
+  fields = `"delays":[{"trip":"R-2350","minutes":20},{"trip":"M1-2230","minutes":5}]`
+  expect new_lines(riverton([("calendar_dates.txt", dates)]), fields, "calendar_dates.txt")[1..]
+    == [
+      "WEEKDAY_except_20270316,20270102,1",
+      "WEEKDAY_except_20270316,20270316,2",
+      "DAILY_except_20270316,20270101,2",
+      "DAILY_except_20270316,20270103,2",
+      "DAILY_except_20270316,20270316,2",
+    ]
+}
+
 test "a copy keeps its other cells, and its stops without times" {
   calls = """
     trip_id,arrival_time,departure_time,stop_id,stop_sequence,note
