@@ -38,10 +38,6 @@ pub fn changes_for(plan: Plan, timetable: Timetable) -> Changes {
   changes
 }
 
-pub fn NewTrip.is_copy_of(self, id: Str) -> Bool {
-  @source is :delayed(original) | :extra(original) and original == id
-}
-
 // Returns the trip that runs in place of `original` on match night, if it's delayed.
 pub fn Changes.replacement(self, original: Str) -> read NewTrip? {
   @trips.first_where(trip => trip.source is :delayed(id) and id == original)
@@ -84,18 +80,41 @@ fn Changes.add_delay(edit self, delay: Delay, night_ends: PlanTime, timetable: T
 }
 
 fn Changes.release_late_vehicles(edit self, timetable: Timetable) {
+  blocks = @delayed_blocks(timetable)
   for index in 0..@trips.size {
     :delayed(id) = @trips[index].source else continue
-    @trips[index].misses_next_trip = @misses_next_trip(id, @trips[index].calls, timetable)
+    block = blocks[timetable.trips[id].block]
+    @trips[index].misses_next_trip = @misses_next_trip(id, @trips[index].calls, block, timetable)
   }
+}
+
+// The trips of each delayed trip's block. The empty block_id has none.
+fn Changes.delayed_blocks(self, timetable: Timetable) -> Map<Text, List<Text>> {
+  var blocks = Map<Text, List<Text>>()
+  for trip in @trips {
+    if trip.source is :delayed(id) { blocks[timetable.trips[id].block] = [] }
+  }
+
+  for id, trip in timetable.trips {
+    if not trip.block.is_empty() and edit blocks.get(trip.block) is some(ids) { ids.push(id) }
+  }
+
+  blocks
 }
 
 // Whether running trip `id` at the times `late` makes its vehicle miss a trip of its block, or one
 // that it's linked to.
-fn Changes.misses_next_trip(self, id: Str, late: [Call], timetable: Timetable) -> Bool {
+fn Changes.misses_next_trip(
+  self,
+  id: Str,
+  late: [Call],
+  block: [Text],
+  timetable: Timetable,
+) -> Bool {
   original = timetable.trips[id]
-  misses_block = not original.block.is_empty() and timetable.trips.any((next_id, next) => {
-    if next_id == id or next.block != original.block { return false }
+  misses_block = block.any(next_id => {
+    if next_id == id { return false }
+    next = timetable.trips[next_id]
     @misses(Handover.in_block(original.calls, next.calls, @date), late, next_id, timetable)
   })
 

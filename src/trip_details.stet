@@ -1,22 +1,31 @@
 // Gives each copied trip the rows that other files hold about its original.
-import ./changes { Changes }
+import ./changes { Changes, NewTrip }
 import ./feed { Feed, Record, Row }
 import ./handover { Handover }
 import ./timed_transfer { Timing, stays_timed }
 import ./timetable { Call, Timetable }
 import ./transfers { Kind, read_terms }
 
+// The new trips that copy each original, so that a row needn't look through them all.
+type Copies = Map<Text, List<NewTrip>>
+
 pub fn copy_trip_details(edit feed: Feed, timetable: Timetable, changes: Changes) {
-  feed.append("attributions.txt", attributions(feed, changes))
-  feed.append("translations.txt", translations(feed, changes))
-  feed.append("transfers.txt", transfer_rules(feed, timetable, changes))
+  var copies = Copies()
+  for trip in changes.trips {
+    if trip.source is :delayed(original) | :extra(original) {
+      copies.get_or_insert(original, []).push(trip)
+    }
+  }
+
+  feed.append("attributions.txt", attributions(feed, copies))
+  feed.append("translations.txt", translations(feed, copies))
+  feed.append("transfers.txt", transfer_rules(feed, timetable, changes, copies))
 }
 
-fn attributions(feed: Feed, changes: Changes) -> List<Record> {
+fn attributions(feed: Feed, copies: Copies) -> List<Record> {
   var records = List<Record>()
   feed.each_row("attributions.txt", row => {
-    for trip in changes.trips {
-      if not trip.is_copy_of(row.cell("trip_id")) { continue }
+    for trip in copies.get(row.cell("trip_id")) else [] {
       var record = row.record()
       record["trip_id"] = trip.id
       record["attribution_id"] = ""  // It's optional, but has to be unique.
@@ -27,12 +36,11 @@ fn attributions(feed: Feed, changes: Changes) -> List<Record> {
   records
 }
 
-fn translations(feed: Feed, changes: Changes) -> List<Record> {
+fn translations(feed: Feed, copies: Copies) -> List<Record> {
   var records = List<Record>()
   feed.each_row("translations.txt", row => {
     if row.cell("table_name") is not "trips" | "stop_times" { return }
-    for trip in changes.trips {
-      if not trip.is_copy_of(row.cell("record_id")) { continue }
+    for trip in copies.get(row.cell("record_id")) else [] {
       if trip.source is :extra(_) and row.cell("field_name") == "trip_short_name" { continue }
       var record = row.record()
       record["record_id"] = trip.id
@@ -44,11 +52,16 @@ fn translations(feed: Feed, changes: Changes) -> List<Record> {
 }
 
 // Copies each row for every pair of trips that stand for the two that it names.
-fn transfer_rules(feed: Feed, timetable: Timetable, changes: Changes) -> List<Record> {
+fn transfer_rules(
+  feed: Feed,
+  timetable: Timetable,
+  changes: Changes,
+  copies: Copies,
+) -> List<Record> {
   var records = List<Record>()
   feed.each_row("transfers.txt", row => {
-    from = versions(row.cell("from_trip_id"), timetable, changes)
-    to = versions(row.cell("to_trip_id"), timetable, changes)
+    from = versions(row.cell("from_trip_id"), timetable, copies)
+    to = versions(row.cell("to_trip_id"), timetable, copies)
     for i, arriving in from {
       for j, leaving in to {
         if i == 0 and j == 0 { continue }  // That's the row itself.
@@ -121,13 +134,12 @@ type Version { id: Str, published: [Call], calls: [Call], timing: read Timing }
 const as_published = Timing.published
 
 // The trip that a rule names, if it names one, and then each of its copies.
-fn versions(id: Str, timetable: Timetable, changes: Changes) -> List<Version> {
+fn versions(id: Str, timetable: Timetable, copies: Copies) -> List<Version> {
   original = timetable.trips.get(id)
     else return [Version { id, published: [], calls: [], timing: as_published }]
   published = original.calls[..]
   var found: List<Version> = [Version { id, published, calls: published, timing: as_published }]
-  for trip in changes.trips {
-    if not trip.is_copy_of(id) { continue }
+  for trip in copies.get(id) else [] {
     found.push(Version { id: trip.id, published, calls: trip.calls, timing: trip.timing })
   }
 
