@@ -1,5 +1,8 @@
 # Reviews
 
+Fixed since these reviews: the second's bug 1, the first's bug, and gaps 1, 2 and 8, the sleeper in 16,
+and the shuttle's timed transfer in 20. A timed exception to a ban still beats it as type 0.
+
 ## 2027-01-09, second review, at 4ff81b9
 
 Two bugs: a journey that fans can't make, on a rare kind of trip, and another slow case. No panic or
