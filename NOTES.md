@@ -1,12 +1,5 @@
 # Notes
 
-## Open questions
-- **Should a delay be refused if the night is so long that a trip runs twice in it?** With `night_ends`
-  at 31:00, the report may show the next day's 06:10 at 30:10. Delaying that id holds match day's own
-  06:10, which leaves before the night ends, so it's accepted.
-- **Should an in-seat row (type 4) that doesn't name both trips be judged like a timed one?** GTFS
-  doesn't allow such a row. It's read as staying on board, so it takes no time whatever is held.
-
 ## Rules that must always hold
 1. Service on every other date stays exactly the same.
 2. On match night, the new feed runs what the plan says: each delayed trip once, at its new times,
