@@ -1,6 +1,4 @@
-import ./changes { changes_for }
-import ./fixtures { plan_with, riverton }
-import ./patch { patched_files }
+import ./fixtures { patched, riverton }
 import ./timetable { read_timetable }
 
 // The example, with every file that a patch adds to, and two that it doesn't.
@@ -14,18 +12,13 @@ fn original() -> Feed {
   ])
 }
 
-fn patched(feed: Feed) -> Feed {
-  plan = plan_with(
-    `"delays":[{"trip":"R-2350","minutes":20}],"shuttles":[{"name":"S","departures":["23:50"],`
-      + `"stops":[{"stop":"GATE","minutes":0},{"stop":"PARKWAY","minutes":15}]}]`
-  )
-  timetable = read_timetable(feed)
-  patched_files(feed, timetable, changes_for(plan, timetable))
-}
+const fields =
+  `"delays":[{"trip":"R-2350","minutes":20}],"shuttles":[{"name":"S","departures":["23:50"],`
+    + `"stops":[{"stop":"GATE","minutes":0},{"stop":"PARKWAY","minutes":15}]}]`
 
 // The file that's objected to, if the patch had made this change as well.
 fn objection_to(change: fn(edit Map<Text, List<u8>>)) -> Text? {
-  var feed = patched(original())
+  var feed = patched(original(), fields)
   change(edit feed.files)
   overreaching_file(original(), read_timetable(original()), feed)
 }
@@ -39,7 +32,7 @@ test "calendar_dates.txt can be missing or blank to begin with" {
   _ = feed.files.swap_remove("calendar_dates.txt")
   blank: Str? = each(none, "", "\n", "\u{feff}", "\u{feff}\r\n")
   if blank is some(text) { feed.files["calendar_dates.txt"] = copy text.bytes }
-  expect overreaching_file(feed, read_timetable(feed), patched(feed)) is none
+  expect overreaching_file(feed, read_timetable(feed), patched(feed, fields)) is none
 }
 
 test "a change to anything that was there is caught" {

@@ -1,6 +1,9 @@
 // Feeds and helpers that several modules' tests share.
+import ./changes { changes_for }
 import ./feed { Feed }
+import ./patch { patched_files }
 import ./plan { Plan, read_plan }
+import ./timetable { read_timetable }
 
 pub fn feed_of(files: [(Str, Str)]) -> Feed {
   var feed = Feed { files: Map() }
@@ -18,10 +21,28 @@ pub fn riverton(files: [(Str, Str)] = []) -> Feed {
   feed
 }
 
-// A plan for Tuesday 16 March 2027, with these fields as well.
+// The text of a plan for Tuesday 16 March 2027, with these fields as well.
+pub fn plan_text(fields: Str, walks: Str, whistles: Str) -> Text {
+  night = `"date":"2027-03-16","transfer_minutes":3`
+  "\{{night},\"whistles\":\{{whistles}},\"stadium_walk_minutes\":\{{walks}},{fields}}"
+}
+
+// A plan for the example's feed.
 pub fn plan_with(fields: Str, walks: Str = `"STADIUM":10`) -> Plan {
-  night = `"date":"2027-03-16","whistles":{"normal":"21:50","extra":"22:30"},"transfer_minutes":3`
-  read_plan("\{{night},\"stadium_walk_minutes\":\{{walks}},{fields}}")
+  read_plan(plan_text(fields, walks, whistles: `"normal":"21:50","extra":"22:30"`))
+}
+
+// The feed as it's patched for `plan_with(fields)`, before any check.
+pub fn patched(feed: Feed, fields: Str) -> Feed {
+  timetable = read_timetable(feed)
+  patched_files(feed, timetable, changes_for(plan_with(fields), timetable))
+}
+
+// The feed with some text replaced in one of its files, which has to have that text.
+pub fn with_replaced(take feed: Feed, file: Str, text: Str, replacement: Str) -> Feed {
+  expect feed.files[file].contains(text)
+  feed.files[file] = feed.files[file].replace(text, replacement)
+  feed
 }
 
 const small_stops = """

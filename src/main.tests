@@ -4,7 +4,7 @@ import server/scenarios {
 }
 import ./comparison { expect_feed, expect_report }
 import ./feed { Feed }
-import ./fixtures { columns_with_routes, example_files, riverton, small_feed }
+import ./fixtures { columns_with_routes, example_files, plan_text, riverton, small_feed }
 import ./towns {
   Town, random_town, random_town_making_up_time, random_town_with_any_delay,
   random_town_with_quick_loops, random_town_with_timed_transfers, random_town_with_walking,
@@ -13,12 +13,21 @@ import ./towns {
 const example_plan: [u8] = embed "../example/plan.json"
 const example_report: [u8] = embed "../example/report.txt"
 
-// The machine starts with the example in feed/ and plan.json.
-fn with_example(scene: fn()) {
-  paths = example_files.map(((name, _)) => "feed/{name}")
-  var files: List<(Str, [u8])> = [("plan.json", example_plan)]
-  for index, (_, contents) in example_files { files.push((paths[index], contents)) }
+// The machine starts with this feed in feed/, and this plan in plan.json.
+fn with_feed(feed: Feed, plan: [u8] = [], scene: fn()) {
+  paths = feed.files.map((name, _) => "feed/{name}")
+  var files: List<(Str, [u8])> = [("plan.json", plan)]
+  for index, name in feed.files.keys() { files.push((paths[index], feed.files[name])) }
   scenarios.run(main, autostart: false, files: files, scene)
+}
+
+fn with_example(scene: fn()) { with_feed(riverton(), example_plan, scene) }
+
+fn with_town(town: Town, scene: fn()) { with_feed(Feed { files: town.feed() }, town.plan(), scene) }
+
+// A plan for `small_feed`.
+fn small_plan(fields: Str, whistles: Str = `"full time":"21:50"`) -> Text {
+  plan_text(fields, walks: `"ST":10`, whistles)
 }
 
 fn failure(exit_code: Int, message: Str) -> CommandResult {
@@ -141,13 +150,10 @@ test "the report says what each new trip is, and when a vehicle would be late" w
 }
 
 fn expect_as_modelled(town: Town) {
-  feed = town.feed()
-  scenarios.run(main, autostart: false, () => {
-    for name, text in feed { write_file("feed/{name}", text) }
-    write_file("plan.json", town.plan())
+  with_town(town, () => {
     result = run_command("feed plan.json --out new")
     expect result.exit_code == 0
-    expect_feed(town, Map.of(feed.keys(), name => (name, read_file("new/{name}") else "")))
+    expect_feed(town, Map.of(town.feed().keys(), name => (name, read_file("new/{name}") else "")))
     expect_report(town, result.stdout)
   })
 }
@@ -173,9 +179,7 @@ test "a delay holds one of the night's own departures, or is refused" (seed: u64
     return
   }
 
-  scenarios.run(main, autostart: false, () => {
-    for name, text in town.feed() { write_file("feed/{name}", text) }
-    write_file("plan.json", town.plan())
+  with_town(town, () => {
     result = run_command("feed plan.json --out new")
     expect result.exit_code == 1 and result.stdout.is_empty()
     expect result.stderr.contains("trip \"{town.trips[delay.trip].id}\" leaves at")
@@ -191,27 +195,30 @@ test "where calls share a minute, fans still ride only forward" (seed: u64) with
 test "with walking, the report matches the model's, and the new feed is the same" (seed: u64)
     with scenarios {
   town = random_town_with_walking(seed)
-  feed = town.feed()
-  scenarios.run(main, autostart: false, () => {
-    for name, text in feed { write_file("feed/{name}", text) }
-    write_file("plan.json", town.plan())
+  with_town(town, () => {
     result = run_command("feed plan.json --out new")
     expect result.exit_code == 0
     expect_report(town, result.stdout)
 
     write_file("plain.json", Town { ..town, walking: none }.plan())
     expect run_command("feed plain.json --out plain").exit_code == 0
-    for name, _ in feed { expect read_file("new/{name}") == read_file("plain/{name}") }
+    for name, _ in town.feed() { expect read_file("new/{name}") == read_file("plain/{name}") }
   })
 }
 
 // The report, and the new feed's transfer rules that aren't timed.
-fn report_and_untimed_rules(town: Town, name: Str) -> List<Text> {
-  for file, text in town.feed() { write_file("{name}/{file}", text) }
-  write_file("plan.json", town.plan())
-  result = run_command("{name} plan.json --out new_{name}")
-  rules = read_file("new_{name}/transfers.txt") else panic("{result.stderr}")
-  [result.stdout] + rules.lines().filter(row => row.split(',').get(6) != "1").map(row => Text(row))
+fn report_and_untimed_rules(town: Town) -> List<Text> {
+  var lines = List<Text>()
+  with_town(town, () => {
+    result = run_command("feed plan.json --out new")
+    rules = read_file("new/transfers.txt") else panic("{result.stderr}")
+    lines.push(result.stdout)
+    for row in rules.lines() {
+      if row.split(',').get(6) != "1" { lines.push(row) }
+    }
+  })
+
+  lines
 }
 
 test "it makes no difference whether a timed row has a 0 or no time" (seed: u64) with scenarios {
@@ -222,9 +229,7 @@ test "it makes no difference whether a timed row has a 0 or no time" (seed: u64)
     zero.rules[index].minutes = 0
   }
 
-  scenarios.run(main, autostart: false, () => {
-    expect report_and_untimed_rules(zero, "zero") == report_and_untimed_rules(empty, "empty")
-  })
+  expect report_and_untimed_rules(zero) == report_and_untimed_rules(empty)
 }
 
 test "transfer times that can't be read aren't passed over" with scenarios {
@@ -284,27 +289,13 @@ test "a link to the next service day's trip can be broken too" with scenarios {
   })
 }
 
-// The machine starts with this feed in feed/.
-fn with_feed(feed: Feed, scene: fn()) {
-  scenarios.run(main, autostart: false, () => {
-    for name, contents in feed.files { write_file("feed/{name}", contents) }
-    scene()
-  })
-}
-
-// Writes a plan for 16 March 2027 that has these fields as well.
-fn write_plan(fields: Str, whistles: Str = `"full time":"21:50"`) {
-  night = `"date":"2027-03-16","stadium_walk_minutes":{"ST":10},"transfer_minutes":3`
-  write_file("plan.json", "\{{night},\"whistles\":\{{whistles}},{fields}}")
-}
-
 fn expect_printed(
   report: Str,
   fields: Str,
   whistles: Str = `"full time":"21:50"`,
   args: Str = "feed plan.json --out new",
 ) {
-  write_plan(fields, whistles)
+  write_file("plan.json", small_plan(fields, whistles))
   expect run_command(args) == CommandResult { stdout: "{report}\n" }
 }
 
@@ -631,8 +622,7 @@ test "a station's coordinates are needed only for walking" with scenarios {
     Stop         Leave by  Departs  Arrives  Journey
     Central [C]  22:20     22:30    22:48    Metro [M] from Stadium
     """
-  with_feed(feed, () => {
-    write_plan(fields)
+  with_feed(feed, small_plan(fields), () => {
     expect run_command("feed plan.json --out new") == failure(
       1,
       `in the feed, stops.txt line 6: stop "HILL" needs a stop_lat from -90 to 90 for walking, `
@@ -868,7 +858,10 @@ test "a trip that makes up time keeps a connection, in the new feed too" with sc
     Market [MK]    22:30     22:40    22:44    Metro [M_20270316] from Stadium
     """
   with_feed(feed, () => {
-    write_plan(fields.replace(`"make_up_minutes":1`, `"make_up_minutes":0`))
+    write_file(
+      "plan.json",
+      small_plan(fields.replace(`"make_up_minutes":1`, `"make_up_minutes":0`)),
+    )
     expect run_command("feed plan.json --out new")
       == failure(1, `in the plan, "delays[0].make_up_minutes": must be 1 to 30`)
     expect_printed(report, fields)
@@ -1272,8 +1265,7 @@ test "the following night's sleeper isn't held in place of tonight's" with scena
     SLEEPER,46:30:00,46:30:00,ST,2
     SLEEPER,47:00:00,47:00:00,AIR,3
     """)
-  with_feed(feed, () => {
-    write_plan(`"delays":[{"trip":"SLEEPER","minutes":15,"at":"ST"}]`)
+  with_feed(feed, small_plan(`"delays":[{"trip":"SLEEPER","minutes":15,"at":"ST"}]`), () => {
     expect run_command("feed plan.json") == failure(
       1,
       `in the plan, trip "SLEEPER" leaves at 46:30, after the night ends at 28:00, `
@@ -1292,8 +1284,7 @@ test "fans aren't sent to catch their own bus at a stop that it has left" with s
     R,22:30:00,22:30:00,C2,1
     R,23:00:00,23:00:00,AIR,2
     """)
-  plan = `{"date":"2027-03-16","whistles":{"full time":"21:50"},`
-    + `"stadium_walk_minutes":{"ST":10},"transfer_minutes":0}`
+  plan = small_plan(`"delays":[]`).replace(`"transfer_minutes":3`, `"transfer_minutes":0`)
   report = """
     Match night 2027-03-16, boarding until 28:00
 
@@ -1303,8 +1294,7 @@ test "fans aren't sent to catch their own bus at a stop that it has left" with s
     Central [C]    22:20     22:30    22:30    Bus [L] from Stadium
     Harbour [HAR]  22:20     22:30    22:50    Bus [L] from Stadium
     """
-  with_feed(feed, () => {
-    write_file("plan.json", plan)
+  with_feed(feed, plan, () => {
     expect run_command("feed plan.json") == CommandResult { stdout: "{report}\n" }
   })
 }

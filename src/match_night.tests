@@ -1,6 +1,5 @@
-import ./changes { changes_for }
-import ./fixtures { plan_with, riverton }
-import ./patch { patched_files }
+import ./feed { Feed }
+import ./fixtures { patched, plan_with, riverton, with_replaced }
 import ./timetable { Headway, read_timetable }
 
 const delay = `{"trip":"M1-2230","at":"CENTRAL","minutes":15}`
@@ -12,17 +11,12 @@ const fields = `"delays":[`
   + `"shuttles":[{"name":" Park, \"Ride\"","departures":["23:50"],`
   + `"stops":[{"stop":"GATE","minutes":0},{"stop":"PARKWAY","minutes":17}]}]`
 
-// Patches the example by `fields`, replaces some text in one of the new feed's files, and compares
-// it with the plan that `asked` gives.
-fn accepts(file: Str, text: Str, replacement: Str, asked: Str = fields) -> Bool {
-  before = read_timetable(riverton())
-  var feed = patched_files(riverton(), before, changes_for(plan_with(fields), before))
-  expect feed.files[file].contains(text)
-  feed.files[file] = feed.files[file].replace(text, replacement)
-  runs_plan(before, read_timetable(feed), plan_with(asked))
+// Whether a patch of the example passes for the plan that `asked` gives.
+fn accepts(feed: Feed, asked: Str) -> Bool {
+  runs_plan(read_timetable(riverton()), read_timetable(feed), plan_with(asked))
 }
 
-fn meets(asked: Str) -> Bool { accepts("trips.txt", "Harbour", "Harbour", asked) }
+fn meets(asked: Str) -> Bool { accepts(patched(riverton(), fields), asked) }
 
 test "the patch's own changes are accepted" { expect meets(fields) }
 
@@ -47,13 +41,11 @@ test "a feed that runs anything else on match night is caught" {
     ("stop_times.txt", "24:07:00,24:07:00", "24:07:00,24:08:00"),
     ("trips.txt", "shuttle_20270316,match_night", "BUS,match_night"),
   )
-  expect not accepts(file, text, replacement)
+  expect not accepts(with_replaced(patched(riverton(), fields), file, text, replacement), fields)
 }
 
 test "a new trip that repeats, or takes another vehicle's block, is caught" {
-  before = read_timetable(riverton())
-  plan = plan_with(fields)
-  var after = read_timetable(patched_files(riverton(), before, changes_for(plan, before)))
+  var after = read_timetable(patched(riverton(), fields))
   id = each("M1-2230_20270316", "R-2255_2400_20270316", "shuttle_2350_20270316")
   if each(true, false) {
     after.trips[id].headways.push(Headway { start: 0, end: 600, interval: 60, is_exact: true })
@@ -61,13 +53,12 @@ test "a new trip that repeats, or takes another vehicle's block, is caught" {
     after.trips[id].block = "V"
   }
 
-  expect not runs_plan(before, after, plan)
+  expect not runs_plan(read_timetable(riverton()), after, plan_with(fields))
 }
 
 test "a trip can't be replaced twice" {
   before = read_timetable(riverton())
-  plan = plan_with(`"delays":[` + delay + "]")
-  var after = read_timetable(patched_files(riverton(), before, changes_for(plan, before)))
+  var after = read_timetable(patched(riverton(), "\"delays\":[{delay}]"))
   after.trips["again"] = after.trips["M1-2230_20270316"]
   expect not runs_plan(before, after, plan_with("\"delays\":[{delay},{delay}]"))
 }
@@ -102,12 +93,8 @@ test "a trip that gains too much time, or too little, is caught" {
     (15, 1, "22:55:00,22:56:00", "22:55:00,22:55:00"),  // It cuts a stop short.
     (2, 1, "20270316,22:55:00,22:55:00", "20270316,22:54:00,22:54:00"),  // It's early.
   )
-  before = read_timetable(riverton())
-  plan = plan_with(making_up(minutes, make_up))
-  var feed = patched_files(riverton(), before, changes_for(plan, before))
-  expect runs_plan(before, read_timetable(feed), plan)
-
-  expect feed.files["stop_times.txt"].contains(text)
-  feed.files["stop_times.txt"] = feed.files["stop_times.txt"].replace(text, replacement)
-  expect not runs_plan(before, read_timetable(feed), plan)
+  asked = making_up(minutes, make_up)
+  feed = patched(riverton(), asked)
+  expect accepts(feed, asked)
+  expect not accepts(with_replaced(feed, "stop_times.txt", text, replacement), asked)
 }

@@ -1,11 +1,4 @@
-import ./changes { changes_for }
-import ./fixtures { columns_with_routes, plan_with, riverton, small_feed }
-import ./timetable { read_timetable }
-
-fn patched(feed: Feed, fields: Str) -> Feed {
-  timetable = read_timetable(feed)
-  patched_files(feed, timetable, changes_for(plan_with(fields), timetable))
-}
+import ./fixtures { columns_with_routes, patched, riverton, small_feed }
 
 // The lines of a file that the patch has added or changed.
 fn new_lines(feed: Feed, fields: Str, file: Str) -> List<Text> {

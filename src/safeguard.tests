@@ -1,15 +1,10 @@
-import ./changes { changes_for }
-import ./fixtures { plan_with, riverton }
-import ./patch { patched_files }
+import ./fixtures { patched, plan_with, riverton, with_replaced }
 
 // Patches the example, and then replaces some text in one of the new feed's files.
 fn accepts(file: Str, text: Str, replacement: Str) -> Bool {
-  before = read_timetable(riverton())
-  plan = plan_with(`"delays":[{"trip":"R-2350","minutes":20}]`)
-  var feed = patched_files(riverton(), before, changes_for(plan, before))
-  expect feed.files[file].contains(text)
-  feed.files[file] = feed.files[file].replace(text, replacement)
-  is_same_except(before, read_timetable(feed), plan.date)
+  fields = `"delays":[{"trip":"R-2350","minutes":20}]`
+  feed = with_replaced(patched(riverton(), fields), file, text, replacement)
+  is_same_except(read_timetable(riverton()), read_timetable(feed), plan_with(fields).date)
 }
 
 test "a change to match night alone is accepted" {

@@ -500,7 +500,7 @@ fn Town.stops_file(self) -> Text {
 }
 
 // Each of the feed's files by its name.
-pub fn Town.feed(self) -> Map<Text, Text> {
+pub fn Town.feed(self) -> Map<Text, List<u8>> {
   var calendar =
     "service_id,monday,tuesday,wednesday,thursday,friday,saturday,sunday,start_date,end_date\n"
   var dates = "service_id,date,exception_type\n"
@@ -526,7 +526,7 @@ pub fn Town.feed(self) -> Map<Text, Text> {
     + "transfer_type,min_transfer_time\n"
   for rule in @rules { transfers.add("{rule.cells()}\n") }
 
-  Map.of_pairs([
+  files: List<(Text, Text)> = [
     ("agency.txt", "agency_timezone\nAmerica/New_York\n"),
     ("routes.txt", "route_id,route_long_name,route_type\nred,Red,3\ngreen,Green,3\nblue,Blue,3\n"),
     ("stops.txt", @stops_file()),
@@ -536,7 +536,8 @@ pub fn Town.feed(self) -> Map<Text, Text> {
     ("stop_times.txt", calls),
     ("frequencies.txt", frequencies),
     ("transfers.txt", transfers),
-  ])
+  ]
+  Map.of(files, ((name, text)) => (name, copy text.bytes))
 }
 
 fn at_field(at: Text?) -> Text { at.map(place => ",'at':'{place}'") else "" }
