@@ -45,16 +45,42 @@ pub fn with_replaced(take feed: Feed, file: Str, text: Str, replacement: Str) ->
   feed
 }
 
-const small_stops = """
+// Central's platforms aren't where Central is, so a walk that's measured from one comes out wrong.
+pub const small_stops = """
   ST,Stadium,53.480,-2.200,0,
   C,Central,53.478,-2.240,1,
-  C1,Central metro,53.478,-2.240,0,C
+  C1,Central metro,53.479,-2.241,0,C
   C2,Central rail,53.477,-2.241,0,C
   COACH,Coach Station,53.476,-2.238,0,
   AIR,Airport,53.360,-2.270,0,
   MILL,Millbrook,53.410,-2.250,0,
   HAR,Harbour,53.470,-2.290,0,
   HILL,Hilltop,53.440,-2.210,0,
+  """
+
+// The stops that a test of walking can add. Coach Station is 259 m from Central.
+const stops_on_foot = [
+  "QUAY,Quay,53.480,-2.240,0,",           // It's 222 m from Central,
+  "BANK,Bank,53.48034,-2.240,0,",         // and this is 260 m,
+  "FAR,Far Cross,53.470,-2.240,0,",       // and this is 890 m.
+  "YARD,Yard,53.474,-2.238,0,",           // It's 222 m beyond Coach Station.
+  "GATE,Stadium Gate,53.481,-2.200,0,",   // It's 111 m from Stadium.
+  "TOP,Hilltop Church,53.439,-2.210,0,",  // It's 111 m from Hilltop.
+  "CE,Central east door,53.478,-2.239,2,C",
+]
+
+pub fn small_stops_and(ids: [Str]) -> Text {
+  "{small_stops}\n{stops_on_foot.filter(row => ids.has(row.cut(',').0)).join("\n")}"
+}
+
+// Another small town, which has no stations.
+pub const plain_stops = """
+  ST,Stadium,53.480,-2.200,0,
+  MK,Market,53.481,-2.220,0,
+  C,Central,53.478,-2.240,0,
+  Q,Quay,53.475,-2.255,0,
+  H,Harbour,53.470,-2.290,0,
+  AIR,Airport,53.360,-2.270,0,
   """
 
 const columns_without_routes =

@@ -4,7 +4,10 @@ import server/scenarios {
 }
 import ./comparison { expect_feed, expect_report }
 import ./feed { Feed }
-import ./fixtures { columns_with_routes, example_files, plan_text, riverton, small_feed }
+import ./fixtures {
+  columns_with_routes, example_files, plain_stops, plan_text, riverton, small_feed, small_stops,
+  small_stops_and,
+}
 import ./towns {
   Town, random_town, random_town_making_up_time, random_town_with_any_delay,
   random_town_with_quick_loops, random_town_with_timed_transfers, random_town_with_walking,
@@ -529,25 +532,14 @@ test "the last vehicle of an inexact headway isn't counted on" with scenarios {
 }
 
 test "a change on foot takes the walk's time and the plan's" with scenarios {
-  feed = small_feed(
-    trips: "METRO,DAILY,M\nBUS,DAILY,B1\nBUS,DAILY,B2\n",
-    calls: """
-      M,22:30:00,22:30:00,ST,1
-      M,22:48:00,22:48:00,C1,2
-      B1,22:55:00,22:55:00,COACH,1
-      B1,23:20:00,23:20:00,HILL,2
-      B2,22:54:00,22:54:00,COACH,1
-      B2,23:15:00,23:15:00,MILL,2
-      """,
-    stops: """
-      ST,Stadium,53.480,-2.200,0,
-      C,Central,53.478,-2.240,1,
-      C1,Central metro,53.479,-2.241,0,C
-      COACH,Coach Station,53.476,-2.238,0,
-      MILL,Millbrook,53.410,-2.250,0,
-      HILL,Hilltop,53.440,-2.210,0,
-      """,
-  )
+  feed = small_feed(trips: "METRO,DAILY,M\nBUS,DAILY,B1\nBUS,DAILY,B2\n", calls: """
+    M,22:30:00,22:30:00,ST,1
+    M,22:48:00,22:48:00,C1,2
+    B1,22:55:00,22:55:00,COACH,1
+    B1,23:20:00,23:20:00,HILL,2
+    B2,22:54:00,22:54:00,COACH,1
+    B2,23:15:00,23:15:00,MILL,2
+    """)
   fields = `"walking":{"metres_per_minute":80,"change_metres":400}`
   report = """
     Match night 2027-03-16, boarding until 28:00
@@ -573,17 +565,7 @@ test "fans walk no further than the limit, and never on through a third station"
       B3,23:30:00,23:30:00,YARD,1
       B3,24:10:00,24:10:00,AIR,2
       """,
-    stops: """
-      ST,Stadium,53.480,-2.200,0,
-      C,Central,53.478,-2.240,1,
-      C1,Central metro,53.479,-2.241,0,C
-      COACH,Coach Station,53.476,-2.238,0,
-      BANK,Bank,53.48034,-2.240,0,
-      YARD,Yard,53.474,-2.238,0,
-      AIR,Airport,53.360,-2.270,0,
-      MILL,Millbrook,53.410,-2.250,0,
-      HILL,Hilltop,53.440,-2.210,0,
-      """,
+    stops: small_stops_and(["BANK", "YARD"]),
   )
   fields = `"walking":{"metres_per_minute":80,"change_metres":259}`
   report = """
@@ -606,13 +588,7 @@ test "a station's coordinates are needed only for walking" with scenarios {
       B1,22:55:00,22:55:00,COACH,1
       B1,23:20:00,23:20:00,HILL,2
       """,
-    stops: """
-      ST,Stadium,53.480,-2.200,0,
-      C,Central,53.478,-2.240,1,
-      C1,Central metro,53.479,-2.241,0,C
-      COACH,Coach Station,53.476,-2.238,0,
-      HILL,Hilltop,,-2.210,0,
-      """,
+    stops: small_stops.replace("Hilltop,53.440", "Hilltop,"),
   )
   fields = `"walking":{"metres_per_minute":80,"change_metres":400}`
   report = """
@@ -625,7 +601,7 @@ test "a station's coordinates are needed only for walking" with scenarios {
   with_feed(feed, small_plan(fields), () => {
     expect run_command("feed plan.json --out new") == failure(
       1,
-      `in the feed, stops.txt line 6: stop "HILL" needs a stop_lat from -90 to 90 for walking, `
+      `in the feed, stops.txt line 10: stop "HILL" needs a stop_lat from -90 to 90 for walking, `
         + `but has ""`,
     )
     expect_printed(report, `"delays":[]`)
@@ -662,18 +638,7 @@ test "a rule decides a change, and takes the walk's time if it gives none" with 
       B5,23:40:00,23:40:00,AIR,2
       """,
     transfers: "C,COACH,,,3,\nC,COACH,,B2,2,120\nC,QUAY,,,2,900\nC,FAR,,,0,\n",
-    stops: """
-      ST,Stadium,53.480,-2.200,0,
-      C,Central,53.478,-2.240,1,
-      C1,Central metro,53.479,-2.241,0,C
-      COACH,Coach Station,53.476,-2.238,0,
-      QUAY,Quay,53.480,-2.240,0,
-      FAR,Far Cross,53.470,-2.240,0,
-      AIR,Airport,53.360,-2.270,0,
-      MILL,Millbrook,53.410,-2.250,0,
-      HAR,Harbour,53.470,-2.290,0,
-      HILL,Hilltop,53.440,-2.210,0,
-      """,
+    stops: small_stops_and(["QUAY", "FAR"]),
   )
   fields = `"walking":{"metres_per_minute":80,"change_metres":400}`
   report = """
@@ -702,16 +667,7 @@ test "a change that's no longer timed takes the walk's time too" with scenarios 
       B3,23:15:00,23:15:00,MILL,2
       """,
     transfers: "C1,COACH,M,B1,1,\n",
-    stops: """
-      ST,Stadium,53.480,-2.200,0,
-      C,Central,53.478,-2.240,1,
-      C1,Central metro,53.479,-2.241,0,C
-      COACH,Coach Station,53.476,-2.238,0,
-      QUAY,Quay,53.480,-2.240,0,
-      MILL,Millbrook,53.410,-2.250,0,
-      HAR,Harbour,53.470,-2.290,0,
-      HILL,Hilltop,53.440,-2.210,0,
-      """,
+    stops: small_stops_and(["QUAY"]),
   )
   fields = `"delays":[{"trip":"M","minutes":2}],`
     + `"walking":{"metres_per_minute":80,"change_metres":400}`
@@ -742,18 +698,7 @@ test "a journey may end with one walk, and a vehicle wins a tie" with scenarios 
       B1,22:35:00,22:35:00,TOP,2
       """,
     transfers: "C,COACH,,,3,\n",
-    stops: """
-      ST,Stadium,53.480,-2.200,0,
-      GATE,Stadium Gate,53.481,-2.200,0,
-      C,Central,53.478,-2.240,1,
-      C1,Central metro,53.479,-2.241,0,C
-      CE,Central east door,53.478,-2.239,2,C
-      COACH,Coach Station,53.476,-2.238,0,
-      QUAY,Quay,53.480,-2.240,0,
-      YARD,Yard,53.474,-2.238,0,
-      HILL,Hilltop,53.440,-2.210,0,
-      TOP,Hilltop Church,53.439,-2.210,0,
-      """,
+    stops: small_stops_and(["GATE", "CE", "QUAY", "YARD", "TOP"]),
   )
   fields = `"shuttles":[{"name":"Late Bus",`
     + `"stops":[{"stop":"ST","minutes":0},{"stop":"HILL","minutes":25}],`
@@ -798,15 +743,7 @@ test "never_between forbids both kinds of walk, but not a rule's change" with sc
       B2,23:20:00,23:20:00,HAR,2
       """,
     transfers: "C,COACH,,,2,480\n",
-    stops: """
-      ST,Stadium,53.480,-2.200,0,
-      C,Central,53.478,-2.240,1,
-      C1,Central metro,53.479,-2.241,0,C
-      COACH,Coach Station,53.476,-2.238,0,
-      QUAY,Quay,53.480,-2.240,0,
-      HAR,Harbour,53.470,-2.290,0,
-      HILL,Hilltop,53.440,-2.210,0,
-      """,
+    stops: small_stops_and(["QUAY"]),
   )
   fields = `"walking":{"metres_per_minute":80,"change_metres":400,"last_metres":400,`
     + `"never_between":[["QUAY","C1"],["C","COACH"]]}`
@@ -820,15 +757,6 @@ test "never_between forbids both kinds of walk, but not a rule's change" with sc
     """
   with_feed(feed, () => { expect_printed(report, fields) })
 }
-
-const plain_stops = """
-  ST,Stadium,53.480,-2.200,0,
-  MK,Market,53.481,-2.220,0,
-  C,Central,53.478,-2.240,0,
-  Q,Quay,53.475,-2.255,0,
-  H,Harbour,53.470,-2.290,0,
-  AIR,Airport,53.360,-2.270,0,
-  """
 
 test "a trip that makes up time keeps a connection, in the new feed too" with scenarios {
   feed = small_feed(
