@@ -123,3 +123,28 @@ pub fn small_feed(
     ("frequencies.txt", "trip_id,start_time,end_time,headway_secs,exact_times\n" + frequencies),
   ])
 }
+
+// The lines of a file that the patch has added or changed.
+pub fn new_lines(feed: Feed, fields: Str, file: Str) -> List<Text> {
+  before = (feed.files.get(file) else []).utf8_lossy()
+  after = patched(feed, fields).files[file].utf8_lossy()
+  after.lines().filter(line => not before.lines().has(line)).map(line => Text(line))
+}
+
+// M calls twice at Central, and R twice at its rail platform. Neither has a time at Coach Station.
+pub fn loops(transfers: Str) -> Feed {
+  calls = """
+    M,22:30:00,,ST,1
+    M,22:40:00,,C1,2
+    M,,,COACH,3
+    M,22:50:00,,HAR,4
+    M,23:00:00,,C2,5
+    M,23:10:00,,HILL,6
+    R,22:45:00,,C2,1
+    R,,,COACH,2
+    R,22:55:00,,MILL,3
+    R,23:05:00,,C2,4
+    R,23:35:00,,AIR,5
+    """
+  small_feed("METRO,DAILY,M\nRAIL,DAILY,R\n", calls, transfers)
+}

@@ -4,8 +4,7 @@ import server/scenarios {
 }
 import ./feed { Feed }
 import ./fixtures {
-  columns_with_routes, example_files, plain_stops, plan_text, riverton, small_feed, small_stops,
-  small_stops_and,
+  example_files, plain_stops, plan_text, riverton, small_feed, small_stops, small_stops_and,
 }
 
 const example_plan: [u8] = embed "../example/plan.json"
@@ -22,7 +21,7 @@ pub fn with_feed(feed: Feed, plan: [u8] = [], scene: fn()) {
 fn with_example(scene: fn()) { with_feed(riverton(), example_plan, scene) }
 
 // A plan for `small_feed`.
-fn small_plan(fields: Str, whistles: Str = `"full time":"21:50"`) -> Text {
+pub fn small_plan(fields: Str, whistles: Str = `"full time":"21:50"`) -> Text {
   plan_text(fields, walks: `"ST":10`, whistles)
 }
 
@@ -202,7 +201,7 @@ test "a link to the next service day's trip can be broken too" with scenarios {
   })
 }
 
-fn expect_printed(
+pub fn expect_printed(
   report: Str,
   fields: Str,
   whistles: Str = `"full time":"21:50"`,
@@ -210,132 +209,6 @@ fn expect_printed(
 ) {
   write_file("plan.json", small_plan(fields, whistles))
   expect run_command(args) == CommandResult { stdout: "{report}\n" }
-}
-
-test "a delayed trip loses a timed transfer, in the new feed too" with scenarios {
-  feed = small_feed(
-    trips: "METRO,DAILY,M\nRAIL,DAILY,R\n",
-    calls: """
-      M,22:30:00,22:30:00,ST,1
-      M,22:48:00,22:48:00,C1,2
-      R,22:50:00,22:50:00,C2,1
-      R,23:20:00,23:20:00,AIR,2
-      """,
-    transfers: "C1,C2,,,2,360\nC1,C2,M,R,1,\n",
-  )
-  fields = `"delays":[{"trip":"M","minutes":2}]`
-  report = """
-    Match night 2027-03-16, boarding until 28:00
-
-    New trip    Route  From           To                   Note
-    M_20270316  Metro  22:32 Stadium  22:50 Central metro  in place of M
-
-    After full time (21:50), fans can reach 1 stop (2 without the plan)
-    Stop         Leave by  Departs  Arrives  Journey
-    Central [C]  22:22     22:32    22:50    Metro [M_20270316] from Stadium
-    Cut off by the plan: Airport [AIR]
-    """
-  with_feed(feed, () => {
-    expect_printed(report, fields)
-
-    from_new_feed = """
-      Match night 2027-03-16, boarding until 28:00
-
-      After full time (21:50), fans can reach 1 stop (1 without the plan)
-      Stop         Leave by  Departs  Arrives  Journey
-      Central [C]  22:22     22:32    22:50    Metro [M_20270316] from Stadium
-      """
-    expect_printed(from_new_feed, `"delays":[]`, args: "new plan.json")
-  })
-}
-
-test "a timed transfer holds if the onward trip is delayed as much" with scenarios {
-  feed = small_feed(
-    trips: "METRO,DAILY,M\nRAIL,DAILY,R1\nRAIL,DAILY,R2\n",
-    calls: """
-      M,22:30:00,22:30:00,ST,1
-      M,22:48:00,22:48:00,C1,2
-      R1,22:50:00,22:50:00,C2,1
-      R1,23:20:00,23:20:00,AIR,2
-      R2,22:50:00,22:50:00,C2,1
-      R2,23:05:00,23:05:00,MILL,2
-      """,
-    transfers: "C1,C2,,,2,360\nC1,C2,M,R1,1,\nC1,C2,M,R2,1,\n",
-  )
-  fields =
-    `"delays":[{"trip":"M","minutes":10},{"trip":"R1","minutes":10},` + `{"trip":"R2","minutes":9}]`
-  report = """
-    Match night 2027-03-16, boarding until 28:00
-
-    New trip     Route  From                To                   Note
-    M_20270316   Metro  22:40 Stadium       22:58 Central metro  in place of M
-    R1_20270316  Rail   23:00 Central rail  23:30 Airport        in place of R1
-    R2_20270316  Rail   22:59 Central rail  23:14 Millbrook      in place of R2
-
-    After full time (21:50), fans can reach 2 stops (3 without the plan)
-    Stop           Leave by  Departs  Arrives  Journey
-    Airport [AIR]  22:30     22:40    23:30    Metro [M_20270316] from Stadium, then Rail [R1_20270316] from Central rail at 23:00
-    Central [C]    22:30     22:40    22:58    Metro [M_20270316] from Stadium
-    Cut off by the plan: Millbrook [MILL]
-    """
-  with_feed(feed, () => { expect_printed(report, fields) })
-}
-
-test "a timed transfer holds if the trip is held at that very stop" with scenarios {
-  feed = small_feed(
-    trips: "METRO,DAILY,M\nRAIL,DAILY,R\n",
-    calls: """
-      M,22:30:00,22:30:00,ST,1
-      M,22:48:00,22:48:00,C1,2
-      M,23:00:00,23:00:00,HAR,3
-      R,22:50:00,22:50:00,C2,1
-      R,23:20:00,23:20:00,AIR,2
-      """,
-    transfers: "C1,C2,,,2,360\nC1,C2,M,R,1,\n",
-  )
-  fields = `"delays":[{"trip":"M","minutes":5,"at":"C"}]`
-  report = """
-    Match night 2027-03-16, boarding until 28:00
-
-    New trip    Route  From           To             Note
-    M_20270316  Metro  22:30 Stadium  23:05 Harbour  in place of M
-
-    After full time (21:50), fans can reach 3 stops (3 without the plan)
-    Stop           Leave by  Departs  Arrives  Journey
-    Airport [AIR]  22:20     22:30    23:20    Metro [M_20270316] from Stadium, then Rail [R] from Central rail at 22:50
-    Central [C]    22:20     22:30    22:48    Metro [M_20270316] from Stadium
-    Harbour [HAR]  22:20     22:30    23:05    Metro [M_20270316] from Stadium
-    """
-  with_feed(feed, () => { expect_printed(report, fields) })
-}
-
-test "a change that's no longer timed can be made in the plan's time" with scenarios {
-  feed = small_feed(
-    trips: "METRO,DAILY,M\nBUS,DAILY,B1\nBUS,DAILY,B2\n",
-    calls: """
-      M,22:30:00,22:30:00,ST,1
-      M,22:48:00,22:48:00,C1,2
-      B1,22:52:00,22:52:00,COACH,1
-      B1,23:10:00,23:10:00,HILL,2
-      B2,22:53:00,22:53:00,COACH,1
-      B2,23:15:00,23:15:00,MILL,2
-      """,
-    transfers: "C1,COACH,M,,1,\n",
-  )
-  fields = `"delays":[{"trip":"M","minutes":2}]`
-  report = """
-    Match night 2027-03-16, boarding until 28:00
-
-    New trip    Route  From           To                   Note
-    M_20270316  Metro  22:32 Stadium  22:50 Central metro  in place of M
-
-    After full time (21:50), fans can reach 2 stops (3 without the plan)
-    Stop              Leave by  Departs  Arrives  Journey
-    Central [C]       22:22     22:32    22:50    Metro [M_20270316] from Stadium
-    Millbrook [MILL]  22:22     22:32    23:15    Metro [M_20270316] from Stadium, then Bus [B2] from Coach Station at 22:53
-    Cut off by the plan: Hilltop [HILL]
-    """
-  with_feed(feed, () => { expect_printed(report, fields) })
 }
 
 test "an extra trip needs its original's time for a change" with scenarios {
@@ -559,40 +432,6 @@ test "a rule decides a change, and takes the walk's time if it gives none" with 
     Airport [AIR]     22:20     22:30    23:40    Metro [M] from Stadium, then Bus [B5] from Far Cross at 23:03
     Central [C]       22:20     22:30    22:48    Metro [M] from Stadium
     Millbrook [MILL]  22:20     22:30    23:10    Metro [M] from Stadium, then Bus [B2] from Coach Station at 22:50
-    """
-  with_feed(feed, () => { expect_printed(report, fields) })
-}
-
-test "a change that's no longer timed takes the walk's time too" with scenarios {
-  feed = small_feed(
-    trips: "METRO,DAILY,M\nBUS,DAILY,B1\nBUS,DAILY,B2\nBUS,DAILY,B3\n",
-    calls: """
-      M,22:30:00,22:30:00,ST,1
-      M,22:48:00,22:48:00,C1,2
-      B1,22:56:00,22:56:00,COACH,1
-      B1,23:20:00,23:20:00,HILL,2
-      B2,22:54:00,22:54:00,QUAY,1
-      B2,23:10:00,23:10:00,HAR,2
-      B3,22:57:00,22:57:00,COACH,1
-      B3,23:15:00,23:15:00,MILL,2
-      """,
-    transfers: "C1,COACH,M,B1,1,\n",
-    stops: small_stops_and(["QUAY"]),
-  )
-  fields = `"delays":[{"trip":"M","minutes":2}],`
-    + `"walking":{"metres_per_minute":80,"change_metres":400}`
-  report = """
-    Match night 2027-03-16, boarding until 28:00
-
-    New trip    Route  From           To                   Note
-    M_20270316  Metro  22:32 Stadium  22:50 Central metro  in place of M
-
-    After full time (21:50), fans can reach 2 stops (4 without the plan)
-    Stop              Leave by  Departs  Arrives  Journey
-    Central [C]       22:22     22:32    22:50    Metro [M_20270316] from Stadium
-    Millbrook [MILL]  22:22     22:32    23:15    Metro [M_20270316] from Stadium, then walk 259 m from Central, then Bus [B3] from Coach Station at 22:57
-    Cut off by the plan: Harbour [HAR]
-    Cut off by the plan: Hilltop [HILL]
     """
   with_feed(feed, () => { expect_printed(report, fields) })
 }
@@ -837,38 +676,6 @@ test "a vehicle can catch up for its next trip, and an extra trip gains nothing"
   with_feed(feed, () => { expect_printed(report, fields) })
 }
 
-test "a timed transfer goes by how late the trip is when it gets there" with scenarios {
-  feed = small_feed(
-    trips: "METRO,DAILY,M\nRAIL,DAILY,R\n",
-    calls: """
-      M,22:30:00,22:30:00,ST,1
-      M,22:35:00,22:35:00,MK,2
-      M,22:42:00,22:43:00,C,3
-      M,22:55:00,22:55:00,H,4
-      R,22:43:00,22:43:00,C,1
-      R,23:15:00,23:15:00,AIR,2
-      """,
-    transfers: "C,C,M,R,1,\n",
-    stops: plain_stops,
-  )
-  fields = `"delays":[{"trip":"M","minutes":10,"make_up_minutes":2},{"trip":"R","minutes":6}]`
-  report = """
-    Match night 2027-03-16, boarding until 28:00
-
-    New trip    Route  From           To             Note
-    M_20270316  Metro  22:40 Stadium  22:59 Harbour  in place of M
-    R_20270316  Rail   22:49 Central  23:21 Airport  in place of R
-
-    After full time (21:50), fans can reach 4 stops (4 without the plan)
-    Stop           Leave by  Departs  Arrives  Journey
-    Airport [AIR]  22:30     22:40    23:21    Metro [M_20270316] from Stadium, then Rail [R_20270316] from Central at 22:49
-    Central [C]    22:30     22:40    22:48    Metro [M_20270316] from Stadium
-    Harbour [H]    22:30     22:40    22:59    Metro [M_20270316] from Stadium
-    Market [MK]    22:30     22:40    22:43    Metro [M_20270316] from Stadium
-    """
-  with_feed(feed, () => { expect_printed(report, fields) })
-}
-
 test "a trip that's back on time doesn't leave before the fans who change to it" with scenarios {
   feed = small_feed(
     trips: "METRO,DAILY,M\nRAIL,DAILY,R\n",
@@ -893,206 +700,6 @@ test "a trip that's back on time doesn't leave before the fans who change to it"
     Stop           Leave by  Departs  Arrives  Journey
     Airport [AIR]  22:20     22:30    23:15    Metro [M] from Stadium, then Rail [R_20270316] from Central at 22:45
     Central [C]    22:20     22:30    22:42    Metro [M] from Stadium
-    """
-  with_feed(feed, () => { expect_printed(report, fields) })
-}
-
-test "a timed transfer's 0 is lost along with its timing" with scenarios {
-  feed = small_feed(
-    trips: "METRO,DAILY,M\nRAIL,DAILY,R\n",
-    calls: """
-      M,22:30:00,22:30:00,ST,1
-      M,22:48:00,22:48:00,C1,2
-      R,22:54:00,22:54:00,C2,1
-      R,23:10:00,23:10:00,MILL,2
-      """,
-    transfers: "C1,C2,,,2,360\nC1,C2,M,R,1,0\n",
-  )
-  report = """
-    Match night 2027-03-16, boarding until 28:00
-
-    New trip    Route  From           To                   Note
-    M_20270316  Metro  22:34 Stadium  22:52 Central metro  in place of M
-
-    After full time (21:50), fans can reach 1 stop (2 without the plan)
-    Stop         Leave by  Departs  Arrives  Journey
-    Central [C]  22:24     22:34    22:52    Metro [M_20270316] from Stadium
-    Cut off by the plan: Millbrook [MILL]
-    """
-  with_feed(feed, () => {
-    expect_printed(report, `"delays":[{"trip":"M","minutes":4}]`)
-    expect read_file("new/transfers.txt") is some(rules)
-      and rules.ends_with("C1,C2,M,R,1,0\nC1,C2,M_20270316,R,0,\n")
-  })
-}
-
-test "a timed transfer between routes doesn't outlast a delay" with scenarios {
-  feed = small_feed(
-    trips: "METRO,DAILY,M\nRAIL,DAILY,R1\n",
-    calls: """
-      M,22:30:00,22:30:00,ST,1
-      M,22:48:00,22:48:00,C1,2
-      R1,22:50:00,22:50:00,C2,1
-      R1,23:20:00,23:20:00,AIR,2
-      """,
-    transfers: "C1,C2,,,,,2,360\nC1,C2,METRO,RAIL,,,1,\n",
-    transfer_columns: columns_with_routes,
-  )
-  fields = `"delays":[{"trip":"M","minutes":2}]`
-  report = """
-    Match night 2027-03-16, boarding until 28:00
-
-    New trip    Route  From           To                   Note
-    M_20270316  Metro  22:32 Stadium  22:50 Central metro  in place of M
-
-    After full time (21:50), fans can reach 1 stop (2 without the plan)
-    Stop         Leave by  Departs  Arrives  Journey
-    Central [C]  22:22     22:32    22:50    Metro [M_20270316] from Stadium
-    Cut off by the plan: Airport [AIR]
-    """
-  with_feed(feed, () => { expect_printed(report, fields) })
-}
-
-test "a timed transfer between routes holds for a trip that's delayed as much" with scenarios {
-  feed = small_feed(
-    trips: "METRO,DAILY,M\nRAIL,DAILY,R1\nRAIL,DAILY,R2\nRAIL,DAILY,R3\n",
-    calls: """
-      M,22:30:00,22:30:00,ST,1
-      M,22:48:00,22:48:00,C1,2
-      R1,22:50:00,22:50:00,C2,1
-      R1,23:20:00,23:20:00,AIR,2
-      R2,22:50:00,22:50:00,C2,1
-      R2,23:05:00,23:05:00,MILL,2
-      R3,23:04:00,23:04:00,C2,1
-      R3,23:15:00,23:15:00,HAR,2
-      """,
-    transfers: "C1,C2,,,,,2,360\nC1,C2,METRO,RAIL,,,1,\n",
-    transfer_columns: columns_with_routes,
-  )
-  fields =
-    `"delays":[{"trip":"M","minutes":10},{"trip":"R1","minutes":10},` + `{"trip":"R2","minutes":9}]`
-  report = """
-    Match night 2027-03-16, boarding until 28:00
-
-    New trip     Route  From                To                   Note
-    M_20270316   Metro  22:40 Stadium       22:58 Central metro  in place of M
-    R1_20270316  Rail   23:00 Central rail  23:30 Airport        in place of R1
-    R2_20270316  Rail   22:59 Central rail  23:14 Millbrook      in place of R2
-
-    After full time (21:50), fans can reach 3 stops (4 without the plan)
-    Stop           Leave by  Departs  Arrives  Journey
-    Airport [AIR]  22:30     22:40    23:30    Metro [M_20270316] from Stadium, then Rail [R1_20270316] from Central rail at 23:00
-    Central [C]    22:30     22:40    22:58    Metro [M_20270316] from Stadium
-    Harbour [HAR]  22:30     22:40    23:15    Metro [M_20270316] from Stadium, then Rail [R3] from Central rail at 23:04
-    Cut off by the plan: Millbrook [MILL]
-    """
-  with_feed(feed, () => { expect_printed(report, fields) })
-}
-
-test "no transfer to or from an extra trip or a shuttle is timed" with scenarios {
-  feed = small_feed(
-    trips: "METRO,DAILY,M\nRAIL,DAILY,R1\nRAIL,DAILY,R2\nRAIL,DAILY,R3\n",
-    calls: """
-      M,22:30:00,22:30:00,ST,1
-      M,22:48:00,22:48:00,C1,2
-      R1,22:50:00,22:50:00,C2,1
-      R1,23:20:00,23:20:00,AIR,2
-      R2,23:20:00,23:20:00,C2,1
-      R2,23:35:00,23:35:00,MILL,2
-      R3,21:00:00,21:00:00,C2,1
-      R3,21:10:00,21:10:00,HAR,2
-      """,
-    transfers: "C,C,,,,,1,\n",
-    transfer_columns: columns_with_routes,
-  )
-  fields = `"extra_trips":[{"like":"M","departures":["23:00"]},`
-    + `{"like":"R3","departures":["22:50"]}],`
-    + `"shuttles":[{"name":"Late Bus","departures":["23:05"],`
-    + `"stops":[{"stop":"ST","minutes":0},{"stop":"C1","minutes":14}]}]`
-  report = """
-    Match night 2027-03-16, boarding until 28:00
-
-    New trip               Route     From                To                   Note
-    M_2300_20270316        Metro     23:00 Stadium       23:18 Central metro  as well as M
-    R3_2250_20270316       Rail      22:50 Central rail  23:00 Harbour        as well as R3
-    shuttle_2305_20270316  Late Bus  23:05 Stadium       23:19 Central metro  shuttle
-
-    After full time (21:50), fans can reach 3 stops (3 without the plan)
-    Stop              Leave by  Departs  Arrives  Journey
-    Airport [AIR]     22:20     22:30    23:20    Metro [M] from Stadium, then Rail [R1] from Central rail at 22:50
-    Central [C]       22:55     23:05    23:19    Late Bus [shuttle_2305_20270316] from Stadium
-    Millbrook [MILL]  22:20     22:30    23:35    Metro [M] from Stadium, then Rail [R2] from Central rail at 23:20
-    """
-  with_feed(feed, () => { expect_printed(report, fields) })
-}
-
-test "a row from any trip isn't copied as timed if a held one is too late" with scenarios {
-  feed = small_feed(
-    trips: "METRO,DAILY,M\nRAIL,DAILY,R1\nRAIL,DAILY,R2\n",
-    calls: """
-      M,22:30:00,22:30:00,ST,1
-      M,22:48:00,22:48:00,C1,2
-      R1,22:50:00,22:50:00,C2,1
-      R1,23:20:00,23:20:00,AIR,2
-      R2,22:54:00,22:54:00,C2,1
-      R2,23:10:00,23:10:00,MILL,2
-      """,
-    transfers: "C1,C2,,,,,2,360\nC1,C2,METRO,,,R1,1,\nC1,C2,,,M,R2,1,0\n",
-    transfer_columns: columns_with_routes,
-  )
-  fields = `"delays":[{"trip":"M","minutes":4},{"trip":"R1","minutes":2}]`
-  report = """
-    Match night 2027-03-16, boarding until 28:00
-
-    New trip     Route  From                To                   Note
-    M_20270316   Metro  22:34 Stadium       22:52 Central metro  in place of M
-    R1_20270316  Rail   22:52 Central rail  23:22 Airport        in place of R1
-
-    After full time (21:50), fans can reach 1 stop (3 without the plan)
-    Stop         Leave by  Departs  Arrives  Journey
-    Central [C]  22:24     22:34    22:52    Metro [M_20270316] from Stadium
-    Cut off by the plan: Airport [AIR]
-    Cut off by the plan: Millbrook [MILL]
-    """
-  with_feed(feed, () => {
-    expect_printed(report, fields)
-
-    from_new_feed = """
-      Match night 2027-03-16, boarding until 28:00
-
-      After full time (21:50), fans can reach 1 stop (1 without the plan)
-      Stop         Leave by  Departs  Arrives  Journey
-      Central [C]  22:24     22:34    22:52    Metro [M_20270316] from Stadium
-      """
-    expect_printed(from_new_feed, `"delays":[]`, args: "new plan.json")
-  })
-}
-
-test "at a stop without times, a trip is as late as it began the run" with scenarios {
-  feed = small_feed(
-    trips: "METRO,DAILY,M\nBUS,DAILY,B\n",
-    calls: """
-      M,22:30:00,22:30:00,ST,1
-      M,,,COACH,2
-      M,22:50:00,22:50:00,HAR,3
-      B,22:50:00,22:50:00,COACH,1
-      B,23:20:00,23:20:00,HILL,2
-      """,
-    transfers: "COACH,COACH,,,M,B,1,\n",
-    transfer_columns: columns_with_routes,
-  )
-  fields = `"delays":[{"trip":"M","minutes":10,"make_up_minutes":10}]`
-  report = """
-    Match night 2027-03-16, boarding until 28:00
-
-    New trip    Route  From           To             Note
-    M_20270316  Metro  22:40 Stadium  22:50 Harbour  in place of M
-
-    After full time (21:50), fans can reach 2 stops (3 without the plan)
-    Stop                   Leave by  Departs  Arrives  Journey
-    Coach Station [COACH]  22:30     22:40    22:50    Metro [M_20270316] from Stadium
-    Harbour [HAR]          22:30     22:40    22:50    Metro [M_20270316] from Stadium
-    Cut off by the plan: Hilltop [HILL]
     """
   with_feed(feed, () => { expect_printed(report, fields) })
 }

@@ -1,11 +1,4 @@
-import ./fixtures { columns_with_routes, patched, riverton, small_feed }
-
-// The lines of a file that the patch has added or changed.
-fn new_lines(feed: Feed, fields: Str, file: Str) -> List<Text> {
-  before = (feed.files.get(file) else []).utf8_lossy()
-  after = patched(feed, fields).files[file].utf8_lossy()
-  after.lines().filter(line => not before.lines().has(line)).map(line => Text(line))
-}
+import ./fixtures { loops, new_lines, patched, riverton }
 
 const late_train = `"delays":[{"trip":"R-2350","minutes":20}]`
 
@@ -181,87 +174,6 @@ test "a delayed trip stays with its vehicle unless that would be late for its ne
   expect new_lines(one_vehicle("DAILY"), both, "transfers.txt").has("A_20270316,B_20270316,4")
 }
 
-// M calls twice at Central, and R twice at its rail platform. Neither has a time at Coach Station.
-fn loops(transfers: Str) -> Feed {
-  calls = """
-    M,22:30:00,,ST,1
-    M,22:40:00,,C1,2
-    M,,,COACH,3
-    M,22:50:00,,HAR,4
-    M,23:00:00,,C2,5
-    M,23:10:00,,HILL,6
-    R,22:45:00,,C2,1
-    R,,,COACH,2
-    R,22:55:00,,MILL,3
-    R,23:05:00,,C2,4
-    R,23:35:00,,AIR,5
-    """
-  small_feed("METRO,DAILY,M\nRAIL,DAILY,R\n", calls, transfers)
-}
-
-// Whether a timed transfer between these stops is still one, with each trip held for 5 minutes.
-fn stays_timed(from: Str, to: Str, metro_held_at: Str, rail_held_at: Str) -> Bool {
-  delays = [("M", metro_held_at), ("R", rail_held_at)].map(((trip, at)) => {
-    "\{\"trip\":\"{trip}\",\"at\":\"{at}\",\"minutes\":5}"
-  })
-
-  new_lines(loops("{from},{to},M,R,1,"), "\"delays\":[{delays.join(",")}]", "transfers.txt")
-    .has("{from},{to},M_20270316,R_20270316,1,")
-}
-
-test "for a trip that calls at a place twice, the worse case decides a timed transfer" {
-  expect stays_timed("C1", "C2", "HAR", "MILL")
-  expect not stays_timed("C", "C2", "HAR", "MILL")
-  expect stays_timed("C", "C2", "C2", "MILL")
-  expect stays_timed("C", "MILL", "HAR", "MILL")
-}
-
-test "a stop without times is late only if it's after the hold" {
-  expect stays_timed("COACH", "COACH", "HAR", "MILL")
-  expect not stays_timed("COACH", "COACH", "C1", "MILL")
-  expect not stays_timed("HILL", "COACH", "ST", "MILL")
-}
-
-test "at a stop without times, an onward trip is only as late as it ends the run" {
-  (make_up, kind) = each((1, 1), (2, 0))
-  fields =
-    `"delays":[{"trip":"M","minutes":4},{"trip":"R","minutes":5,"make_up_minutes":` + "{make_up}}]"
-  expect new_lines(loops("C1,COACH,M,R,1,"), fields, "transfers.txt")
-    .has("C1,COACH,M_20270316,R_20270316,{kind},")
-}
-
-test "a timed transfer that's lost keeps its other cells, and one that names no trip isn't copied" {
-  feed = loops("C1,C2,M,R, 1,45\nC1,C2,,R,1,\nC1,C2,,,1,\n")
-  fields = `"delays":[{"trip":"M","minutes":5},{"trip":"R","minutes":5}]`
-  expect new_lines(feed, fields, "transfers.txt") == [
-    "C1,C2,M,R_20270316, 1,45",
-    "C1,C2,M_20270316,R,0,45",
-    "C1,C2,M_20270316,R_20270316, 1,45",
-    "C1,C2,,R_20270316,1,",
-  ]
-}
-
-test "a copy that names no arriving trip is timed unless a held trip that it covers is too late" {
-  (row, metro_minutes, kind) = each(
-    ("C1,AIR,,", 5, 1),
-    ("C1,AIR,,", 6, 0),
-    ("C1,AIR,METRO,", 6, 0),
-    ("C1,AIR,BUS,", 6, 1),
-    ("ST,AIR,,", 6, 1),
-    ("MILL,AIR,,", 6, 1),
-  )
-  var feed = loops("")
-  feed.files["transfers.txt"] = concat([columns_with_routes, "{row},,R,1,\n"])
-  fields = `"delays":[{"trip":"R","minutes":5},{"trip":"M","minutes":` + "{metro_minutes}}]"
-  expect new_lines(feed, fields, "transfers.txt") == ["{row},,R_20270316,{kind},"]
-}
-
-test "a timed transfer's 0 is kept only in a copy that's still timed" {
-  fields = `"delays":[{"trip":"M","minutes":5},{"trip":"R","minutes":5}]`
-  expect new_lines(loops("C1,C2,M,R,1,0"), fields, "transfers.txt")
-    == ["C1,C2,M,R_20270316,1,0", "C1,C2,M_20270316,R,0,", "C1,C2,M_20270316,R_20270316,1,0"]
-}
-
 const extra_metro = `"extra_trips":[{"like":"M","departures":["23:30"]}]`
 
 test "an extra trip gets bans and stated times on either side, and no other rows" {
@@ -286,15 +198,4 @@ test "an extra trip gets bans and stated times on either side, and no other rows
   } else {
     expect added == ["C,C,M_2330_20270316,R,{inherited}", "C,C,R,M_2330_20270316,{inherited}"]
   }
-}
-
-test "a row holds between every pair of copies, and no extra trip's is timed" {
-  fields = extra_metro + `,"delays":[{"trip":"M","minutes":5},{"trip":"R","minutes":5}]`
-  expect new_lines(loops("C1,C2,M,R,1,45"), fields, "transfers.txt") == [
-    "C1,C2,M,R_20270316,1,45",
-    "C1,C2,M_20270316,R,0,45",
-    "C1,C2,M_20270316,R_20270316,1,45",
-    "C1,C2,M_2330_20270316,R,0,45",
-    "C1,C2,M_2330_20270316,R_20270316,0,45",
-  ]
 }

@@ -2,7 +2,6 @@ import ./feed { FeedError }
 import ./fixtures { riverton }
 import ./footpaths { read_footpaths }
 import ./plan { Walking }
-import ./timed_transfer { Slip }
 import ./timetable { read_timetable }
 
 const header = "from_stop_id,to_stop_id,transfer_type,min_transfer_time,"
@@ -10,7 +9,7 @@ const header = "from_stop_id,to_stop_id,transfer_type,min_transfer_time,"
 
 // The time for a change from the last metro to the last train, as if they stood at these stops.
 // `timing` is the metro's.
-fn required(
+pub fn required(
   rows: Str,
   from: Str = "CENTRAL_M",
   to: Str = "CENTRAL_R",
@@ -97,25 +96,6 @@ test "a rule without a time takes only a stated time from those that it outranks
   expect required(untimed + "CENTRAL,CENTRAL,2,60,METRO,RAIL,,") == 60
   expect required(untimed + "CENTRAL,CENTRAL,{each("1,", "1,0", "3,", "3,60")},,,,") == 180
   expect required(untimed + "CENTRAL,CENTRAL,1,,METRO,,,\nCENTRAL,CENTRAL,2,360,,,,") == 360
-}
-
-test "a timed transfer that nobody waits for keeps its rank and any time that it gives" {
-  slow = "CENTRAL,CENTRAL,2,360,,,,\n"
-  expect required(slow + "CENTRAL,CENTRAL,1,{each("", "0")},METRO,,,", timing: :added) == 360
-  expect required(slow + "CENTRAL,CENTRAL,1,45,METRO,,,", timing: :added) == 45
-  expect required("CENTRAL,CENTRAL,3,,,,,\nCENTRAL,CENTRAL,1,,METRO,,,", timing: :added) == 180
-}
-
-test "of two timed transfers that tie, one that's been undone wins" {
-  // The metro is on time at its own platform, but late when it calls at the station again.
-  stops = read_timetable(riverton()).stop_ids
-  timing = Timing.held(Map.of_pairs([
-    (stops["CENTRAL_M"], Slip { arrival: 0, departure: 60 }),
-    (stops["CENTRAL"], Slip { arrival: 60, departure: 60 }),
-  ]))
-  (holds, undone) = ("CENTRAL_M,CENTRAL,1,,,,,\n", "CENTRAL,CENTRAL_R,1,,,,,\n")
-  expect required(holds, timing: timing) == 0
-  expect required(each(holds + undone, undone + holds), timing: timing) == 180
 }
 
 test "a recommendation may name two trips and no stops, unless it has a time" {
