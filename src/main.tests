@@ -3,11 +3,9 @@ import server/scenarios {
   CommandResult, check_all_or_nothing, read_file, read_file_bytes, run_command, write_file,
 }
 import ./feed { Feed }
-import ./fixtures {
-  example_files, plain_stops, plan_text, riverton, small_feed, small_stops, small_stops_and,
-}
+import ./fixtures { example_files, plan_text, riverton, small_feed }
 
-const example_plan: [u8] = embed "../example/plan.json"
+pub const example_plan: [u8] = embed "../example/plan.json"
 const example_report: [u8] = embed "../example/report.txt"
 
 // The machine starts with this feed in feed/, and this plan in plan.json.
@@ -18,14 +16,14 @@ pub fn with_feed(feed: Feed, plan: [u8] = [], scene: fn()) {
   scenarios.run(main, autostart: false, files: files, scene)
 }
 
-fn with_example(scene: fn()) { with_feed(riverton(), example_plan, scene) }
+pub fn with_example(scene: fn()) { with_feed(riverton(), example_plan, scene) }
 
 // A plan for `small_feed`.
 pub fn small_plan(fields: Str, whistles: Str = `"full time":"21:50"`) -> Text {
   plan_text(fields, walks: `"ST":10`, whistles)
 }
 
-fn failure(exit_code: Int, message: Str) -> CommandResult {
+pub fn failure(exit_code: Int, message: Str) -> CommandResult {
   CommandResult { exit_code, stderr: "matchnight: {message}\n" }
 }
 
@@ -310,396 +308,6 @@ test "the last vehicle of an inexact headway isn't counted on" with scenarios {
     Harbour [HAR]     22:50     23:00    23:50    Bus [B3] from Stadium
     Hilltop [HILL]    22:20     22:30    23:20    Bus [B1] from Stadium
     Millbrook [MILL]  22:50     23:00    23:20    Bus [B2] from Stadium
-    """
-  with_feed(feed, () => { expect_printed(report, fields) })
-}
-
-test "a change on foot takes the walk's time and the plan's" with scenarios {
-  feed = small_feed(trips: "METRO,DAILY,M\nBUS,DAILY,B1\nBUS,DAILY,B2\n", calls: """
-    M,22:30:00,22:30:00,ST,1
-    M,22:48:00,22:48:00,C1,2
-    B1,22:55:00,22:55:00,COACH,1
-    B1,23:20:00,23:20:00,HILL,2
-    B2,22:54:00,22:54:00,COACH,1
-    B2,23:15:00,23:15:00,MILL,2
-    """)
-  fields = `"walking":{"metres_per_minute":80,"change_metres":400}`
-  report = """
-    Match night 2027-03-16, boarding until 28:00
-
-    After full time (21:50), fans can reach 2 stops (2 without the plan)
-    Stop            Leave by  Departs  Arrives  Journey
-    Central [C]     22:20     22:30    22:48    Metro [M] from Stadium
-    Hilltop [HILL]  22:20     22:30    23:20    Metro [M] from Stadium, then walk 259 m from Central, then Bus [B1] from Coach Station at 22:55
-    """
-  with_feed(feed, () => { expect_printed(report, fields) })
-}
-
-test "fans walk no further than the limit, and never on through a third station" with scenarios {
-  feed = small_feed(
-    trips: "METRO,DAILY,M\nBUS,DAILY,B1\nBUS,DAILY,B2\nBUS,DAILY,B3\n",
-    calls: """
-      M,22:30:00,22:30:00,ST,1
-      M,22:48:00,22:48:00,C1,2
-      B1,23:30:00,23:30:00,COACH,1
-      B1,23:55:00,23:55:00,HILL,2
-      B2,23:30:00,23:30:00,BANK,1
-      B2,23:50:00,23:50:00,MILL,2
-      B3,23:30:00,23:30:00,YARD,1
-      B3,24:10:00,24:10:00,AIR,2
-      """,
-    stops: small_stops_and(["BANK", "YARD"]),
-  )
-  fields = `"walking":{"metres_per_minute":80,"change_metres":259}`
-  report = """
-    Match night 2027-03-16, boarding until 28:00
-
-    After full time (21:50), fans can reach 2 stops (2 without the plan)
-    Stop            Leave by  Departs  Arrives  Journey
-    Central [C]     22:20     22:30    22:48    Metro [M] from Stadium
-    Hilltop [HILL]  22:20     22:30    23:55    Metro [M] from Stadium, then walk 259 m from Central, then Bus [B1] from Coach Station at 23:30
-    """
-  with_feed(feed, () => { expect_printed(report, fields) })
-}
-
-test "a station's coordinates are needed only for walking" with scenarios {
-  feed = small_feed(
-    trips: "METRO,DAILY,M\nBUS,DAILY,B1\n",
-    calls: """
-      M,22:30:00,22:30:00,ST,1
-      M,22:48:00,22:48:00,C1,2
-      B1,22:55:00,22:55:00,COACH,1
-      B1,23:20:00,23:20:00,HILL,2
-      """,
-    stops: small_stops.replace("Hilltop,53.440", "Hilltop,"),
-  )
-  fields = `"walking":{"metres_per_minute":80,"change_metres":400}`
-  report = """
-    Match night 2027-03-16, boarding until 28:00
-
-    After full time (21:50), fans can reach 1 stop (1 without the plan)
-    Stop         Leave by  Departs  Arrives  Journey
-    Central [C]  22:20     22:30    22:48    Metro [M] from Stadium
-    """
-  with_feed(feed, small_plan(fields), () => {
-    expect run_command("feed plan.json --out new") == failure(
-      1,
-      `in the feed, stops.txt line 10: stop "HILL" needs a stop_lat from -90 to 90 for walking, `
-        + `but has ""`,
-    )
-    expect_printed(report, `"delays":[]`)
-  })
-}
-
-test "without transfers.txt, the example reaches the buses on foot" with scenarios {
-  with_example(() => {
-    write_file("feed/transfers.txt", "")
-    expect not run_command("feed plan.json").stdout.contains("[UNIVERSITY]")
-
-    walking = `"walking":{"metres_per_minute":80,"change_metres":400},"delays"`
-    write_file("walking.json", example_plan.replace(`"delays"`, walking))
-    report = run_command("feed walking.json").stdout
-    expect report.contains("[UNIVERSITY]") and report.contains("[HILLTOP]")
-  })
-}
-
-test "a rule decides a change, and takes the walk's time if it gives none" with scenarios {
-  feed = small_feed(
-    trips: "METRO,DAILY,M\nBUS,DAILY,B1\nBUS,DAILY,B2\nBUS,DAILY,B3\nBUS,DAILY,B4\nBUS,DAILY,B5\n",
-    calls: """
-      M,22:30:00,22:30:00,ST,1
-      M,22:48:00,22:48:00,C1,2
-      B1,23:30:00,23:30:00,COACH,1
-      B1,23:55:00,23:55:00,HILL,2
-      B2,22:50:00,22:50:00,COACH,1
-      B2,23:10:00,23:10:00,MILL,2
-      B3,23:00:00,23:00:00,QUAY,1
-      B3,23:20:00,23:20:00,HAR,2
-      B4,23:02:00,23:02:00,FAR,1
-      B4,23:30:00,23:30:00,AIR,2
-      B5,23:03:00,23:03:00,FAR,1
-      B5,23:40:00,23:40:00,AIR,2
-      """,
-    transfers: "C,COACH,,,3,\nC,COACH,,B2,2,120\nC,QUAY,,,2,900\nC,FAR,,,0,\n",
-    stops: small_stops_and(["QUAY", "FAR"]),
-  )
-  fields = `"walking":{"metres_per_minute":80,"change_metres":400}`
-  report = """
-    Match night 2027-03-16, boarding until 28:00
-
-    After full time (21:50), fans can reach 3 stops (3 without the plan)
-    Stop              Leave by  Departs  Arrives  Journey
-    Airport [AIR]     22:20     22:30    23:40    Metro [M] from Stadium, then Bus [B5] from Far Cross at 23:03
-    Central [C]       22:20     22:30    22:48    Metro [M] from Stadium
-    Millbrook [MILL]  22:20     22:30    23:10    Metro [M] from Stadium, then Bus [B2] from Coach Station at 22:50
-    """
-  with_feed(feed, () => { expect_printed(report, fields) })
-}
-
-test "a journey may end with one walk, and a vehicle wins a tie" with scenarios {
-  feed = small_feed(
-    trips: "METRO,DAILY,M\nBUS,DAILY,B1\n",
-    calls: """
-      M,22:30:00,22:30:00,ST,1
-      M,22:48:00,22:48:00,C1,2
-      M,22:51:00,22:51:00,QUAY,3
-      B1,22:10:00,22:10:00,ST,1
-      B1,22:35:00,22:35:00,TOP,2
-      """,
-    transfers: "C,COACH,,,3,\n",
-    stops: small_stops_and(["GATE", "CE", "QUAY", "YARD", "TOP"]),
-  )
-  fields = `"shuttles":[{"name":"Late Bus",`
-    + `"stops":[{"stop":"ST","minutes":0},{"stop":"HILL","minutes":25}],`
-    + `"departures":["23:00"]}],`
-    + `"walking":{"metres_per_minute":80,"change_metres":100,"last_metres":300}`
-  report = """
-    Match night 2027-03-16, boarding until 28:00
-
-    New trip               Route     From           To             Note
-    shuttle_2300_20270316  Late Bus  23:00 Stadium  23:25 Hilltop  shuttle
-
-    After full time (21:50), fans can reach 5 stops (5 without the plan)
-    Stop                   Leave by  Departs  Arrives  Journey
-    Central [C]            22:20     22:30    22:48    Metro [M] from Stadium
-    Coach Station [COACH]  22:20     22:30    22:52    Metro [M] from Stadium, then walk 259 m from Central
-    Hilltop [HILL]         22:50     23:00    23:25    Late Bus [shuttle_2300_20270316] from Stadium
-    Hilltop Church [TOP]   22:50     23:00    23:27    Late Bus [shuttle_2300_20270316] from Stadium, then walk 111 m from Hilltop
-    Quay [QUAY]            22:20     22:30    22:51    Metro [M] from Stadium
-
-    After extra time (22:30), fans can reach 2 stops (0 without the plan)
-    Stop                  Leave by  Departs  Arrives  Journey
-    Hilltop [HILL]        22:50     23:00    23:25    Late Bus [shuttle_2300_20270316] from Stadium
-    Hilltop Church [TOP]  22:50     23:00    23:27    Late Bus [shuttle_2300_20270316] from Stadium, then walk 111 m from Hilltop
-    Only after an earlier whistle: Central [C]
-    Only after an earlier whistle: Coach Station [COACH]
-    Only after an earlier whistle: Quay [QUAY]
-    """
-  with_feed(feed, () => {
-    expect_printed(report, fields, whistles: `"full time":"21:50","extra time":"22:30"`)
-  })
-}
-
-test "never_between forbids both kinds of walk, but not a rule's change" with scenarios {
-  feed = small_feed(
-    trips: "METRO,DAILY,M\nBUS,DAILY,B1\nBUS,DAILY,B2\n",
-    calls: """
-      M,22:30:00,22:30:00,ST,1
-      M,22:48:00,22:48:00,C1,2
-      B1,23:00:00,23:00:00,COACH,1
-      B1,23:25:00,23:25:00,HILL,2
-      B2,23:00:00,23:00:00,QUAY,1
-      B2,23:20:00,23:20:00,HAR,2
-      """,
-    transfers: "C,COACH,,,2,480\n",
-    stops: small_stops_and(["QUAY"]),
-  )
-  fields = `"walking":{"metres_per_minute":80,"change_metres":400,"last_metres":400,`
-    + `"never_between":[["QUAY","C1"],["C","COACH"]]}`
-  report = """
-    Match night 2027-03-16, boarding until 28:00
-
-    After full time (21:50), fans can reach 2 stops (2 without the plan)
-    Stop            Leave by  Departs  Arrives  Journey
-    Central [C]     22:20     22:30    22:48    Metro [M] from Stadium
-    Hilltop [HILL]  22:20     22:30    23:25    Metro [M] from Stadium, then Bus [B1] from Coach Station at 23:00
-    """
-  with_feed(feed, () => { expect_printed(report, fields) })
-}
-
-test "a trip that makes up time keeps a connection, in the new feed too" with scenarios {
-  feed = small_feed(
-    trips: "METRO,DAILY,M\nRAIL,DAILY,R\n",
-    calls: """
-      M,22:30:00,22:30:00,ST,1
-      M,22:35:00,22:35:00,MK,2
-      M,22:42:00,22:43:00,C,3
-      M,22:55:00,22:55:00,H,4
-      R,22:53:00,22:53:00,C,1
-      R,23:25:00,23:25:00,AIR,2
-      """,
-    stops: plain_stops,
-  )
-  fields = `"delays":[{"trip":"M","minutes":10,"make_up_minutes":1}]`
-  report = """
-    Match night 2027-03-16, boarding until 28:00
-
-    New trip    Route  From           To             Note
-    M_20270316  Metro  22:40 Stadium  23:02 Harbour  in place of M
-
-    After full time (21:50), fans can reach 4 stops (4 without the plan)
-    Stop           Leave by  Departs  Arrives  Journey
-    Airport [AIR]  22:30     22:40    23:25    Metro [M_20270316] from Stadium, then Rail [R] from Central at 22:53
-    Central [C]    22:30     22:40    22:50    Metro [M_20270316] from Stadium
-    Harbour [H]    22:30     22:40    23:02    Metro [M_20270316] from Stadium
-    Market [MK]    22:30     22:40    22:44    Metro [M_20270316] from Stadium
-    """
-  with_feed(feed, () => {
-    write_file(
-      "plan.json",
-      small_plan(fields.replace(`"make_up_minutes":1`, `"make_up_minutes":0`)),
-    )
-    expect run_command("feed plan.json --out new")
-      == failure(1, `in the plan, "delays[0].make_up_minutes": must be 1 to 30`)
-    expect_printed(report, fields)
-
-    from_new_feed = """
-      Match night 2027-03-16, boarding until 28:00
-
-      After full time (21:50), fans can reach 4 stops (4 without the plan)
-      Stop           Leave by  Departs  Arrives  Journey
-      Airport [AIR]  22:30     22:40    23:25    Metro [M_20270316] from Stadium, then Rail [R] from Central at 22:53
-      Central [C]    22:30     22:40    22:50    Metro [M_20270316] from Stadium
-      Harbour [H]    22:30     22:40    23:02    Metro [M_20270316] from Stadium
-      Market [MK]    22:30     22:40    22:44    Metro [M_20270316] from Stadium
-      """
-    expect_printed(from_new_feed, `"delays":[]`, args: "new plan.json")
-  })
-}
-
-test "a run gains the most whole minutes that leave it half of its time" with scenarios {
-  feed = small_feed(
-    trips: "METRO,DAILY,M\n",
-    calls: """
-      M,22:30:00,22:30:00,ST,1
-      M,22:35:00,22:35:00,MK,2
-      M,22:36:00,22:38:00,C,3
-      M,22:41:30,22:42:00,Q,4
-      M,22:54:00,22:54:00,H,5
-      """,
-    stops: plain_stops,
-  )
-  fields = `"delays":[{"trip":"M","minutes":20,"make_up_minutes":4}]`
-  report = """
-    Match night 2027-03-16, boarding until 28:00
-
-    New trip    Route  From           To             Note
-    M_20270316  Metro  22:50 Stadium  23:07 Harbour  in place of M
-
-    After full time (21:50), fans can reach 4 stops (4 without the plan)
-    Stop         Leave by  Departs  Arrives   Journey
-    Central [C]  22:40     22:50    22:54     Metro [M_20270316] from Stadium
-    Harbour [H]  22:40     22:50    23:07     Metro [M_20270316] from Stadium
-    Market [MK]  22:40     22:50    22:53     Metro [M_20270316] from Stadium
-    Quay [Q]     22:40     22:50    22:58:30  Metro [M_20270316] from Stadium
-    """
-  with_feed(feed, () => { expect_printed(report, fields) })
-}
-
-test "no time is made up before the hold" with scenarios {
-  feed = small_feed(
-    trips: "METRO,DAILY,M\n",
-    calls: """
-      M,23:30:00,23:30:00,ST,1
-      M,23:36:00,23:37:00,MK,2
-      M,23:47:00,23:47:00,C,3
-      M,23:51:00,23:51:00,Q,4
-      M,24:03:00,24:03:00,H,5
-      """,
-    stops: plain_stops,
-  )
-  fields = `"delays":[{"trip":"M","at":"MK","minutes":15,"make_up_minutes":3}]`
-  report = """
-    Match night 2027-03-16, boarding until 28:00
-
-    New trip    Route  From           To             Note
-    M_20270316  Metro  23:30 Stadium  24:10 Harbour  in place of M
-
-    After full time (21:50), fans can reach 4 stops (4 without the plan)
-    Stop         Leave by  Departs  Arrives  Journey
-    Central [C]  23:20     23:30    23:59    Metro [M_20270316] from Stadium
-    Harbour [H]  23:20     23:30    24:10    Metro [M_20270316] from Stadium
-    Market [MK]  23:20     23:30    23:36    Metro [M_20270316] from Stadium
-    Quay [Q]     23:20     23:30    24:01    Metro [M_20270316] from Stadium
-    """
-  with_feed(feed, () => { expect_printed(report, fields) })
-}
-
-test "a run goes on through a stop without times" with scenarios {
-  feed = small_feed(
-    trips: "METRO,DAILY,M\n",
-    calls: """
-      M,22:30:00,22:30:00,ST,1
-      M,,,MK,2
-      M,22:42:00,22:43:00,C,3
-      M,22:55:00,22:55:00,H,4
-      """,
-    stops: plain_stops,
-  )
-  fields = `"delays":[{"trip":"M","minutes":10,"make_up_minutes":2}]`
-  report = """
-    Match night 2027-03-16, boarding until 28:00
-
-    New trip    Route  From           To             Note
-    M_20270316  Metro  22:40 Stadium  23:01 Harbour  in place of M
-
-    After full time (21:50), fans can reach 3 stops (3 without the plan)
-    Stop         Leave by  Departs  Arrives  Journey
-    Central [C]  22:30     22:40    22:50    Metro [M_20270316] from Stadium
-    Harbour [H]  22:30     22:40    23:01    Metro [M_20270316] from Stadium
-    Market [MK]  22:30     22:40    22:50    Metro [M_20270316] from Stadium
-    """
-  with_feed(feed, () => { expect_printed(report, fields) })
-}
-
-test "a vehicle can catch up for its next trip, and an extra trip gains nothing" with scenarios {
-  var feed = small_feed(
-    trips: "METRO,DAILY,M\nMETRO,DAILY,M2\n",
-    calls: """
-      M,22:30:00,22:30:00,ST,1
-      M,22:35:00,22:35:00,MK,2
-      M,22:42:00,22:43:00,C,3
-      M,22:55:00,22:55:00,H,4
-      M2,22:59:00,22:59:00,H,1
-      M2,23:08:00,23:08:00,Q,2
-      """,
-    stops: plain_stops,
-  )
-  feed.files["trips.txt"] =
-    copy "route_id,service_id,trip_id,block_id\nMETRO,DAILY,M,b\nMETRO,DAILY,M2,b\n".bytes
-  fields = `"delays":[{"trip":"M","minutes":10,"make_up_minutes":2}],`
-    + `"extra_trips":[{"like":"M","departures":["22:00"]}]`
-  report = """
-    Match night 2027-03-16, boarding until 28:00
-
-    New trip         Route  From           To             Note
-    M_20270316       Metro  22:40 Stadium  22:59 Harbour  in place of M
-    M_2200_20270316  Metro  22:00 Stadium  22:25 Harbour  as well as M
-
-    After full time (21:50), fans can reach 4 stops (4 without the plan)
-    Stop         Leave by  Departs  Arrives  Journey
-    Central [C]  22:30     22:40    22:48    Metro [M_20270316] from Stadium
-    Harbour [H]  22:30     22:40    22:59    Metro [M_20270316] from Stadium
-    Market [MK]  22:30     22:40    22:43    Metro [M_20270316] from Stadium
-    Quay [Q]     21:50     22:00    23:08    Metro [M_2200_20270316] from Stadium, then Metro [M2] from Harbour at 22:59
-    """
-  with_feed(feed, () => { expect_printed(report, fields) })
-}
-
-test "a trip that's back on time doesn't leave before the fans who change to it" with scenarios {
-  feed = small_feed(
-    trips: "METRO,DAILY,M\nRAIL,DAILY,R\n",
-    calls: """
-      M,22:30:00,22:30:00,ST,1
-      M,22:42:00,22:42:00,C,2
-      R,22:20:00,22:20:00,H,1
-      R,22:32:00,22:32:00,Q,2
-      R,22:44:00,22:45:00,C,3
-      R,23:15:00,23:15:00,AIR,4
-      """,
-    stops: plain_stops,
-  )
-  fields = `"delays":[{"trip":"R","minutes":3,"make_up_minutes":2}]`
-  report = """
-    Match night 2027-03-16, boarding until 28:00
-
-    New trip    Route  From           To             Note
-    R_20270316  Rail   22:23 Harbour  23:15 Airport  in place of R
-
-    After full time (21:50), fans can reach 2 stops (2 without the plan)
-    Stop           Leave by  Departs  Arrives  Journey
-    Airport [AIR]  22:20     22:30    23:15    Metro [M] from Stadium, then Rail [R_20270316] from Central at 22:45
-    Central [C]    22:20     22:30    22:42    Metro [M] from Stadium
     """
   with_feed(feed, () => { expect_printed(report, fields) })
 }
