@@ -1,4 +1,6 @@
-import ./fixtures { plan_with, riverton }
+import server/scenarios { run_command }
+import ./fixtures { plan_with, riverton, small_feed }
+import ./main { failure, small_plan, with_feed }
 import ./service_time
 import ./timetable { read_timetable }
 
@@ -122,4 +124,19 @@ test "a trip can be held as the night ends, and past that, but no later" {
   delay = `"delays":[{"trip":"R-2350","minutes":20}]`
   expect outcome(delay + `,"night_ends":"23:50"`) == "R-2350_20270316 24:10 24:25"
   expect outcome(delay + `,"night_ends":"23:49:59"`).contains("23:50, after the night ends")
+}
+
+test "the following night's sleeper isn't held in place of tonight's" with scenarios {
+  feed = small_feed(trips: "RAIL,DAILY,SLEEPER\n", calls: """
+    SLEEPER,20:00:00,20:00:00,HILL,1
+    SLEEPER,46:30:00,46:30:00,ST,2
+    SLEEPER,47:00:00,47:00:00,AIR,3
+    """)
+  with_feed(feed, small_plan(`"delays":[{"trip":"SLEEPER","minutes":15,"at":"ST"}]`), () => {
+    expect run_command("feed plan.json") == failure(
+      1,
+      `in the plan, trip "SLEEPER" leaves at 46:30, after the night ends at 28:00, `
+        + "so that isn't one of match night's departures",
+    )
+  })
 }

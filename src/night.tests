@@ -1,4 +1,6 @@
-import ./fixtures { riverton }
+import server/scenarios
+import ./fixtures { riverton, small_feed }
+import ./main { expect_printed, with_feed }
 import ./service_time { for_people, hour, minute }
 import ./timetable { read_timetable }
 
@@ -97,4 +99,38 @@ test "the first vehicle of each row counts" {
 
 test "the calendar's first and last dates have no neighbors" {
   expect runs_on(each("0000-01-01", "9999-12-31"), train("23:00", "23:30")).is_empty()
+}
+
+test "the last vehicle of an inexact headway isn't counted on" with scenarios {
+  feed = small_feed(
+    trips: "BUS,DAILY,B1\nBUS,DAILY,B2\nBUS,DAILY,B3\nBUS,DAILY,B4\n",
+    calls: """
+      B1,22:00:00,22:00:00,ST,1
+      B1,22:20:00,22:20:00,HILL,2
+      B2,22:00:00,22:00:00,ST,1
+      B2,22:20:00,22:20:00,MILL,2
+      B3,22:00:00,22:00:00,ST,1
+      B3,22:20:00,22:20:00,HAR,2
+      B4,22:00:00,22:00:00,ST,1
+      B4,22:20:00,22:20:00,AIR,2
+      """,
+    frequencies: """
+      B1,22:00:00,23:01:00,1800,0
+      B2,22:00:00,23:01:00,1800,1
+      B3,22:00:00,23:30:00,1800,
+      B4,22:40:00,22:50:00,1800,0
+      """,
+  )
+  fields = `"delays":[]`
+  report = """
+    Match night 2027-03-16, boarding until 28:00
+
+    After full time (21:50), fans can reach 4 stops (4 without the plan)
+    Stop              Leave by  Departs  Arrives  Journey
+    Airport [AIR]     22:30     22:40    23:30    Bus [B4] from Stadium
+    Harbour [HAR]     22:50     23:00    23:50    Bus [B3] from Stadium
+    Hilltop [HILL]    22:20     22:30    23:20    Bus [B1] from Stadium
+    Millbrook [MILL]  22:50     23:00    23:20    Bus [B2] from Stadium
+    """
+  with_feed(feed, () => { expect_printed(report, fields) })
 }

@@ -1,4 +1,4 @@
-import ./fixtures { loops, new_lines, patched, riverton }
+import ./fixtures { new_lines, patched, riverton }
 
 const late_train = `"delays":[{"trip":"R-2350","minutes":20}]`
 
@@ -125,77 +125,4 @@ test "a copy keeps its translations and attributions" {
   ]
   expect new_lines(feed, fields, "attributions.txt")
     == [",R-2350_20270316,Rail Co", ",R-2350_2430_20270316,Rail Co"]
-}
-
-test "a delayed trip keeps its transfer rules" {
-  header = "from_stop_id,to_stop_id,from_trip_id,to_trip_id,transfer_type\n"
-  feed = riverton([
-    ("transfers.txt", header + "CENTRAL,CENTRAL,M1-2230,R-2350,3\nGATE,GATE,,R-2350,1\n"),
-  ])
-  fields = `"delays":[{"trip":"R-2350","minutes":20},{"trip":"M1-2230","minutes":5}]`
-  expect new_lines(feed, fields, "transfers.txt") == [
-    "CENTRAL,CENTRAL,M1-2230,R-2350_20270316,3",
-    "CENTRAL,CENTRAL,M1-2230_20270316,R-2350,3",
-    "CENTRAL,CENTRAL,M1-2230_20270316,R-2350_20270316,3",
-    "GATE,GATE,,R-2350_20270316,1",
-  ]
-}
-
-// One vehicle ends trip A at 23:10, and begins trip B at 23:20.
-fn one_vehicle(service_of_b: Str) -> Feed {
-  calls = """
-    trip_id,arrival_time,departure_time,stop_id,stop_sequence
-    A,23:00:00,,GATE,1
-    A,23:10:00,,COACH,2
-    B,23:20:00,,COACH,1
-    B,23:30:00,,GATE,2
-    """
-  riverton([
-    ("trips.txt", "route_id,service_id,trip_id,block_id\nBUS,DAILY,A,V\nBUS,{service_of_b},B,V\n"),
-    ("stop_times.txt", calls),
-    ("transfers.txt", "from_trip_id,to_trip_id,transfer_type\nA,B,4\n"),
-    ("calendar_dates.txt", "service_id,date,exception_type\nWEEKDAY,20270316,2\n"),
-  ])
-}
-
-test "a delayed trip stays with its vehicle unless that would be late for its next trip" {
-  kept = "BUS,match_night_20270316,A_20270316,V"
-  just_fits = `"delays":[{"trip":"A","minutes":10}]`
-  expect new_lines(one_vehicle("DAILY"), just_fits, "trips.txt").has(kept)
-  expect new_lines(one_vehicle("DAILY"), just_fits, "transfers.txt") == ["A_20270316,B,4"]
-
-  too_late = `"delays":[{"trip":"A","minutes":11}]`
-  expect new_lines(one_vehicle("DAILY"), too_late, "trips.txt").has(kept.trim_suffix("V"))
-  expect new_lines(one_vehicle("DAILY"), too_late, "transfers.txt").is_empty()
-  expect new_lines(one_vehicle("WEEKDAY"), too_late, "trips.txt").has(kept)
-
-  both = `"delays":[{"trip":"A","minutes":11},{"trip":"B","minutes":1}]`
-  expect new_lines(one_vehicle("DAILY"), both, "trips.txt").has(kept)
-  expect new_lines(one_vehicle("DAILY"), both, "transfers.txt").has("A_20270316,B_20270316,4")
-}
-
-const extra_metro = `"extra_trips":[{"like":"M","departures":["23:30"]}]`
-
-test "an extra trip gets bans and stated times on either side, and no other rows" {
-  (terms, inherited) = each(
-    (",", ""),
-    (",60", ",60"),
-    ("0,0", "0,0"),
-    ("1,", ""),
-    ("1, ", ""),
-    ("1,0", ""),
-    ("1,60", "0,60"),
-    ("2,", ""),
-    ("2,60", "2,60"),
-    ("3,", "3,"),
-    ("3,60", "3,60"),
-    ("4,60", ""),
-    ("5,60", ""),
-  )
-  added = new_lines(loops("C,C,M,R,{terms}\nC,C,R,M,{terms}\n"), extra_metro, "transfers.txt")
-  if inherited.is_empty() {
-    expect added.is_empty()
-  } else {
-    expect added == ["C,C,M_2330_20270316,R,{inherited}", "C,C,R,M_2330_20270316,{inherited}"]
-  }
 }

@@ -1,3 +1,7 @@
+import server/scenarios { CommandResult, run_command }
+import ./fixtures { small_feed }
+import ./main { small_plan, with_feed }
+
 // Each stop is its own station, and stop 0 is at the stadium, 5 seconds' walk away. A change takes
 // `change_seconds`. Each run is a list of stops and times.
 fn journeys(runs: [List<(Int, Int)>], change_seconds: Size = 3) -> Map<StopId, Journey> {
@@ -53,3 +57,28 @@ test "of equally late journeys, the first to arrive is chosen" {
 }
 
 test "with no vehicles, nothing can be reached" { expect journeys([[]]).is_empty() }
+
+test "fans aren't sent to catch their own bus at a stop that it has left" with scenarios {
+  feed = small_feed(trips: "BUS,DAILY,L\nRAIL,DAILY,R\n", calls: """
+    L,22:30:00,22:30:00,C1,1
+    L,22:30:00,22:30:00,MILL,2
+    L,22:30:00,22:30:00,ST,3
+    L,22:30:00,22:30:00,C2,4
+    L,22:50:00,22:50:00,HAR,5
+    R,22:30:00,22:30:00,C2,1
+    R,23:00:00,23:00:00,AIR,2
+    """)
+  plan = small_plan(`"delays":[]`).replace(`"transfer_minutes":3`, `"transfer_minutes":0`)
+  report = """
+    Match night 2027-03-16, boarding until 28:00
+
+    After full time (21:50), fans can reach 3 stops (3 without the plan)
+    Stop           Leave by  Departs  Arrives  Journey
+    Airport [AIR]  22:20     22:30    23:00    Bus [L] from Stadium, then Rail [R] from Central rail at 22:30
+    Central [C]    22:20     22:30    22:30    Bus [L] from Stadium
+    Harbour [HAR]  22:20     22:30    22:50    Bus [L] from Stadium
+    """
+  with_feed(feed, plan, () => {
+    expect run_command("feed plan.json") == CommandResult { stdout: "{report}\n" }
+  })
+}
