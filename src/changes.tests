@@ -1,4 +1,4 @@
-import server/scenarios { run_command }
+import server/scenarios { CommandResult, run_command }
 import ./fixtures { plan_with, riverton, small_feed }
 import ./main { failure, small_plan, with_feed }
 import ./service_time
@@ -138,5 +138,38 @@ test "the following night's sleeper isn't held in place of tonight's" with scena
       `in the plan, trip "SLEEPER" leaves at 46:30, after the night ends at 28:00, `
         + "so that isn't one of match night's departures",
     )
+  })
+}
+
+test "an extra trip is timed from a station, and numbered if its id is taken" with scenarios {
+  feed = small_feed(
+    trips: "METRO,DAILY,M\nMETRO,DAILY,M2\nRAIL,DAILY,R\nRAIL,DAILY,R_2300_20270316\n",
+    calls: """
+      M,22:30:00,22:30:00,ST,1
+      M,22:58:00,22:58:00,HAR,2
+      M2,22:45:00,22:45:00,C1,1
+      M2,22:55:00,22:55:00,HAR,2
+      R,21:00:00,21:00:00,COACH,1
+      R,21:10:00,21:10:00,C2,2
+      R,21:40:00,21:40:00,AIR,3
+      R_2300_20270316,09:00:00,09:00:00,C2,1
+      R_2300_20270316,09:30:00,09:30:00,AIR,2
+      """,
+  )
+  report = """
+    Match night 2027-03-16, boarding until 28:00
+
+    New trip           Route  From                 To             Note
+    R_2300_20270316_2  Rail   22:50 Coach Station  23:30 Airport  as well as R
+
+    After full time (21:50), fans can reach 2 stops (1 without the plan)
+    Stop           Leave by  Departs  Arrives  Journey
+    Airport [AIR]  22:40     23:00    23:30    Rail [R_2300_20270316_2] from Central rail
+    Harbour [HAR]  22:20     22:30    22:58    Metro [M] from Stadium
+    """
+  plan = small_plan(`"extra_trips":[{"like":"R","at":"C","departures":["23:00"]}]`)
+    .replace(`"ST":10`, `"ST":10,"C2":20,"C":30`)
+  with_feed(feed, plan, () => {
+    expect run_command("feed plan.json") == CommandResult { stdout: "{report}\n" }
   })
 }

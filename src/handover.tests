@@ -1,7 +1,7 @@
 import server/scenarios { read_file, run_command, write_file }
 import ./feed { Feed }
-import ./fixtures { new_lines, riverton }
-import ./main { example_plan, with_example }
+import ./fixtures { new_lines, riverton, small_feed }
+import ./main { example_plan, expect_printed, expect_printed_next_night, with_example, with_feed }
 
 // One vehicle ends trip A at 23:10, and begins trip B at 23:20.
 fn one_vehicle(service_of_b: Str) -> Feed {
@@ -71,5 +71,57 @@ test "a link to the next service day's trip can be broken too" with scenarios {
     report = delay_linked_metro("00:05", minutes, date)
     expect is_metro_still_linked() == not is_late
     expect report.contains(late_vehicle) == is_late
+  })
+}
+
+test "fans stay on board only of a vehicle that is still in time" with scenarios {
+  var feed = small_feed(
+    trips: "METRO,DAILY,M\nMETRO,DAILY,M2\nBUS,DAILY,B\nBUS,DAILY,B2\n",
+    calls: """
+      M,22:30:00,22:30:00,ST,1
+      M,22:48:00,22:48:00,C1,2
+      M2,22:52:00,22:52:00,C1,1
+      M2,23:05:00,23:05:00,HAR,2
+      B,22:30:00,22:30:00,ST,1
+      B,22:45:00,22:45:00,COACH,2
+      B2,22:50:00,22:50:00,COACH,1
+      B2,23:10:00,23:10:00,HILL,2
+      """,
+    transfers: "C1,C1,,,2,360\nCOACH,COACH,,,3,\n,,M,M2,4,\n,,B,B2,4,\n",
+  )
+  feed.files["trips.txt"] = copy """
+    route_id,service_id,trip_id,block_id
+    METRO,DAILY,M,m
+    METRO,DAILY,M2,m
+    BUS,DAILY,B,b
+    BUS,DAILY,B2,b
+    """.bytes
+  report = """
+    Match night 2027-03-16, boarding until 28:00
+
+    New trip    Route  From           To                   Note
+    M_20270316  Metro  22:35 Stadium  22:53 Central metro  in place of M, and too late for its vehicle's next trip
+    B_20270316  Bus    22:35 Stadium  22:50 Coach Station  in place of B
+
+    After full time (21:50), fans can reach 3 stops (4 without the plan)
+    Stop                   Leave by  Departs  Arrives  Journey
+    Central [C]            22:25     22:35    22:53    Metro [M_20270316] from Stadium
+    Coach Station [COACH]  22:25     22:35    22:50    Bus [B_20270316] from Stadium
+    Hilltop [HILL]         22:25     22:35    23:10    Bus [B_20270316] from Stadium, then Bus [B2] from Coach Station at 22:50
+    Cut off by the plan: Harbour [HAR]
+    """
+  next_night = """
+    Match night 2027-03-17, boarding until 28:00
+
+    After full time (21:50), fans can reach 4 stops (4 without the plan)
+    Stop                   Leave by  Departs  Arrives  Journey
+    Central [C]            22:20     22:30    22:48    Metro [M] from Stadium
+    Coach Station [COACH]  22:20     22:30    22:45    Bus [B] from Stadium
+    Harbour [HAR]          22:20     22:30    23:05    Metro [M] from Stadium, then Metro [M2] from Central metro at 22:52
+    Hilltop [HILL]         22:20     22:30    23:10    Bus [B] from Stadium, then Bus [B2] from Coach Station at 22:50
+    """
+  with_feed(feed, () => {
+    expect_printed(report, `"delays":[{"trip":"M","minutes":5},{"trip":"B","minutes":5}]`)
+    expect_printed_next_night(next_night)
   })
 }

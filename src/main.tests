@@ -4,7 +4,7 @@ import server/scenarios {
   CommandResult, check_all_or_nothing, read_file, read_file_bytes, run_command, write_file,
 }
 import ./feed { Feed }
-import ./fixtures { example_files, plan_text, riverton }
+import ./fixtures { example_files, plan_text, riverton, small_feed }
 
 pub const example_plan: [u8] = embed "../example/plan.json"
 const example_report: [u8] = embed "../example/report.txt"
@@ -33,6 +33,12 @@ pub fn expect_printed(
 ) {
   write_file("plan.json", small_plan(fields, whistles))
   expect run_command(args) == CommandResult { stdout: "{report}\n" }
+}
+
+// Runs the command on the new feed, for the night after the match.
+pub fn expect_printed_next_night(report: Str) {
+  write_file("next.json", small_plan(`"delays":[]`).replace("2027-03-16", "2027-03-17"))
+  expect run_command("new next.json") == CommandResult { stdout: "{report}\n" }
 }
 
 pub fn failure(exit_code: Int, message: Str) -> CommandResult {
@@ -115,5 +121,21 @@ test "a trip that calls at a whole station isn't passed over" with scenarios {
       1,
       `in the feed, stop_times.txt line 6: stop_id "STADIUM" isn't a stop or platform`,
     )
+  })
+}
+
+test "a broken reference is refused, even in a file that the report doesn't use" with scenarios {
+  feed = small_feed(trips: "METRO,DAILY,M\n", calls: """
+    M,22:30:00,22:30:00,ST,1
+    M,22:48:00,22:48:00,C1,2
+    """)
+  with_feed(feed, small_plan(`"delays":[]`), () => {
+    write_file(
+      "feed/fare_attributes.txt",
+      "fare_id,price,currency_type,payment_method,transfers\nSINGLE,2.00,GBP,1,0\n",
+    )
+    write_file("feed/fare_rules.txt", "fare_id,route_id\nSINGLE,METRO\nSINGLE,TRAM\n")
+    expect run_command("feed plan.json")
+      == failure(1, `in the feed, fare_rules.txt line 3: route_id "TRAM" isn't in routes.txt`)
   })
 }

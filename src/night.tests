@@ -1,6 +1,6 @@
-import server/scenarios
+import server/scenarios { CommandResult, run_command, write_file }
 import ./fixtures { riverton, small_feed }
-import ./main { expect_printed, with_feed }
+import ./main { expect_printed, failure, small_plan, with_feed }
 import ./service_time { for_people, hour, minute }
 import ./timetable { read_timetable }
 
@@ -133,4 +133,34 @@ test "the last vehicle of an inexact headway isn't counted on" with scenarios {
     Millbrook [MILL]  22:50     23:00    23:20    Bus [B2] from Stadium
     """
   with_feed(feed, () => { expect_printed(report, fields) })
+}
+
+test "the next day's trips follow the clocks, and can't be delayed" with scenarios {
+  feed = small_feed(trips: "BUS,DAILY,N1\nBUS,DAILY,N2\nBUS,DAILY,N3\n", calls: """
+    N1,00:30:00,00:30:00,ST,1
+    N1,00:50:00,00:50:00,HILL,2
+    N2,01:00:00,01:00:00,ST,1
+    N2,01:25:00,01:25:00,MILL,2
+    N3,01:01:00,01:01:00,ST,1
+    N3,01:30:00,01:30:00,AIR,2
+    """)
+  report = """
+    Match night 2027-10-30, boarding until 26:00
+
+    After full time (21:50), fans can reach 2 stops (2 without the plan)
+    Stop              Leave by  Departs  Arrives  Journey
+    Hilltop [HILL]    25:20     25:30    25:50    Bus [N1] from Stadium
+    Millbrook [MILL]  25:50     26:00    26:25    Bus [N2] from Stadium
+    """
+  plan = small_plan(`"night_ends":"26:00"`).replace("2027-03-16", "2027-10-30")
+  with_feed(feed, plan, () => {
+    expect run_command("feed plan.json") == CommandResult { stdout: "{report}\n" }
+
+    write_file("late.json", small_plan(`"delays":[{"trip":"N1","minutes":10}]`))
+    expect run_command("feed late.json") == failure(
+      1,
+      `in the plan, trip "N1" leaves at 00:30, on the morning before the match. `
+        + "That night it belongs to the next service day, so add an extra trip instead",
+    )
+  })
 }

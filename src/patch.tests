@@ -1,4 +1,6 @@
-import ./fixtures { new_lines, patched, riverton }
+import server/scenarios
+import ./fixtures { new_lines, patched, riverton, small_feed }
+import ./main { expect_printed, expect_printed_next_night, with_feed }
 
 const late_train = `"delays":[{"trip":"R-2350","minutes":20}]`
 
@@ -125,4 +127,42 @@ test "a copy keeps its translations and attributions" {
   ]
   expect new_lines(feed, fields, "attributions.txt")
     == [",R-2350_20270316,Rail Co", ",R-2350_2430_20270316,Rail Co"]
+}
+
+test "a weekly service and a listed one both keep the next night's exceptions" with scenarios {
+  var feed = small_feed(trips: "METRO,DAILY,M\nBUS,LIST,B\n", calls: """
+    M,23:40:00,23:40:00,ST,1
+    M,23:58:00,23:58:00,HAR,2
+    B,23:50:00,23:50:00,ST,1
+    B,24:10:00,24:10:00,HILL,2
+    """)
+  feed.files["calendar_dates.txt"] = copy """
+    service_id,date,exception_type
+    LIST,20270316,1
+    DAILY,20270317,2
+    LIST,20270317,1
+    """.bytes
+  report = """
+    Match night 2027-03-16, boarding until 28:00
+
+    New trip    Route  From           To             Note
+    B_20270316  Bus    24:10 Stadium  24:30 Hilltop  in place of B
+    M_20270316  Metro  23:45 Stadium  24:03 Harbour  in place of M
+
+    After full time (21:50), fans can reach 2 stops (2 without the plan)
+    Stop            Leave by  Departs  Arrives  Journey
+    Harbour [HAR]   23:35     23:45    24:03    Metro [M_20270316] from Stadium
+    Hilltop [HILL]  24:00     24:10    24:30    Bus [B_20270316] from Stadium
+    """
+  next_night = """
+    Match night 2027-03-17, boarding until 28:00
+
+    After full time (21:50), fans can reach 1 stop (1 without the plan)
+    Stop            Leave by  Departs  Arrives  Journey
+    Hilltop [HILL]  23:40     23:50    24:10    Bus [B] from Stadium
+    """
+  with_feed(feed, () => {
+    expect_printed(report, `"delays":[{"trip":"B","minutes":20},{"trip":"M","minutes":5}]`)
+    expect_printed_next_night(next_night)
+  })
 }
