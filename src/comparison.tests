@@ -1,7 +1,7 @@
 // Compares what the command wrote and printed for a town with the model. It reads both as plain
 // text, and calls nothing of the program's.
 import ./model {
-  LastJourney, Night, Spot, Walk, new_rules, new_trips, night_in, trips_on, without_plan,
+  LastJourney, Night, Source, Spot, Walk, new_rules, new_trips, night_in, trips_on, without_plan,
 }
 import ./towns { Halt, Town, Trip, clock, is_at, stops, whistles }
 
@@ -49,19 +49,35 @@ pub fn expect_feed(town: Town, files: Map<Text, Text>) {
 
   transfers = rows_of(files["transfers.txt"])
   expect_no_false_promise(town, transfers)
-  expect_no_escape(rows_of(files["trips.txt"]).map(trip => trip[0]), transfers)
+  expect_no_escape(town, transfers)
   expect transfers.map(row => row.join(",")).sorted()
     == new_rules(town).map(rule => rule.cells()).sorted()
 }
 
-// A copy's id is its original's, and then an underscore.
-fn original_id(id: Str) -> Str { id.cut('_').0 }
+// The trip that this one copies, or else the trip itself.
+fn Town.original_of(self, id: Str) -> Trip? {
+  added = new_trips(self).first_where(added => added.trip.id == id)
+    else return @trips.first_where(trip => trip.id == id)
+  match added.source {
+    :delayed(original, _) | :extra(original) => original
+    :shuttle => none
+  }
+}
+
+// The ids of a trip and of its copies. An empty id stands for any trip, and has no copies.
+fn Town.with_copies(self, id: Text) -> List<Text> {
+  copies = new_trips(self).filter(added => {
+    added.source is :delayed(original, _) | :extra(original) and original.id == id
+  })
+
+  [id] + copies.map(added => added.trip.id)
+}
 
 // Each halt that a trip has at a place, as it was published and as it is now.
 fn Town.halts_at(self, id: Str, place: Str) -> List<(Halt, Halt)> {
   trips = @trips + new_trips(self).map(added => added.trip)
   now = trips.first_where(trip => trip.id == id) else return []
-  was = trips.first_where(trip => trip.id == original_id(id)) else panic("a copy has an original")
+  was = @original_of(id) else panic("a copy has an original")
   List
     .filled_by(was.halts.size, index => (was.halts[index], now.halts[index]))
     .filter(((halt, _)) => is_at(halt.stop, place))
@@ -71,7 +87,7 @@ fn Town.halts_at(self, id: Str, place: Str) -> List<(Halt, Halt)> {
 fn Town.trips_covered(self, route: Str, trip: Str) -> List<Text> {
   if not trip.is_empty() { return [trip] }
   new_trips(self)
-    .filter(added => added.note.starts_with("in place of"))
+    .filter(added => added.source is :delayed(_, _))
     .filter(added => route.is_empty() or route == added.trip.route.lower_ascii())
     .map(added => added.trip.id)
 }
@@ -80,7 +96,10 @@ fn Town.trips_covered(self, route: Str, trip: Str) -> List<Text> {
 fn expect_no_false_promise(town: Town, rows: [List<Text>]) {
   for row in rows {
     [from_stop, from_route, from_trip, to_stop, _, to_trip, "1", _] = row else continue
-    is_added = [from_trip, to_trip].any(id => original_id(id) != id)
+    is_added = [from_trip, to_trip].any(id => {
+      not id.is_empty() and town.trips.all(trip => trip.id != id)
+    })
+
     if not is_added { continue }
     arriving = town.trips_covered(from_route, from_trip)
     for (was, now) in arriving.flat_map(id => town.halts_at(id, from_stop)) {
@@ -94,16 +113,15 @@ fn expect_no_false_promise(town: Town, rows: [List<Text>]) {
 }
 
 // Whichever copies of its trips run, a change that's banned stays so, and one with a time keeps it.
-fn expect_no_escape(trips: [Text], rows: [List<Text>]) {
+fn expect_no_escape(town: Town, rows: [List<Text>]) {
   for row in rows {
     [_, _, from_trip, _, _, to_trip, kind, seconds] = row else panic("a rule has eight cells")
     has_time = not seconds.is_empty() and (kind, seconds) != ("1", "0")
     is_restriction = kind == "3" or (kind is not "4" | "5" and has_time)
     if not is_restriction { continue }
 
-    // An empty id stands for any trip, and is its own original.
-    for from in (trips + [""]).filter(id => original_id(id) == from_trip) {
-      for to in (trips + [""]).filter(id => original_id(id) == to_trip) {
+    for from in town.with_copies(from_trip) {
+      for to in town.with_copies(to_trip) {
         var change = copy row[..6]
         change[2] = from
         change[5] = to
@@ -153,11 +171,21 @@ fn opening_lines(town: Town) -> List<Text> {
     (first, last) = (trip.halts[0], trip.halts[trip.halts.size - 1])
     lines.push(
       "{trip.id} | {trip.route} | {clock(first.departure)} {stops[first.stop].name} | "
-        + "{clock(last.arrival)} {stops[last.stop].name} | {added.note}"
+        + "{clock(last.arrival)} {stops[last.stop].name} | {note_on(added.source)}"
     )
   }
 
   lines
+}
+
+fn note_on(source: Source) -> Text {
+  match source {
+    :delayed(original, false) => "in place of {original.id}"
+    :delayed(original, true) =>
+      "in place of {original.id}, and too late for its vehicle's next trip"
+    :extra(original) => "as well as {original.id}"
+    :shuttle => "shuttle"
+  }
 }
 
 fn name_of(station: Str) -> Text {
@@ -259,7 +287,7 @@ fn Night.has_false_wait(self, exit: Spot, door: Spot) -> Bool {
 fn Night.was_and_is(self, spot: Spot) -> (Halt, Halt)? {
   (id, halt) = (@vehicles[spot.vehicle].id, @halt(spot))
   added = new_trips(@town).first_where(added => added.trip.id == id) else return (halt, halt)
-  was = try @town.trips.first_where(trip => added.note.cut(',').0 == "in place of {trip.id}")
+  :delayed(was, _) = added.source else return none
   (was.halts[spot.halt], added.trip.halts[spot.halt])
 }
 

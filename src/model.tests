@@ -13,8 +13,9 @@ fn later(take trip: Trip, minutes: Int) -> Trip {
   trip
 }
 
-// `note` is what the report says about it.
-pub data NewTrip { trip: Trip, note: Text }
+pub data NewTrip { trip: Trip, source: Source }
+
+pub type Source = delayed(original: Trip, misses_next_trip: Bool) | extra(original: Trip) | shuttle
 
 // A trip's halts on match night, whether or not it's delayed.
 fn Town.halts_tonight(self, trip: Trip) -> List<Halt> {
@@ -77,14 +78,15 @@ fn Town.is_late_for_a_link(self, trip: Trip) -> Bool {
 }
 
 fn Town.delayed(self, trip: Trip) -> NewTrip {
-  late = Trip { ..trip, id: "{trip.id}_{@date(@match_day)}", halts: @halts_tonight(trip) }
-  note = "in place of {trip.id}"
-  is_late = @is_late_for_its_block(trip) or @is_late_for_a_link(trip)
-  if not is_late { return NewTrip { trip: late, note } }
-  NewTrip {
-    trip: Trip { ..late, block: "" },
-    note: "{note}, and too late for its vehicle's next trip",
+  misses_next_trip = @is_late_for_its_block(trip) or @is_late_for_a_link(trip)
+  late = Trip {
+    ..trip,
+    id: "{trip.id}_{@date(@match_day)}",
+    block: if misses_next_trip { "" } else { trip.block },
+    halts: @halts_tonight(trip),
   }
+
+  NewTrip { trip: late, source: :delayed(trip, misses_next_trip) }
 }
 
 // An id has a number if an earlier trip has taken it.
@@ -101,7 +103,7 @@ pub fn new_trips(town: Town) -> List<NewTrip> {
     for time in extra.departures {
       moved = later(like, time - like.halts[like.leaves(extra.at)].departure)
       trip = Trip { ..moved, id: town.timed_id(like.id, time, added), block: "", headways: [] }
-      added.push(NewTrip { trip, note: "as well as {like.id}" })
+      added.push(NewTrip { trip, source: :extra(like) })
     }
   }
 
@@ -117,7 +119,7 @@ pub fn new_trips(town: Town) -> List<NewTrip> {
         halts: shuttle.halts,
       }
 
-      added.push(NewTrip { trip: later(trip, time), note: "shuttle" })
+      added.push(NewTrip { trip: later(trip, time), source: :shuttle })
     }
   }
 
@@ -183,7 +185,7 @@ fn Town.is_copied_as_timed(self, from: Side, to: Side) -> Bool {
 // The side with each of its trip's extra copies.
 fn Town.extra_versions(self, side: Side) -> List<Side> {
   new_trips(self)
-    .filter(added => added.note == "as well as {side.trip}")
+    .filter(added => added.source is :extra(original) and original.id == side.trip)
     .map(added => Side { ..side, trip: added.trip.id })
 }
 
