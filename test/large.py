@@ -4,10 +4,10 @@
 # trip at 22:40, every stop can be reached in time. It's then run with walking, where a stop has a
 # dozen others in range.
 import filecmp
-import json
 import os
-import subprocess
 import sys
+
+from timed_run import timed_run
 
 width, headway = (int(word) for word in sys.argv[1:] or (70, 20))
 first_departure, last_departure = 5 * 60, 24 * 60
@@ -51,20 +51,7 @@ plan = {
     "delays": [{"trip": f"{line}@{last_departure}", "minutes": 60} for line in lines],
 }
 
-
-# Returns the report, and the seconds of processor time that it took.
-def run(plan, out):
-    with open("plan.json", "w") as file:
-        json.dump(plan, file)
-    before = os.times()
-    report = subprocess.run(
-        [os.environ["PROGRAM"], "feed", "plan.json", "--out", out],
-        check=True, stdout=subprocess.PIPE, text=True).stdout
-    after = os.times()
-    return report, after.children_user + after.children_system - before.children_user - before.children_system
-
-
-report, seconds = run(plan, "new")
+report, seconds = timed_run(plan, "--out", "new")
 print(f"{len(trips) * width:,} stop times in {seconds:.1f} s")
 
 assert report.count(f"fans can reach {width * width - 1:,} stops") == 2
@@ -76,7 +63,7 @@ with open("feed/stop_times.txt", "rb") as before, open("new/stop_times.txt", "rb
     assert len(after.readlines()) == len(lines) * width
 
 walking = {"metres_per_minute": 80, "change_metres": 400, "last_metres": 400}
-report, seconds_with_walking = run({**plan, "walking": walking}, "walked")
+report, seconds_with_walking = timed_run({**plan, "walking": walking}, "--out", "walked")
 print(f"with walking, {seconds_with_walking:.1f} s")
 
 assert report.count(f"fans can reach {width * width - 1:,} stops") == 2

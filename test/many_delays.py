@@ -2,10 +2,10 @@
 # Whichever of a feed's files is large, 520 delays should take about as long as one. test/city.sh has
 # the large stop_times.txt.
 import datetime
-import json
 import os
 import shutil
-import subprocess
+
+from timed_run import timed_run
 
 example = os.path.join(os.path.dirname(__file__), "../example/feed")
 delayed = 520
@@ -72,20 +72,15 @@ def many_transfers():
 
 # Returns the seconds of processor time that a run takes.
 def seconds_for(delays):
-    with open("plan.json", "w") as file:
-        json.dump({
-            "date": "2027-03-16",
-            "whistles": {"full time": "22:00"},
-            "stadium_walk_minutes": {"STADIUM": 10},
-            "transfer_minutes": 3,
-            "delays": [{"trip": f"T{i}", "minutes": 15} for i in range(delays)],
-        }, file)
-    before = os.times()
-    report = subprocess.run(
-        [os.environ["PROGRAM"], "feed", "plan.json"], check=True, stdout=subprocess.PIPE, text=True).stdout
-    after = os.times()
+    report, seconds = timed_run({
+        "date": "2027-03-16",
+        "whistles": {"full time": "22:00"},
+        "stadium_walk_minutes": {"STADIUM": 10},
+        "transfer_minutes": 3,
+        "delays": [{"trip": f"T{i}", "minutes": 15} for i in range(delays)],
+    })
     assert report.count("in place of") == delays
-    return after.children_user + after.children_system - before.children_user - before.children_system
+    return seconds
 
 
 slow = []
