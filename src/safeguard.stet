@@ -1,9 +1,9 @@
 // Reads a patched feed back from its bytes, and checks it before anyone can save it.
 import time { Date }
-import ./additions { keeps_bytes, overreaching_file }
+import ./check_files { keeps_bytes, overreaching_file }
 import ./calendar { Service }
 import ./feed { Feed }
-import ./match_night { keeps_all_but_delayed, leaves_nobody_behind, runs_plan }
+import ./check_match_night { keeps_all_but_delayed, leaves_nobody_behind, runs_plan }
 import ./plan { Plan }
 import ./timetable { Timetable, Trip, read_timetable }
 
