@@ -1,5 +1,5 @@
 // Feeds and helpers that several modules' tests share.
-import ./changes { changes_for }
+import ./amendments { amendments_for }
 import ./feed { Feed }
 import ./patch { patched_files }
 import ./plan { Plan, read_plan }
@@ -35,7 +35,7 @@ pub fn plan_with(fields: Str, walks: Str = `"STADIUM":10`) -> Plan {
 // The feed as it's patched for `plan_with(fields)`, before any check.
 pub fn patched(feed: Feed, fields: Str) -> Feed {
   timetable = read_timetable(feed)
-  patched_files(feed, timetable, changes_for(plan_with(fields), timetable))
+  patched_files(feed, timetable, amendments_for(plan_with(fields), timetable))
 }
 
 // The feed with some text replaced in one of its files, which has to have that text.

@@ -5,7 +5,7 @@ import cli
 import file_trees
 import io
 import system
-import ./changes { changes_for }
+import ./amendments { amendments_for }
 import ./feed { Feed, FeedError }
 import ./patch { patched_files }
 import ./plan { PlanError, read_plan }
@@ -57,11 +57,11 @@ fn run(options: Options) {
   }
 
   timetable = read_timetable(feed)
-  changes = changes_for(plan, timetable)
+  amendments = amendments_for(plan, timetable)
   unpatched = Reach(feed, timetable, plan)
-  checked = check_patch(feed, timetable, patched_files(feed, timetable, changes), plan)
-  reach = Reach(checked.feed, checked.timetable, plan, changes.trips)
-  report = Report { plan, changes, timetable: checked.timetable, reach, unpatched }.render()
+  checked = check_patch(feed, timetable, patched_files(feed, timetable, amendments), plan)
+  reach = Reach(checked.feed, checked.timetable, plan, amendments.trips)
+  report = Report { plan, amendments, timetable: checked.timetable, reach, unpatched }.render()
 
   // A day without service may be a holiday, but is more likely to be a slip.
   if not timetable.trips.any((_, trip) => timetable.runs_on(trip, plan.date)) {

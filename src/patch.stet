@@ -1,41 +1,41 @@
-// Writes a plan's changes into a copy of the feed.
+// Writes a plan's amendments into a copy of the feed.
 //
 // A delayed trip's original moves to a copy of its service that skips match night, so that the
 // other trips of that service aren't touched. Every new trip joins a service that runs on that date
 // alone.
 import ./calendar { date_for_feed }
-import ./changes { Changes, NewRoute }
+import ./amendments { Amendments, NewRoute }
 import ./feed { Feed, Record }
 import ./references
 import ./service_time
 import ./timetable { Call, Timetable }
 import ./trip_details { copy_trip_details }
 
-pub fn patched_files(original: Feed, timetable: Timetable, changes: Changes) -> Feed {
+pub fn patched_files(original: Feed, timetable: Timetable, amendments: Amendments) -> Feed {
   var feed = copy original
-  if changes.trips.is_empty() { return feed }
+  if amendments.trips.is_empty() { return feed }
 
   var service_ids = references.ids_of(original, :service)
-  night_service = new_service_id(edit service_ids, "match_night", changes)
-  feed.append("calendar_dates.txt", [exception(night_service, changes, calendar.added)])
-  withdraw_delayed_trips(edit feed, edit service_ids, timetable, changes)
-  feed.append("routes.txt", changes.routes.map(route => route_record(original, route)))
-  feed.append("trips.txt", trip_records(original, changes, night_service))
-  feed.append("stop_times.txt", call_records(original, timetable, changes))
-  copy_trip_details(edit feed, timetable, changes)
+  night_service = new_service_id(edit service_ids, "match_night", amendments)
+  feed.append("calendar_dates.txt", [exception(night_service, amendments, calendar.added)])
+  withdraw_delayed_trips(edit feed, edit service_ids, timetable, amendments)
+  feed.append("routes.txt", amendments.routes.map(route => route_record(original, route)))
+  feed.append("trips.txt", trip_records(original, amendments, night_service))
+  feed.append("stop_times.txt", call_records(original, timetable, amendments))
+  copy_trip_details(edit feed, timetable, amendments)
   feed
 }
 
-fn new_service_id(edit taken: Set<Text>, stem: Str, changes: Changes) -> Text {
-  id = changes.fresh_id(stem, id => taken.has(id))
+fn new_service_id(edit taken: Set<Text>, stem: Str, amendments: Amendments) -> Text {
+  id = amendments.fresh_id(stem, id => taken.has(id))
   taken.add(id)
   id
 }
 
-fn exception(service: Str, changes: Changes, exception_type: Int) -> Record {
+fn exception(service: Str, amendments: Amendments, exception_type: Int) -> Record {
   Map.of_pairs([
     ("service_id", service),
-    ("date", date_for_feed(changes.date)),
+    ("date", date_for_feed(amendments.date)),
     ("exception_type", "{exception_type}"),
   ])
 }
@@ -44,21 +44,21 @@ fn withdraw_delayed_trips(
   edit feed: Feed,
   edit service_ids: Set<Text>,
   timetable: Timetable,
-  changes: Changes,
+  amendments: Amendments,
 ) {
   var copy_of_service = Map<Text, Text>(), service_of_trip = Map<Text, Text>()
-  for trip in changes.trips {
+  for trip in amendments.trips {
     :delayed(original) = trip.source else continue
     service = timetable.trips[original].service
     if not copy_of_service.has(service) {
-      copy_of_service[service] = new_service_id(edit service_ids, "{service}_except", changes)
+      copy_of_service[service] = new_service_id(edit service_ids, "{service}_except", amendments)
     }
 
     service_of_trip[original] = copy_of_service[service]
   }
 
   for file in ["calendar.txt", "calendar_dates.txt"] {
-    feed.append(file, services_without_date(feed, file, copy_of_service, changes))
+    feed.append(file, services_without_date(feed, file, copy_of_service, amendments))
   }
 
   feed.set_cells("trips.txt", "trip_id", "service_id", service_of_trip)
@@ -70,14 +70,14 @@ fn services_without_date(
   feed: Feed,
   file: Str,
   copy_of_service: Map<Text, Text>,
-  changes: Changes,
+  amendments: Amendments,
 ) -> List<Record> {
   if copy_of_service.is_empty() { return [] }
   has_dates = file == "calendar_dates.txt"
   var rows = Map.of(copy_of_service.values(), id => (id, List<Record>()))
   feed.each_row(file, row => {
     id = copy_of_service.get(row.cell("service_id")) else return
-    if has_dates and calendar.read_date(row, "date") == changes.date { return }
+    if has_dates and calendar.read_date(row, "date") == amendments.date { return }
     var record = row.record()
     record["service_id"] = id
     rows[id].push(record)
@@ -86,7 +86,7 @@ fn services_without_date(
   var records = List<Record>()
   for id, copied in take rows {
     records.append(copied)
-    if has_dates { records.push(exception(id, changes, calendar.removed)) }
+    if has_dates { records.push(exception(id, amendments, calendar.removed)) }
   }
 
   records
@@ -106,9 +106,9 @@ fn route_record(feed: Feed, route: NewRoute) -> Record {
 }
 
 // Returns the rows of `file` for each trip that's copied.
-fn rows_to_copy(feed: Feed, file: Str, changes: Changes) -> Map<Text, List<Record>> {
+fn rows_to_copy(feed: Feed, file: Str, amendments: Amendments) -> Map<Text, List<Record>> {
   var rows = Map<Text, List<Record>>()
-  for trip in changes.trips {
+  for trip in amendments.trips {
     match trip.source {
       :delayed(original) | :extra(original) => rows[original] = []
       :shuttle(_) => {}
@@ -122,9 +122,9 @@ fn rows_to_copy(feed: Feed, file: Str, changes: Changes) -> Map<Text, List<Recor
   rows
 }
 
-fn trip_records(feed: Feed, changes: Changes, service: Str) -> List<Record> {
-  originals = rows_to_copy(feed, "trips.txt", changes)
-  changes.trips.map(trip => {
+fn trip_records(feed: Feed, amendments: Amendments, service: Str) -> List<Record> {
+  originals = rows_to_copy(feed, "trips.txt", amendments)
+  amendments.trips.map(trip => {
     var record: Record = match trip.source {
       :delayed(original) if trip.misses_next_trip => without(originals[original][0], ["block_id"])
       :delayed(original) => copy originals[original][0]
@@ -145,12 +145,12 @@ fn without(take record: Record, columns: [Str]) -> Record {
   record
 }
 
-fn call_records(feed: Feed, timetable: Timetable, changes: Changes) -> List<Record> {
-  var originals = rows_to_copy(feed, "stop_times.txt", changes), records = List<Record>()
+fn call_records(feed: Feed, timetable: Timetable, amendments: Amendments) -> List<Record> {
+  var originals = rows_to_copy(feed, "stop_times.txt", amendments), records = List<Record>()
 
   // This puts each trip's rows in the order of its calls.
   for _, edit rows in originals { rows.sort_by(row => sequence_of(row)) }
-  for trip in changes.trips {
+  for trip in amendments.trips {
     for index, call in trip.calls {
       var record: Record = match trip.source {
         :delayed(original) | :extra(original) => copy originals[original][index]

@@ -4,7 +4,7 @@ import ./main { expect_printed, expect_printed_next_night, with_feed }
 
 const late_train = `"delays":[{"trip":"R-2350","minutes":20}]`
 
-test "a plan with no changes leaves the feed as it is" {
+test "a plan with no amendments leaves the feed as it is" {
   expect patched(riverton(), `"delays":[]`) == riverton()
 }
 

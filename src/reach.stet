@@ -1,5 +1,5 @@
 // Which stations fans can reach after a final whistle, on one feed.
-import ./changes { NewTrip }
+import ./amendments { NewTrip }
 import ./feed { Feed }
 import ./footpaths { read_footpaths }
 import ./night { Run, Window, runs_in }

@@ -1,7 +1,7 @@
 // The text that the planner reads.
 import printf
 import unicode
-import ./changes { Changes, NewTrip }
+import ./amendments { Amendments, NewTrip }
 import ./footpaths { Walk }
 import ./plan { Plan }
 import ./reach { Reach }
@@ -12,7 +12,7 @@ import ./timetable { StopId, Timetable }
 // `timetable` is the new feed's. `reach` is on that feed, and `unpatched` on the original.
 pub data Report {
   plan: read Plan,
-  changes: read Changes,
+  amendments: read Amendments,
   timetable: read Timetable,
   reach: read Reach,
   unpatched: read Reach,
@@ -25,8 +25,8 @@ pub fn Report.render(self) -> Text {
 }
 
 fn Report.new_trips(self) -> Text {
-  if @changes.trips.is_empty() { return "" }
-  rows = @changes.trips.map(trip => @new_trip_row(trip))
+  if @amendments.trips.is_empty() { return "" }
+  rows = @amendments.trips.map(trip => @new_trip_row(trip))
   "\n" + table_of(["New trip", "Route", "From", "To", "Note"], rows)
 }
 

@@ -1,5 +1,5 @@
 // Gives each copied trip the rows that other files hold about its original.
-import ./changes { Changes, NewTrip }
+import ./amendments { Amendments, NewTrip }
 import ./feed { Feed, Record, Row }
 import ./handover { Handover }
 import ./timed_transfer { Timing, stays_timed }
@@ -9,9 +9,9 @@ import ./transfers { Kind, read_terms }
 // The new trips that copy each original, so that a row needn't look through them all.
 type Copies = Map<Text, List<NewTrip>>
 
-pub fn copy_trip_details(edit feed: Feed, timetable: Timetable, changes: Changes) {
+pub fn copy_trip_details(edit feed: Feed, timetable: Timetable, amendments: Amendments) {
   var copies = Copies()
-  for trip in changes.trips {
+  for trip in amendments.trips {
     if trip.source is :delayed(original) | :extra(original) {
       copies.get_or_insert(original, []).push(trip)
     }
@@ -19,7 +19,7 @@ pub fn copy_trip_details(edit feed: Feed, timetable: Timetable, changes: Changes
 
   feed.append("attributions.txt", attributions(feed, copies))
   feed.append("translations.txt", translations(feed, copies))
-  feed.append("transfers.txt", transfer_rules(feed, timetable, changes, copies))
+  feed.append("transfers.txt", transfer_rules(feed, timetable, amendments, copies))
 }
 
 fn attributions(feed: Feed, copies: Copies) -> List<Record> {
@@ -55,7 +55,7 @@ fn translations(feed: Feed, copies: Copies) -> List<Record> {
 fn transfer_rules(
   feed: Feed,
   timetable: Timetable,
-  changes: Changes,
+  amendments: Amendments,
   copies: Copies,
 ) -> List<Record> {
   var records = List<Record>()
@@ -65,7 +65,7 @@ fn transfer_rules(
     for i, arriving in from {
       for j, leaving in to {
         if i == 0 and j == 0 { continue }  // That's the row itself.
-        kind = inherited_kind(row, arriving, leaving, timetable, changes) else continue
+        kind = inherited_kind(row, arriving, leaving, timetable, amendments) else continue
         var record = row.record()
         record["from_trip_id"] = arriving.id
         record["to_trip_id"] = leaving.id
@@ -90,16 +90,16 @@ fn inherited_kind(
   arriving: Version,
   leaving: Version,
   timetable: Timetable,
-  changes: Changes,
+  amendments: Amendments,
 ) -> Kind? {
   terms = read_terms(row)
   if arriving.timing is :added or leaving.timing is :added { return terms.kind_for_extra_trip() }
   match terms.kind {
-    :timed if is_copy_timed(row, arriving, leaving, timetable, changes) => :timed
+    :timed if is_copy_timed(row, arriving, leaving, timetable, amendments) => :timed
     :timed => :recommended
     :stay_seated | :leave_seat => {
       handover =
-        Handover.by_link(arriving.published, leaving.published, changes.date, timetable.zone)
+        Handover.by_link(arriving.published, leaving.published, amendments.date, timetable.zone)
       if handover.is_broken_by(arriving.calls, leaving.calls) { none } else { terms.kind }
     }
     :recommended | :minimum_time | :impossible => terms.kind
@@ -112,7 +112,7 @@ fn is_copy_timed(
   arriving: Version,
   leaving: Version,
   timetable: Timetable,
-  changes: Changes,
+  amendments: Amendments,
 ) -> Bool {
   exit = timetable.stop_ids[row.required("from_stop_id")]
   door = timetable.stop_ids[row.required("to_stop_id")]
@@ -121,7 +121,7 @@ fn is_copy_timed(
   }
 
   route = row.cell("from_route_id")
-  changes.trips.all(trip => {
+  amendments.trips.all(trip => {
     :delayed(original) = trip.source else return true
     is_covered = route.is_empty() or route == timetable.trips[original].route
     not is_covered or stays_timed(trip.timing, exit, leaving.timing, door)

@@ -6,11 +6,14 @@ import ./timetable { read_timetable }
 
 // Each new trip's id and departures, or else what's wrong with the plan.
 fn outcome(fields: Str, files: [(Str, Str)] = []) -> Text {
-  changes = changes_for(plan_with(fields), read_timetable(riverton(files))) catch PlanError(e) {
+  amendments = amendments_for(
+    plan_with(fields),
+    read_timetable(riverton(files)),
+  ) catch PlanError(e) {
     return e.message
   }
 
-  changes.trips
+  amendments.trips
     .map(trip => {
       times = trip.calls.filter_map(call => call.times)
       "{trip.id} {times.map(each => service_time.for_people(each.departure)).join(" ")}"

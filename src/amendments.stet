@@ -10,7 +10,7 @@ import ./service_time { for_people, minute }
 import ./timed_transfer { Timing, held_timing }
 import ./timetable { Call, Times, Timetable, Trip }
 
-pub data Changes { date: Date, routes: List<NewRoute> = [], trips: List<NewTrip> = [] }
+pub data Amendments { date: Date, routes: List<NewRoute> = [], trips: List<NewTrip> = [] }
 
 pub data NewRoute { id: Text, name: Text, agency: Text }
 
@@ -29,21 +29,21 @@ pub type Source =
   | extra(original: Text)    // It runs as well as the original.
   | shuttle(route: Text)
 
-pub fn changes_for(plan: Plan, timetable: Timetable) -> Changes {
-  var changes = Changes { date: plan.date }
-  for delay in plan.delays { changes.add_delay(delay, plan.night_ends, timetable) }
-  changes.release_late_vehicles(timetable)
-  for extra in plan.extra_trips { changes.add_extra_trips(extra, timetable) }
-  for shuttle in plan.shuttles { changes.add_shuttle(shuttle, timetable) }
-  changes
+pub fn amendments_for(plan: Plan, timetable: Timetable) -> Amendments {
+  var amendments = Amendments { date: plan.date }
+  for delay in plan.delays { amendments.add_delay(delay, plan.night_ends, timetable) }
+  amendments.release_late_vehicles(timetable)
+  for extra in plan.extra_trips { amendments.add_extra_trips(extra, timetable) }
+  for shuttle in plan.shuttles { amendments.add_shuttle(shuttle, timetable) }
+  amendments
 }
 
 // Returns the trip that runs in place of `original` on match night, if it's delayed.
-pub fn Changes.replacement(self, original: Str) -> read NewTrip? {
+pub fn Amendments.replacement(self, original: Str) -> read NewTrip? {
   @trips.first_where(trip => trip.source is :delayed(id) and id == original)
 }
 
-fn Changes.add_delay(edit self, delay: Delay, night_ends: PlanTime, timetable: Timetable) {
+fn Amendments.add_delay(edit self, delay: Delay, night_ends: PlanTime, timetable: Timetable) {
   trip = find_trip(timetable, delay.trip)
   if not timetable.runs_on(trip, @date) {
     fail trip_error(delay.trip, "doesn't belong to the service day {@date}")
@@ -79,7 +79,7 @@ fn Changes.add_delay(edit self, delay: Delay, night_ends: PlanTime, timetable: T
   @add_trip(delay.trip, :delayed(delay.trip), calls, timetable)
 }
 
-fn Changes.release_late_vehicles(edit self, timetable: Timetable) {
+fn Amendments.release_late_vehicles(edit self, timetable: Timetable) {
   blocks = @delayed_blocks(timetable)
   for index in 0..@trips.size {
     :delayed(id) = @trips[index].source else continue
@@ -89,7 +89,7 @@ fn Changes.release_late_vehicles(edit self, timetable: Timetable) {
 }
 
 // The trips of each delayed trip's block. The empty block_id has none.
-fn Changes.delayed_blocks(self, timetable: Timetable) -> Map<Text, List<Text>> {
+fn Amendments.delayed_blocks(self, timetable: Timetable) -> Map<Text, List<Text>> {
   var blocks = Map<Text, List<Text>>()
   for trip in @trips {
     if trip.source is :delayed(id) { blocks[timetable.trips[id].block] = [] }
@@ -104,7 +104,7 @@ fn Changes.delayed_blocks(self, timetable: Timetable) -> Map<Text, List<Text>> {
 
 // Whether running trip `id` at the times `late` makes its vehicle miss a trip of its block, or one
 // that it's linked to.
-fn Changes.misses_next_trip(
+fn Amendments.misses_next_trip(
   self,
   id: Str,
   late: [Call],
@@ -125,7 +125,7 @@ fn Changes.misses_next_trip(
   })
 }
 
-fn Changes.misses(
+fn Amendments.misses(
   self,
   handover: Handover,
   late: [Call],
@@ -142,7 +142,7 @@ fn Changes.misses(
 }
 
 // The original can belong to any service, so a Saturday's late trip can be run on a Tuesday.
-fn Changes.add_extra_trips(edit self, extra: ExtraTrips, timetable: Timetable) {
+fn Amendments.add_extra_trips(edit self, extra: ExtraTrips, timetable: Timetable) {
   trip = find_trip(timetable, extra.like)
   anchor = find_departure(timetable, extra.like, extra.at)
   for departure in extra.departures {
@@ -152,7 +152,7 @@ fn Changes.add_extra_trips(edit self, extra: ExtraTrips, timetable: Timetable) {
   }
 }
 
-fn Changes.add_shuttle(edit self, shuttle: Shuttle, timetable: Timetable) {
+fn Amendments.add_shuttle(edit self, shuttle: Shuttle, timetable: Timetable) {
   route = @fresh_id("shuttle", id => {
     timetable.route_names.has(id) or @routes.any(added => added.id == id)
   })
@@ -209,7 +209,7 @@ fn timed_stem(name: Str, departure: PlanTime) -> Text { name + "_{departure}".re
 
 const out_of_range = "would have a time before 00:00 or after 999:59"
 
-fn Changes.add_trip(edit self, stem: Str, source: Source, calls: [Call], timetable: Timetable) {
+fn Amendments.add_trip(edit self, stem: Str, source: Source, calls: [Call], timetable: Timetable) {
   id = @fresh_id(stem, id => timetable.trips.has(id) or @trips.any(trip => trip.id == id))
   timing: Timing = match source {
     :delayed(original) => held_timing(timetable, timetable.trips[original].calls, calls)
@@ -220,7 +220,7 @@ fn Changes.add_trip(edit self, stem: Str, source: Source, calls: [Call], timetab
 }
 
 // Names something new after `stem` and the date, and numbers it if that name is taken.
-pub fn Changes.fresh_id(self, stem: Str, is_taken: fn(Str) -> Bool) -> Text {
+pub fn Amendments.fresh_id(self, stem: Str, is_taken: fn(Str) -> Bool) -> Text {
   plain = "{stem}_{calendar.date_for_feed(@date)}"
   var id = plain, number = 1
   while is_taken(id) {
