@@ -277,49 +277,56 @@ fn departures_by_station(network: Network) -> Map<StopId, List<Departure>> {
 }
 
 // A station that fans may be able to change to, though never in less than this time.
-data Link { station: StopId, least_seconds: Size }
+data OnwardStation { station: StopId, least_seconds: Size }
 
 // For each station, where else a rule or a walk lets fans change to.
-fn linked_stations(transfers: Transfers) -> Map<StopId, List<Link>> {
-  claim has_every_link(result, transfers) and has_true_times(result, transfers)
+fn onward_stations(transfers: Transfers) -> Map<StopId, List<OnwardStation>> {
+  claim has_every_onward(result, transfers) and has_true_times(result, transfers)
 
-  var linked = Map<StopId, List<Link>>()
+  var onward = Map<StopId, List<OnwardStation>>()
   for (from, to), _ in transfers.rules {
-    invariant has_true_times(linked, transfers)
+    invariant has_true_times(onward, transfers)
     invariant every pair, _ in transfers.rules {
-      _rest.has(pair) or has_link(linked, transfers, pair.0, pair.1)
+      _rest.has(pair) or has_onward(onward, transfers, pair.0, pair.1)
     }
 
-    add_link(edit linked, transfers, from, to)
+    add_onward(edit onward, transfers, from, to)
   }
 
-  footpaths = transfers.footpaths else return linked
-  spec by_rules = linked
+  footpaths = transfers.footpaths else return onward
+  spec by_rules = onward
   for from, near in footpaths.nearby {
-    invariant keeps_links(linked, by_rules, transfers) and has_true_times(linked, transfers)
+    invariant keeps_onward(onward, by_rules, transfers) and has_true_times(onward, transfers)
     invariant every done, others in footpaths.nearby {
-      _rest.has(done) or every other, _ in others { has_link(linked, transfers, done, other) }
+      _rest.has(done) or every other, _ in others { has_onward(onward, transfers, done, other) }
     }
 
-    spec so_far = linked
+    spec so_far = onward
     for to, _ in near {
-      invariant keeps_links(linked, so_far, transfers) and has_true_times(linked, transfers)
-      invariant every done, _ in near { _rest.has(done) or has_link(linked, transfers, from, done) }
+      invariant keeps_onward(onward, so_far, transfers) and has_true_times(onward, transfers)
+      invariant every done, _ in near {
+        _rest.has(done) or has_onward(onward, transfers, from, done)
+      }
 
-      if not transfers.rules.has((from, to)) { add_link(edit linked, transfers, from, to) }
+      if not transfers.rules.has((from, to)) { add_onward(edit onward, transfers, from, to) }
     }
   }
 
-  linked
+  onward
 }
 
-fn add_link(edit linked: Map<StopId, List<Link>>, transfers: Transfers, from: StopId, to: StopId) {
-  claim has_link(linked, transfers, from, to) and keeps_links(linked, old linked, transfers)
-  claim if has_true_times(old linked, transfers) { has_true_times(linked, transfers) }
+fn add_onward(
+  edit onward: Map<StopId, List<OnwardStation>>,
+  transfers: Transfers,
+  from: StopId,
+  to: StopId,
+) {
+  claim has_onward(onward, transfers, from, to) and keeps_onward(onward, old onward, transfers)
+  claim if has_true_times(old onward, transfers) { has_true_times(onward, transfers) }
 
   least_seconds = transfers.least_seconds(from, to) else return
   if from != to {
-    linked.get_or_insert(from, []).push(Link { station: to, least_seconds })
+    onward.get_or_insert(from, []).push(OnwardStation { station: to, least_seconds })
   }
 }
 
@@ -328,15 +335,15 @@ data Ride { leave_by: Int, earlier: List<Leg>, run: Size, board: Size, last: Siz
 
 type Search {
   network: read Network,
-  linked_stations: Map<StopId, List<Link>>,
+  onward_stations: Map<StopId, List<OnwardStation>>,
   waiting: Map<StopId, List<Departure>>,  // It has at least the unexplored departures.
   explored_after: List<Size>,             // For each run, the first visit that was boarded.
   rides: Deque<Ride> = Deque(),           // Those with the fewest changes come first.
   found: Map<StopId, Journey> = Map(),
 }
   claim @explored_after.size == @network.runs.size
-  claim has_every_link(@linked_stations, @network.transfers)
-  claim has_true_times(@linked_stations, @network.transfers)
+  claim has_every_onward(@onward_stations, @network.transfers)
+  claim has_true_times(@onward_stations, @network.transfers)
   claim every _, departures in @waiting { is_by_time(departures) }
   claim every run: Size, position: Size {
     is_waiting(@waiting, @network, run, position) or has_boarded(@explored_after, run, position)
@@ -349,7 +356,7 @@ type Search {
 fn Search.new(network: Network) -> Search {
   Search {
     network,
-    linked_stations: linked_stations(network.transfers),
+    onward_stations: onward_stations(network.transfers),
     waiting: departures_by_station(network),
     explored_after: network.runs.map(run => run.visits.size),
   }
@@ -418,12 +425,12 @@ fn Search.get_off(edit self, ride: Ride, alight: Size) {
   station = visit.station
   legs = ride.earlier + [Leg { run: ride.run, board: ride.board, alight }]
   journey = Journey { leave_by: ride.leave_by, legs, arrival }
-  @change_at(Link { station, least_seconds: 0 }, journey)
-  linked = copy (@linked_stations.get(station) else [])
-  for at, other in linked {
+  @change_at(OnwardStation { station, least_seconds: 0 }, journey)
+  onward = copy (@onward_stations.get(station) else [])
+  for at, other in onward {
     invariant @builds_on(old self, ride.leave_by)
     invariant @has_changed_at(station, ride.run, alight)
-    invariant every done in linked[..at] { @has_changed_at(done.station, ride.run, alight) }
+    invariant every done in onward[..at] { @has_changed_at(done.station, ride.run, alight) }
 
     @change_at(other, journey)
   }
@@ -431,20 +438,20 @@ fn Search.get_off(edit self, ride: Ride, alight: Size) {
   @keep_if_best(station, journey)
 }
 
-// Boards every unexplored departure from a linked station that fans can make after `journey`.
-fn Search.change_at(edit self, link: Link, journey: Journey) {
+// Boards every unexplored departure from an onward station that fans can make after `journey`.
+fn Search.change_at(edit self, target: OnwardStation, journey: Journey) {
   proved require @network.allows_legs(journey.leave_by, journey.legs)
   proved require journey.legs.last() is some(leg)
     and @network.runs[leg.run].visits[leg.alight].arrival == journey.arrival
     and @network.transfers.least_seconds(
       @network.runs[leg.run].visits[leg.alight].station,
-      link.station,
-    ) == link.least_seconds
-  claim journey.legs.last() is some(leg) and @has_changed_at(link.station, leg.run, leg.alight)
+      target.station,
+    ) == target.least_seconds
+  claim journey.legs.last() is some(leg) and @has_changed_at(target.station, leg.run, leg.alight)
   claim @builds_on(old self, journey.leave_by)
 
   last_leg = journey.legs[journey.legs.size - 1]
-  departures = @unexplored_departures(link.station, journey.arrival + link.least_seconds)
+  departures = @unexplored_departures(target.station, journey.arrival + target.least_seconds)
   for at, departure in departures {
     invariant @builds_on(old self, journey.leave_by)
     invariant every done in departures[..at] {

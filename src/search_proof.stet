@@ -44,35 +44,37 @@ spec fn has_departures_before(
   }
 }
 
-spec fn has_link(
-  linked: Map<StopId, List<Link>>,
+spec fn has_onward(
+  onward: Map<StopId, List<OnwardStation>>,
   transfers: Transfers,
   from: StopId,
   to: StopId,
 ) -> Bool {
   least_seconds = transfers.least_seconds(from, to) else return true
-  from == to or (linked.get(from) is some(links) and links.has(Link { station: to, least_seconds }))
+  from == to
+    or (onward.get(from) is some(targets)
+      and targets.has(OnwardStation { station: to, least_seconds }))
 }
 
-spec fn has_every_link(linked: Map<StopId, List<Link>>, transfers: Transfers) -> Bool {
-  every from: StopId, to: StopId { has_link(linked, transfers, from, to) }
+spec fn has_every_onward(onward: Map<StopId, List<OnwardStation>>, transfers: Transfers) -> Bool {
+  every from: StopId, to: StopId { has_onward(onward, transfers, from, to) }
 }
 
-spec fn has_true_times(linked: Map<StopId, List<Link>>, transfers: Transfers) -> Bool {
-  every from, links in linked {
-    every link in links {
-      transfers.least_seconds(from, link.station) == link.least_seconds
+spec fn has_true_times(onward: Map<StopId, List<OnwardStation>>, transfers: Transfers) -> Bool {
+  every from, targets in onward {
+    every target in targets {
+      transfers.least_seconds(from, target.station) == target.least_seconds
     }
   }
 }
 
-spec fn keeps_links(
-  now: Map<StopId, List<Link>>,
-  before: Map<StopId, List<Link>>,
+spec fn keeps_onward(
+  now: Map<StopId, List<OnwardStation>>,
+  before: Map<StopId, List<OnwardStation>>,
   transfers: Transfers,
 ) -> Bool {
   every from: StopId, to: StopId {
-    if has_link(before, transfers, from, to) { has_link(now, transfers, from, to) }
+    if has_onward(before, transfers, from, to) { has_onward(now, transfers, from, to) }
   }
 }
 
