@@ -16,7 +16,7 @@
 10. Every walk that's shown is within its limit, isn't forbidden and gets its full time.
 11. No change on foot gets round a ban or a stated time.
 12. The new feed is the same with or without `walking`.
-13. No run gains more than `make_up_minutes`, or more than half of its timetabled time.
+13. No stretch gains more than `make_up_minutes`, or more than half of its timetabled time.
 14. Without `make_up_minutes`, a held trip is late by the whole delay to the end of its line.
 15. No change puts fans back on the vehicle that they've just left, at an earlier call.
 
@@ -84,8 +84,8 @@ The patch:
 - Another service day's trips can't be delayed, even if the report shows one as a last departure.
 - Delaying one portion of a train that divides or joins doesn't copy the others.
 - If a trip leaves `at` more than once, the last time is meant. It has to have a time there.
-- With `make_up_minutes`, a held trip gains that much on each run after the hold, from one stop with
-  times to the next. It gains less if that would leave the run under half of its timetabled time, and
+- With `make_up_minutes`, a held trip gains that much on each stretch after the hold, from one stop with
+  times to the next. It gains less if that would leave the stretch under half of its timetabled time, and
   then takes the most whole minutes that leave it half. It gains only until it's back on time, and
   stands at each later stop as long as before. The report, timed transfers, blocks and links all go by
   the new times, but an extra trip that copies it keeps the timetabled ones.

@@ -80,7 +80,7 @@ test "a feed that was patched for another plan is caught" {
   expect fields.contains(text) and not meets(fields.replace(text, replacement))
 }
 
-// The metro's runs take 5, 7 and 12 minutes.
+// The metro's stretches take 5, 7 and 12 minutes.
 fn making_up(minutes: Int, make_up: Int) -> Text {
   "\"delays\":[\{\"trip\":\"M1-2230\",\"minutes\":{minutes},\"make_up_minutes\":{make_up}}]"
 }
@@ -89,7 +89,7 @@ test "a trip that gains too much time, or too little, is caught" {
   (minutes, make_up, text, replacement) = each(
     (15, 1, "23:07:00,23:07:00", "23:06:00,23:06:00"),  // It gains more than the plan says,
     (15, 1, "23:07:00,23:07:00", "23:08:00,23:08:00"),  // or less,
-    (15, 3, "22:48:00,22:48:00", "22:47:00,22:47:00"),  // or over half of a run.
+    (15, 3, "22:48:00,22:48:00", "22:47:00,22:47:00"),  // or over half of a stretch.
     (15, 1, "22:55:00,22:56:00", "22:55:00,22:55:00"),  // It cuts a stop short.
     (2, 1, "20270316,22:55:00,22:55:00", "20270316,22:54:00,22:54:00"),  // It's early.
   )

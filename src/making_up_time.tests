@@ -54,7 +54,7 @@ test "a trip that makes up time keeps a connection, in the new feed too" with sc
   })
 }
 
-test "a run gains the most whole minutes that leave it half of its time" with scenarios {
+test "a stretch gains the most whole minutes that leave it half of its time" with scenarios {
   feed = small_feed(
     trips: "METRO,DAILY,M\n",
     calls: """
@@ -112,7 +112,7 @@ test "no time is made up before the hold" with scenarios {
   with_feed(feed, () => { expect_printed(report, fields) })
 }
 
-test "a run goes on through a stop without times" with scenarios {
+test "a stretch goes on through a stop without times" with scenarios {
   feed = small_feed(
     trips: "METRO,DAILY,M\n",
     calls: """

@@ -24,12 +24,12 @@ fn Town.halts_tonight(self, trip: Trip) -> List<Halt> {
   halts[from].departure += late
   for to in from + 1..halts.size {
     if not halts[to].is_timed { continue }
-    run = trip.halts[to].arrival - trip.halts[from].departure
+    stretch = trip.halts[to].arrival - trip.halts[from].departure
     var gain = delay.make_up else 0
-    while 2 * (run - gain) < run or gain > late { gain -= 1 }
+    while 2 * (stretch - gain) < stretch or gain > late { gain -= 1 }
 
-    // The time may be gained anywhere on the run. So at worst, a halt without times is reached as
-    // late as the run began, and left only as late as it ends.
+    // The time may be gained anywhere on the stretch. So at worst, a halt without times is reached
+    // as late as the stretch began, and left only as late as it ends.
     for index in from + 1..=to {
       halts[index].arrival += if index == to { late - gain } else { late }
       halts[index].departure += late - gain

@@ -22,10 +22,10 @@ pub fn runs_in(timetable: Timetable, date: Date, window: Window) -> List<Run> {
     (first, last) = span(trip) else continue
     for (service_day, day_offset) in days {
       if not timetable.runs_on(trip, service_day) { continue }
-      for (start, lateness) in starts(trip, first) {
+      for (start, uncertainty) in starts(trip, first) {
         offset = day_offset + start - first
         if last + offset < window.opens or first + offset > window.closes { continue }
-        visits = visits_of(timetable, trip, offset, lateness, window)
+        visits = visits_of(timetable, trip, offset, uncertainty, window)
         runs.push(Run { trip: id, route: trip.route, visits })
       }
     }
@@ -120,26 +120,26 @@ fn span(trip: Trip) -> (Int, Int)? {
   (first.departure, last.departure)
 }
 
-// When each of a trip's vehicles starts, and how late it may be. Where the feed gives just a
-// headway, fans may have to wait for all of it, and the service may end before then.
+// When each of a trip's vehicles starts, and how much later it may turn out to. Where the feed
+// gives just a headway, fans may have to wait for all of it, and the service may end before then.
 fn starts(trip: Trip, first_departure: Int) -> List<(Int, Int)> {
   // Fans who come for a vehicle find one: it's on time, or the service lasts for their whole wait,
   // or it's only just beginning.
-  claim every (start, lateness) in result {
+  claim every (start, uncertainty) in result {
     trip.headways.is_empty() or any headway in trip.headways {
       headway.start <= start < headway.end
-        and lateness == (if headway.is_exact { 0 } else { headway.interval })
-        and (start + lateness <= headway.end or start == headway.start)
+        and uncertainty == (if headway.is_exact { 0 } else { headway.interval })
+        and (start + uncertainty <= headway.end or start == headway.start)
     }
   }
 
   if trip.headways.is_empty() { return [(first_departure, 0)] }
   var found = List<(Int, Int)>()
   for headway in trip.headways {
-    lateness = if headway.is_exact { 0 } else { headway.interval }
+    uncertainty = if headway.is_exact { 0 } else { headway.interval }
     for start in headway.start..headway.end by headway.interval {
-      may_have_gone = start > headway.start and start + lateness > headway.end
-      if not may_have_gone { found.push((start, lateness)) }
+      may_have_gone = start > headway.start and start + uncertainty > headway.end
+      if not may_have_gone { found.push((start, uncertainty)) }
     }
   }
 
@@ -160,7 +160,7 @@ fn visits_of(
   timetable: Timetable,
   trip: Trip,
   offset: Int,
-  lateness: Int,
+  uncertainty: Int,
   window: Window,
 ) -> List<Visit> {
   var visits = List<Visit>()
@@ -174,7 +174,7 @@ fn visits_of(
     }
 
     if call.drops_off and latest_arrival(trip.calls, index) is some(time) {
-      visit.arrival = time + offset + lateness
+      visit.arrival = time + offset + uncertainty
     }
 
     if call.picks_up and earliest_departure(trip.calls, index) is some(time) {

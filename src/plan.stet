@@ -34,7 +34,7 @@ pub data Delay is Json {
 
 pub type MakeUpMinutes = Int where 1 <= it <= 30
 
-// The most that the trip gains on one run.
+// The most that the trip gains on one stretch.
 pub fn Delay.make_up_seconds(self) -> ServiceTime {
   if @make_up_minutes is some(some(minutes)) { minutes * minute } else { 0 }
 }

@@ -4,7 +4,7 @@ import ./service_time { ServiceTime, minute }
 import ./timetable { Call, Times }
 
 // Keeps the vehicle waiting at `calls[hold]` for longer, so that the rest of its trip is late too.
-// It then gains up to `make_up` seconds on each run between two stops with times.
+// It then gains up to `make_up` seconds on each stretch between two stops with times.
 pub fn held(
   calls: [Call],
   hold: Size,
@@ -29,11 +29,11 @@ pub fn held(
       and every i in 0..calls.size { stands_as_planned(calls[i], late[i], i - hold, seconds) }
   }
 
-  // No run gains more than `make_up` or half of its time, and each gains all that it may.
+  // No stretch gains more than `make_up` or half of its time, and each gains all that it may.
   claim if result is some(late) {
     every to in 0..calls.size {
       every from in hold..to {
-        if is_run(calls, from, to) { gains_what_it_may(calls, late, from, to, make_up) }
+        if is_stretch(calls, from, to) { gains_what_it_may(calls, late, from, to, make_up) }
       }
     }
   }
@@ -50,7 +50,8 @@ pub fn held(
   var late = List<Call>(), lateness: Size = 0, last_departure: ServiceTime = 0
   spec var last_timed = 0
   for i, call in calls {
-    // After the hold, the run that's under way began at `last_timed`, and left it `lateness` late.
+    // After the hold, the stretch that's under way began at `last_timed`, and left it `lateness`
+    // late.
     invariant if i <= hold {
       lateness == 0
     } else {
@@ -77,10 +78,10 @@ pub fn held(
   late
 }
 
-// The seconds that a trip gains on a run that's timetabled to take `run`. It never gets ahead of
-// its timetable, or it would leave without the fans who come on time.
-fn gain(run: Size, make_up: Size, lateness: Size) -> Size {
-  spare_minutes = run / 2 / minute
+// The seconds that a trip gains on a stretch that's timetabled to take `stretch`. It never gets
+// ahead of its timetable, or it would leave without the fans who come on time.
+fn gain(stretch: Size, make_up: Size, lateness: Size) -> Size {
+  spare_minutes = stretch / 2 / minute
   min(min(make_up, spare_minutes * minute), lateness)
 }
 
@@ -117,7 +118,7 @@ spec fn stands_as_planned(before: Call, after: Call, position: Int, seconds: Int
 }
 
 // Whether `to` is the next call with times after `from`, which has them too.
-spec fn is_run(calls: [Call], from: Int, to: Int) -> Bool {
+spec fn is_stretch(calls: [Call], from: Int, to: Int) -> Bool {
   calls[from].times is not none
     and calls[to].times is not none
     and every i in from + 1..to { calls[i].times is none }

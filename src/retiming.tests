@@ -20,21 +20,21 @@ test "a held trip is on time until its stop, and then runs on past midnight" {
   expect held(trip, 1, 30 * minute) == calls_at([(0, 0), (10, 41), none, (80, 80)])
 }
 
-test "a held trip gains time on each later run, and stands as long as before" {
+test "a held trip gains time on each later stretch, and stands as long as before" {
   expect held(trip, 0, 10 * minute, 2 * minute) == calls_at([(0, 10), (18, 19), none, (56, 56)])
   expect held(trip, 1, 10 * minute, 2 * minute) == calls_at([(0, 0), (10, 21), none, (58, 58)])
 }
 
-test "a run keeps at least half of its time" {
-  (run, gained) = each((0, 0), (1, 0), (2, 1), (3, 1), (4, 2), (5, 2), (6, 3), (8, 3))
-  arrival = run + 10 - gained
-  expect held(calls_at([(0, 0), (run, run)]), 0, 10 * minute, 3 * minute)
+test "a stretch keeps at least half of its time" {
+  (stretch, gained) = each((0, 0), (1, 0), (2, 1), (3, 1), (4, 2), (5, 2), (6, 3), (8, 3))
+  arrival = stretch + 10 - gained
+  expect held(calls_at([(0, 0), (stretch, stretch)]), 0, 10 * minute, 3 * minute)
     == calls_at([(0, 10), (arrival, arrival)])
 }
 
-test "a run gains whole minutes" {
-  expect gain(run: 239, make_up: 5 * minute, lateness: hour) == minute
-  expect gain(run: 119, make_up: 5 * minute, lateness: hour) == 0
+test "a stretch gains whole minutes" {
+  expect gain(stretch: 239, make_up: 5 * minute, lateness: hour) == minute
+  expect gain(stretch: 119, make_up: 5 * minute, lateness: hour) == 0
 }
 
 test "a trip gains only until it's back on time" {

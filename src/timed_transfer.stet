@@ -49,7 +49,7 @@ fn Slip.worst(self, other: Slip) -> Slip {
   Slip { arrival: max(@arrival, other.arrival), departure: min(@departure, other.departure) }
 }
 
-// At a stop without times, these are the slips at the end of the run and at its start. The feed
+// At a stop without times, these are the slips at the end of the stretch and at its start. The feed
 // doesn't say where in between the time is gained, so the worse end counts.
 fn slip_at(published: [Call], tonight: [Call], index: Size) -> Slip {
   arrival = later_by(latest_arrival, published, tonight, index)

@@ -141,7 +141,7 @@ test "a timed transfer goes by how late the trip is when it gets there" with sce
   with_feed(feed, () => { expect_printed(report, fields) })
 }
 
-test "at a stop without times, a trip is as late as it began the run" with scenarios {
+test "at a stop without times, a trip is as late as it began the stretch" with scenarios {
   feed = small_feed(
     trips: "METRO,DAILY,M\nBUS,DAILY,B\n",
     calls: """
@@ -429,7 +429,7 @@ test "a stop without times is late only if it's after the hold" {
   expect not is_copied_as_timed("HILL", "COACH", "ST", "MILL")
 }
 
-test "at a stop without times, an onward trip is only as late as it ends the run" {
+test "at a stop without times, an onward trip is only as late as it ends the stretch" {
   (make_up, kind) = each((1, 1), (2, 0))
   fields =
     `"delays":[{"trip":"M","minutes":4},{"trip":"R","minutes":5,"make_up_minutes":` + "{make_up}}]"
