@@ -1,14 +1,16 @@
 // Turns a plan into the trips that have to be added to the feed.
 import time { Date }
 import ./calendar
+import ./delays { held_trips }
 import ./handover { Handover }
 import ./plan {
-  Delay, ExtraTrips, Plan, PlanError, PlanTime, Shuttle, earliest_plan_time, find_stop,
+  ExtraTrips, Plan, PlanError, PlanTime, Shuttle, find_departure, find_stop, find_trip,
+  out_of_range, trip_error,
 }
 import ./retiming
-import ./service_time { for_people, minute }
+import ./service_time { minute }
 import ./timed_transfer { Timing, held_timing }
-import ./timetable { Call, Times, Timetable, Trip }
+import ./timetable { Call, Times, Timetable }
 
 pub data Amendments { date: Date, routes: List<NewRoute> = [], trips: List<NewTrip> = [] }
 
@@ -31,7 +33,10 @@ pub type Source =
 
 pub fn amendments_for(plan: Plan, timetable: Timetable) -> Amendments {
   var amendments = Amendments { date: plan.date }
-  for delay in plan.delays { amendments.add_delay(delay, plan.night_ends, timetable) }
+  for id, calls in held_trips(plan, timetable) {
+    amendments.add_trip(id, :delayed(id), calls, timetable)
+  }
+
   amendments.release_late_vehicles(timetable)
   for extra in plan.extra_trips { amendments.add_extra_trips(extra, timetable) }
   for shuttle in plan.shuttles { amendments.add_shuttle(shuttle, timetable) }
@@ -41,42 +46,6 @@ pub fn amendments_for(plan: Plan, timetable: Timetable) -> Amendments {
 // Returns the trip that runs in place of `original` on match night, if it's delayed.
 pub fn Amendments.replacement(self, original: Str) -> read NewTrip? {
   @trips.first_where(trip => trip.source is :delayed(id) and id == original)
-}
-
-fn Amendments.add_delay(edit self, delay: Delay, night_ends: PlanTime, timetable: Timetable) {
-  trip = find_trip(timetable, delay.trip)
-  if not timetable.runs_on(trip, @date) {
-    fail trip_error(delay.trip, "doesn't belong to the service day {@date}")
-  }
-
-  if not trip.headways.is_empty() {
-    fail trip_error(delay.trip, "repeats by frequencies.txt, so it has no one departure to delay")
-  }
-
-  if @replacement(delay.trip) is not none { fail trip_error(delay.trip, "is delayed twice") }
-  hold = find_departure(timetable, delay.trip, delay.at)
-
-  // The report shows a daily 00:30 trip at 24:30, but that one belongs to the next service day.
-  if trip.calls[hold].times is some(times) and times.departure < earliest_plan_time {
-    fail trip_error(
-      delay.trip,
-      "leaves at {for_people(times.departure)}, on the morning before the match. "
-        + "That night it belongs to the next service day, so add an extra trip instead",
-    )
-  }
-
-  // Likewise it shows a daily 46:30 at 22:30, but that one belongs to the service day before.
-  if trip.calls[hold].times is some(times) and times.departure > night_ends.seconds {
-    fail trip_error(
-      delay.trip,
-      "leaves at {for_people(times.departure)}, after the night ends at {night_ends}, "
-        + "so that isn't one of match night's departures",
-    )
-  }
-
-  calls = retiming.held(trip.calls, hold, delay.minutes * minute, delay.make_up_seconds())
-    else fail trip_error(delay.trip, out_of_range)
-  @add_trip(delay.trip, :delayed(delay.trip), calls, timetable)
 }
 
 fn Amendments.release_late_vehicles(edit self, timetable: Timetable) {
@@ -207,8 +176,6 @@ fn shuttle_error(shuttle: Shuttle, problem: Str) -> PlanError {
 
 fn timed_stem(name: Str, departure: PlanTime) -> Text { name + "_{departure}".replace(":", "") }
 
-const out_of_range = "would have a time before 00:00 or after 999:59"
-
 fn Amendments.add_trip(edit self, stem: Str, source: Source, calls: [Call], timetable: Timetable) {
   id = @fresh_id(stem, id => timetable.trips.has(id) or @trips.any(trip => trip.id == id))
   timing: Timing = match source {
@@ -229,34 +196,4 @@ pub fn Amendments.fresh_id(self, stem: Str, is_taken: fn(Str) -> Bool) -> Text {
   }
 
   id
-}
-
-fn find_trip(timetable: Timetable, id: Str) -> read Trip {
-  trip = timetable.trips.get(id) else fail trip_error(id, "isn't in the feed")
-  if trip.calls.any(call => call.stop is none) { fail trip_error(id, "runs on demand") }
-  trip
-}
-
-// Returns the position of the call at which a trip leaves `at`, or else its first stop. If it
-// leaves there more than once, as a loop may, that's the last time.
-fn find_departure(timetable: Timetable, id: Str, at: Text?) -> Size {
-  calls = timetable.trips[id].calls
-  if calls.size < 2 { fail trip_error(id, "has fewer than two stops") }
-  var position = 0
-  if at is some(name) {
-    place = find_stop(timetable, name)
-    position = calls[..calls.size - 1].find_last_where(call => {
-      call.stop is some(stop) and timetable.is_at(stop, place)
-    }) else fail trip_error(id, "doesn't leave from \"{name}\"")
-  }
-
-  if calls[position].times is none {
-    fail trip_error(id, "has no time at stop_sequence {calls[position].sequence}")
-  }
-
-  position
-}
-
-fn trip_error(id: Str, problem: Str) -> PlanError {
-  PlanError { message: "trip \"{id}\" {problem}" }
 }

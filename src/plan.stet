@@ -2,7 +2,7 @@
 import json { Json }
 import time { Date }
 import ./service_time { ServiceTime, hour, minute }
-import ./timetable { StopId, Timetable }
+import ./timetable { StopId, Timetable, Trip }
 
 pub data Plan is Json {
   date: Date,
@@ -104,3 +104,35 @@ pub fn read_plan(source: [u8]) -> Plan {
 pub fn find_stop(timetable: Timetable, id: Str) -> StopId {
   timetable.stop_ids.get(id) else fail PlanError { message: "stop \"{id}\" isn't in the feed" }
 }
+
+pub fn find_trip(timetable: Timetable, id: Str) -> read Trip {
+  trip = timetable.trips.get(id) else fail trip_error(id, "isn't in the feed")
+  if trip.calls.any(call => call.stop is none) { fail trip_error(id, "runs on demand") }
+  trip
+}
+
+// Returns the position of the call at which a trip leaves `at`, or else its first stop. If it
+// leaves there more than once, as a loop may, that's the last time.
+pub fn find_departure(timetable: Timetable, id: Str, at: Text?) -> Size {
+  calls = timetable.trips[id].calls
+  if calls.size < 2 { fail trip_error(id, "has fewer than two stops") }
+  var position = 0
+  if at is some(name) {
+    place = find_stop(timetable, name)
+    position = calls[..calls.size - 1].find_last_where(call => {
+      call.stop is some(stop) and timetable.is_at(stop, place)
+    }) else fail trip_error(id, "doesn't leave from \"{name}\"")
+  }
+
+  if calls[position].times is none {
+    fail trip_error(id, "has no time at stop_sequence {calls[position].sequence}")
+  }
+
+  position
+}
+
+pub fn trip_error(id: Str, problem: Str) -> PlanError {
+  PlanError { message: "trip \"{id}\" {problem}" }
+}
+
+pub const out_of_range = "would have a time before 00:00 or after 999:59"
