@@ -2,7 +2,7 @@
 import time { Date }
 import ./calendar
 import ./delays { held_trips }
-import ./handover { Handover }
+import ./handover { Fleet }
 import ./plan {
   ExtraTrips, Plan, PlanError, PlanTime, Shuttle, find_departure, find_stop, find_trip,
   out_of_range, trip_error,
@@ -16,98 +16,25 @@ pub data Amendments { date: Date, routes: List<NewRoute> = [], trips: List<NewTr
 
 pub data NewRoute { id: Text, name: Text, agency: Text }
 
-// A trip that runs on match night alone. A delayed one leaves its block if its vehicle would be
-// late for another trip, since a block's trips can't overlap.
-pub data NewTrip {
-  id: Text,
-  source: Source,
-  calls: List<Call>,
-  timing: Timing,
-  misses_next_trip: Bool = false,
-}
+// A trip that runs on match night alone.
+pub data NewTrip { id: Text, source: Source, calls: List<Call>, timing: Timing }
 
 pub type Source =
-  | delayed(original: Text)  // It runs in place of the original.
-  | extra(original: Text)    // It runs as well as the original.
+  | delayed(original: Text, misses_next_trip: Bool)  // It runs in place of the original.
+  | extra(original: Text)                            // It runs as well as the original.
   | shuttle(route: Text)
 
 pub fn amendments_for(plan: Plan, timetable: Timetable) -> Amendments {
   var amendments = Amendments { date: plan.date }
-  for id, calls in held_trips(plan, timetable) {
-    amendments.add_trip(id, :delayed(id), calls, timetable)
+  held = held_trips(plan, timetable)
+  fleet = Fleet(timetable, plan.date, held)
+  for id, calls in held {
+    amendments.add_trip(id, :delayed(id, fleet.misses_next_trip(id)), calls, timetable)
   }
 
-  amendments.release_late_vehicles(timetable)
   for extra in plan.extra_trips { amendments.add_extra_trips(extra, timetable) }
   for shuttle in plan.shuttles { amendments.add_shuttle(shuttle, timetable) }
   amendments
-}
-
-// Returns the trip that runs in place of `original` on match night, if it's delayed.
-pub fn Amendments.replacement(self, original: Str) -> read NewTrip? {
-  @trips.first_where(trip => trip.source is :delayed(id) and id == original)
-}
-
-fn Amendments.release_late_vehicles(edit self, timetable: Timetable) {
-  blocks = @delayed_blocks(timetable)
-  for index in 0..@trips.size {
-    :delayed(id) = @trips[index].source else continue
-    block = blocks[timetable.trips[id].block]
-    @trips[index].misses_next_trip = @misses_next_trip(id, @trips[index].calls, block, timetable)
-  }
-}
-
-// The trips of each delayed trip's block. The empty block_id has none.
-fn Amendments.delayed_blocks(self, timetable: Timetable) -> Map<Text, List<Text>> {
-  var blocks = Map<Text, List<Text>>()
-  for trip in @trips {
-    if trip.source is :delayed(id) { blocks[timetable.trips[id].block] = [] }
-  }
-
-  for id, trip in timetable.trips {
-    if not trip.block.is_empty() and edit blocks.get(trip.block) is some(ids) { ids.push(id) }
-  }
-
-  blocks
-}
-
-// Whether running trip `id` at the times `late` makes its vehicle miss a trip of its block, or one
-// that it's linked to.
-fn Amendments.misses_next_trip(
-  self,
-  id: Str,
-  late: [Call],
-  block: [Text],
-  timetable: Timetable,
-) -> Bool {
-  original = timetable.trips[id]
-  misses_block = block.any(next_id => {
-    if next_id == id { return false }
-    next = timetable.trips[next_id]
-    @misses(Handover.in_block(original.calls, next.calls, @date), late, next_id, timetable)
-  })
-
-  misses_block or (timetable.links.get(id) else []).any(next_id => {
-    next = timetable.trips[next_id]
-    handover = Handover.by_link(original.calls, next.calls, @date, timetable.zone)
-    @misses(handover, late, next_id, timetable)
-  })
-}
-
-fn Amendments.misses(
-  self,
-  handover: Handover,
-  late: [Call],
-  next_id: Str,
-  timetable: Timetable,
-) -> Bool {
-  next = timetable.trips[next_id]
-  if not timetable.runs_on(next, handover.day) { return false }
-  if handover.day == @date and @replacement(next_id) is some(delayed) {
-    return handover.is_broken_by(late, delayed.calls)
-  }
-
-  handover.is_broken_by(late, next.calls)
 }
 
 // The original can belong to any service, so a Saturday's late trip can be run on a Tuesday.
@@ -179,7 +106,7 @@ fn timed_stem(name: Str, departure: PlanTime) -> Text { name + "_{departure}".re
 fn Amendments.add_trip(edit self, stem: Str, source: Source, calls: [Call], timetable: Timetable) {
   id = @fresh_id(stem, id => timetable.trips.has(id) or @trips.any(trip => trip.id == id))
   timing: Timing = match source {
-    :delayed(original) => held_timing(timetable, timetable.trips[original].calls, calls)
+    :delayed(original, _) => held_timing(timetable, timetable.trips[original].calls, calls)
     :extra(_) | :shuttle(_) => :added
   }
 

@@ -48,7 +48,7 @@ fn withdraw_delayed_trips(
 ) {
   var copy_of_service = Map<Text, Text>(), service_of_trip = Map<Text, Text>()
   for trip in amendments.trips {
-    :delayed(original) = trip.source else continue
+    :delayed(original, _) = trip.source else continue
     service = timetable.trips[original].service
     if not copy_of_service.has(service) {
       copy_of_service[service] = new_service_id(edit service_ids, "{service}_except", amendments)
@@ -110,7 +110,7 @@ fn rows_to_copy(feed: Feed, file: Str, amendments: Amendments) -> Map<Text, List
   var rows = Map<Text, List<Record>>()
   for trip in amendments.trips {
     match trip.source {
-      :delayed(original) | :extra(original) => rows[original] = []
+      :delayed(original, _) | :extra(original) => rows[original] = []
       :shuttle(_) => {}
     }
   }
@@ -126,8 +126,10 @@ fn trip_records(feed: Feed, amendments: Amendments, service: Str) -> List<Record
   originals = rows_to_copy(feed, "trips.txt", amendments)
   amendments.trips.map(trip => {
     var record: Record = match trip.source {
-      :delayed(original) if trip.misses_next_trip => without(originals[original][0], ["block_id"])
-      :delayed(original) => copy originals[original][0]
+      // A block's trips can't overlap, so a trip that's too late for the next one leaves it.
+      :delayed(original, misses_next_trip) if misses_next_trip =>
+        without(originals[original][0], ["block_id"])
+      :delayed(original, _) => copy originals[original][0]
 
       // It's another vehicle, and a trip_short_name such as a train's number is unique in its day.
       :extra(original) => without(originals[original][0], ["block_id", "trip_short_name"])
@@ -153,7 +155,7 @@ fn call_records(feed: Feed, timetable: Timetable, amendments: Amendments) -> Lis
   for trip in amendments.trips {
     for index, call in trip.calls {
       var record: Record = match trip.source {
-        :delayed(original) | :extra(original) => copy originals[original][index]
+        :delayed(original, _) | :extra(original) => copy originals[original][index]
         :shuttle(_) => shuttle_call_record(timetable, call)
       }
 

@@ -34,13 +34,14 @@ fn Report.new_trip_row(self, trip: NewTrip) -> List<Text> {
   timed = trip.calls.filter_map(call => (@timetable.stops[try call.stop].name[..], try call.times))
   (first_stop, first_times) = timed[0]
   (last_stop, last_times) = timed[timed.size - 1]
-  var note = match trip.source {
-    :delayed(original) => "in place of {original}"
+  note = match trip.source {
+    :delayed(original, misses_next_trip) if misses_next_trip =>
+      "in place of {original}, and too late for its vehicle's next trip"
+    :delayed(original, _) => "in place of {original}"
     :extra(original) => "as well as {original}"
     :shuttle(_) => "shuttle"
   }
 
-  if trip.misses_next_trip { note.add(", and too late for its vehicle's next trip") }
   [
     trip.id,
     @timetable.route_names[@timetable.trips[trip.id].route],

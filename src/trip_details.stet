@@ -12,7 +12,7 @@ type Copies = Map<Text, List<NewTrip>>
 pub fn copy_trip_details(edit feed: Feed, timetable: Timetable, amendments: Amendments) {
   var copies = Copies()
   for trip in amendments.trips {
-    if trip.source is :delayed(original) | :extra(original) {
+    if trip.source is :delayed(original, _) | :extra(original) {
       copies.get_or_insert(original, []).push(trip)
     }
   }
@@ -122,7 +122,7 @@ fn is_copy_timed(
 
   route = row.cell("from_route_id")
   amendments.trips.all(trip => {
-    :delayed(original) = trip.source else return true
+    :delayed(original, _) = trip.source else return true
     is_covered = route.is_empty() or route == timetable.trips[original].route
     not is_covered or stays_timed(trip.timing, exit, leaving.timing, door)
   })
