@@ -37,6 +37,20 @@ pub fn amendments_for(plan: Plan, timetable: Timetable) -> Amendments {
   amendments
 }
 
+// The new trips that copy each original, by its id.
+pub type Copies = Map<Text, List<read NewTrip>>
+
+pub fn Amendments.copies(self) -> Copies {
+  var copies = Copies()
+  for trip in @trips {
+    if trip.source is :delayed(original, _) | :extra(original) {
+      copies.get_or_insert(original, []).push(trip)
+    }
+  }
+
+  copies
+}
+
 // The original can belong to any service, so a Saturday's late trip can be run on a Tuesday.
 fn Amendments.add_extra_trips(edit self, extra: ExtraTrips, timetable: Timetable) {
   trip = find_trip(timetable, extra.like)

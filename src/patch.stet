@@ -107,14 +107,7 @@ fn route_record(feed: Feed, route: NewRoute) -> Record {
 
 // Returns the rows of `file` for each trip that's copied.
 fn rows_to_copy(feed: Feed, file: Str, amendments: Amendments) -> Map<Text, List<Record>> {
-  var rows = Map<Text, List<Record>>()
-  for trip in amendments.trips {
-    match trip.source {
-      :delayed(original, _) | :extra(original) => rows[original] = []
-      :shuttle(_) => {}
-    }
-  }
-
+  var rows = Map.of(amendments.copies().keys(), original => (original, List<Record>()))
   feed.each_row(file, row => {
     if edit rows.get(row.cell("trip_id")) is some(records) { records.push(row.record()) }
   })

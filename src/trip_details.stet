@@ -1,22 +1,13 @@
 // Gives each copied trip the rows that other files hold about its original.
-import ./amendments { Amendments, NewTrip }
+import ./amendments { Amendments, Copies }
 import ./feed { Feed, Record, Row }
 import ./handover { Handover }
 import ./timed_transfer { Timing, stays_timed }
 import ./timetable { Call, Timetable }
 import ./transfers { Kind, read_terms }
 
-// The new trips that copy each original, so that a row needn't look through them all.
-type Copies = Map<Text, List<NewTrip>>
-
 pub fn copy_trip_details(edit feed: Feed, timetable: Timetable, amendments: Amendments) {
-  var copies = Copies()
-  for trip in amendments.trips {
-    if trip.source is :delayed(original, _) | :extra(original) {
-      copies.get_or_insert(original, []).push(trip)
-    }
-  }
-
+  copies = amendments.copies()
   feed.append("attributions.txt", attributions(feed, copies))
   feed.append("translations.txt", translations(feed, copies))
   feed.append("transfers.txt", transfer_rules(feed, timetable, amendments, copies))
