@@ -17,7 +17,7 @@ pub data Amendments { date: Date, routes: List<NewRoute> = [], trips: List<NewTr
 pub data NewRoute { id: Text, name: Text, agency: Text }
 
 // A trip that runs on match night alone.
-pub data NewTrip { id: Text, source: Source, calls: List<Call>, timing: Timing }
+pub data NewTrip { id: Text, source: Source, calls: List<Call> }
 
 pub type Source =
   | delayed(original: Text, misses_next_trip: Bool)  // It runs in place of the original.
@@ -49,6 +49,18 @@ pub fn Amendments.copies(self) -> Copies {
   }
 
   copies
+}
+
+// How each new trip stands to the published `timetable`, by its id.
+pub fn Amendments.timings(self, timetable: Timetable) -> Map<Text, Timing> {
+  Map.of(@trips, trip => {
+    timing: Timing = match trip.source {
+      :delayed(original, _) => held_timing(timetable, timetable.trips[original].calls, trip.calls)
+      :extra(_) | :shuttle(_) => :added
+    }
+
+    (trip.id, timing)
+  })
 }
 
 // The original can belong to any service, so a Saturday's late trip can be run on a Tuesday.
@@ -119,12 +131,7 @@ fn timed_stem(name: Str, departure: PlanTime) -> Text { name + "_{departure}".re
 
 fn Amendments.add_trip(edit self, stem: Str, source: Source, calls: [Call], timetable: Timetable) {
   id = @fresh_id(stem, id => timetable.trips.has(id) or @trips.any(trip => trip.id == id))
-  timing: Timing = match source {
-    :delayed(original, _) => held_timing(timetable, timetable.trips[original].calls, calls)
-    :extra(_) | :shuttle(_) => :added
-  }
-
-  @trips.push(NewTrip { id, source, calls, timing })
+  @trips.push(NewTrip { id, source, calls })
 }
 
 // Names something new after `stem` and the date, and numbers it if that name is taken.

@@ -60,7 +60,7 @@ fn run(options: Options) {
   amendments = amendments_for(plan, timetable)
   unpatched = Reach(feed, timetable, plan)
   checked = check_patch(feed, timetable, patched_files(feed, timetable, amendments), plan)
-  reach = Reach(checked.feed, checked.timetable, plan, amendments.trips)
+  reach = Reach(checked.feed, checked.timetable, plan, amendments.timings(timetable))
   report = Report { plan, amendments, timetable: checked.timetable, reach, unpatched }.render()
 
   // A day without service may be a holiday, but is more likely to be a slip.

@@ -6,7 +6,7 @@ import ./timed_transfer { Timing }
 import ./timetable { Call, StopId, Timetable, Trip }
 
 // One vehicle's pass along a trip.
-pub data Run { trip: Text, route: Text, visits: List<Visit>, timing: Timing = :published }
+pub data Run { trip: Text, route: Text, visits: List<Visit>, timing: Timing }
 
 // `arrival` is none if fans can't get off, and `departure` if they can't get on during the night.
 pub data Visit { stop: StopId, station: StopId, arrival: Int?, departure: Int? }
@@ -15,7 +15,13 @@ pub data Visit { stop: StopId, station: StopId, arrival: Int?, departure: Int? }
 pub data Window { opens: Int, closes: Int }
 
 // Other service days count too, as the next one's 00:30 is on the road at this one's 24:30.
-pub fn runs_in(timetable: Timetable, date: Date, window: Window) -> List<Run> {
+// `timings` has the plan's new trips, and any other trip runs as it was published.
+pub fn runs_in(
+  timetable: Timetable,
+  date: Date,
+  window: Window,
+  timings: Map<Text, Timing>,
+) -> List<Run> {
   days = nearby_days(timetable, date, window)
   var runs = List<Run>()
   for id, trip in timetable.trips {
@@ -26,7 +32,8 @@ pub fn runs_in(timetable: Timetable, date: Date, window: Window) -> List<Run> {
         offset = day_offset + start - first
         if last + offset < window.opens or first + offset > window.closes { continue }
         visits = visits_of(timetable, trip, offset, uncertainty, window)
-        runs.push(Run { trip: id, route: trip.route, visits })
+        timing = timings.get(id) else :published
+        runs.push(Run { trip: id, route: trip.route, visits, timing })
       }
     }
   }

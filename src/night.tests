@@ -19,7 +19,7 @@ fn runs_on(date: Str, calls: Str, headways: Str = "", closes: Int = 28 * hour) -
     ("frequencies.txt", "trip_id,start_time,end_time,headway_secs,exact_times\n" + headways),
   ])
   match_day = Date.read(date) else panic("a test's date is valid")
-  runs_in(read_timetable(feed), match_day, Window { opens: 22 * hour, closes }).map(
+  runs_in(read_timetable(feed), match_day, Window { opens: 22 * hour, closes }, timings: Map()).map(
     run => run.visits.map(visit => "{shown(visit.arrival)}/{shown(visit.departure)}").join(" ")
   )
 }

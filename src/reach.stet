@@ -1,11 +1,11 @@
 // Which stations fans can reach after a final whistle, on one feed.
-import ./amendments { NewTrip }
 import ./feed { Feed }
 import ./footpaths { read_footpaths }
-import ./night { Run, Window, runs_in }
+import ./night { Window, runs_in }
 import ./plan { Plan, PlanError, find_stop }
 import ./search { Journey, Network, has_as_good, last_journeys, never_turns_back, prefers_vehicles }
 import ./service_time { minute }
+import ./timed_transfer { Timing }
 import ./timetable { StopId, Timetable }
 import ./transfers { read_transfers }
 
@@ -24,8 +24,13 @@ pub type Reach {
     }
   }
 
-// `new_trips` are those of the feed's trips that the plan has put there.
-pub fn Reach.new(feed: Feed, timetable: Timetable, plan: Plan, new_trips: [NewTrip] = []) -> Reach {
+// `timings` has those of the feed's trips that the plan has put there.
+pub fn Reach.new(
+  feed: Feed,
+  timetable: Timetable,
+  plan: Plan,
+  timings: Map<Text, Timing> = Map(),
+) -> Reach {
   claim if succeeds {
     every station in result.stadium {
       any platform, _ in result.network.walks { timetable.stops[platform].station == station }
@@ -35,7 +40,7 @@ pub fn Reach.new(feed: Feed, timetable: Timetable, plan: Plan, new_trips: [NewTr
   window = Window { opens: plan.first_whistle(), closes: plan.night_ends.seconds }
   footpaths = plan.walking.map(terms => read_footpaths(feed, timetable, terms))
   network = Network {
-    runs: with_timings(runs_in(timetable, plan.date, window), new_trips),
+    runs: runs_in(timetable, plan.date, window, timings),
     transfers: read_transfers(feed, timetable, plan.transfer_minutes * minute, footpaths),
     walks: walks_from_stadium(timetable, plan),
   }
@@ -72,16 +77,6 @@ pub fn Reach.journey_to(self, station: StopId, whistle: Int) -> read Journey? {
   if @stadium.has(station) { return none }
   journey = try @journeys.get(station)
   if whistle <= journey.leave_by { journey } else { none }
-}
-
-// A new trip runs on match night alone, so its id tells its run from every other day's.
-fn with_timings(take runs: List<Run>, new_trips: [NewTrip]) -> List<Run> {
-  timings = Map.of(new_trips, trip => (trip.id, trip.timing))
-  for edit run in runs {
-    if timings.get(run.trip) is some(timing) { run.timing = timing }
-  }
-
-  runs
 }
 
 // A platform's own walk overrides its station's.

@@ -9,6 +9,7 @@ fn journeys(runs: [List<(Int, Int)>], change_seconds: Size = 3) -> Map<StopId, J
     runs: runs.map(calls => Run {
       trip: "trip",
       route: "route",
+      timing: :published,
       visits: calls.map(((stop, time)) => {
         Visit { stop: StopId(stop), station: StopId(stop), arrival: time, departure: time }
       }),

@@ -49,14 +49,15 @@ fn transfer_rules(
   amendments: Amendments,
   copies: Copies,
 ) -> List<Record> {
+  timings = amendments.timings(timetable)
   var records = List<Record>()
   feed.each_row("transfers.txt", row => {
-    from = versions(row.cell("from_trip_id"), timetable, copies)
-    to = versions(row.cell("to_trip_id"), timetable, copies)
+    from = versions(row.cell("from_trip_id"), timetable, copies, timings)
+    to = versions(row.cell("to_trip_id"), timetable, copies, timings)
     for i, arriving in from {
       for j, leaving in to {
         if i == 0 and j == 0 { continue }  // That's the row itself.
-        kind = inherited_kind(row, arriving, leaving, timetable, amendments) else continue
+        kind = inherited_kind(row, arriving, leaving, timetable, amendments, timings) else continue
         var record = row.record()
         record["from_trip_id"] = arriving.id
         record["to_trip_id"] = leaving.id
@@ -82,11 +83,12 @@ fn inherited_kind(
   leaving: Version,
   timetable: Timetable,
   amendments: Amendments,
+  timings: Map<Text, Timing>,
 ) -> Kind? {
   terms = read_terms(row)
   if arriving.timing is :added or leaving.timing is :added { return terms.kind_for_extra_trip() }
   match terms.kind {
-    :timed if is_copy_timed(row, arriving, leaving, timetable, amendments) => :timed
+    :timed if is_copy_timed(row, arriving, leaving, timetable, amendments, timings) => :timed
     :timed => :recommended
     :stay_seated | :leave_seat => {
       handover =
@@ -104,6 +106,7 @@ fn is_copy_timed(
   leaving: Version,
   timetable: Timetable,
   amendments: Amendments,
+  timings: Map<Text, Timing>,
 ) -> Bool {
   exit = timetable.stop_ids[row.required("from_stop_id")]
   door = timetable.stop_ids[row.required("to_stop_id")]
@@ -115,7 +118,7 @@ fn is_copy_timed(
   amendments.trips.all(trip => {
     :delayed(original, _) = trip.source else return true
     is_covered = route.is_empty() or route == timetable.trips[original].route
-    not is_covered or stays_timed(trip.timing, exit, leaving.timing, door)
+    not is_covered or stays_timed(timings[trip.id], exit, leaving.timing, door)
   })
 }
 
@@ -125,13 +128,18 @@ type Version { id: Str, published: [Call], calls: [Call], timing: read Timing }
 const as_published = Timing.published
 
 // The trip that a rule names, if it names one, and then each of its copies.
-fn versions(id: Str, timetable: Timetable, copies: Copies) -> List<Version> {
+fn versions(
+  id: Str,
+  timetable: Timetable,
+  copies: Copies,
+  timings: Map<Text, Timing>,
+) -> List<Version> {
   original = timetable.trips.get(id)
     else return [Version { id, published: [], calls: [], timing: as_published }]
   published = original.calls[..]
   var found: List<Version> = [Version { id, published, calls: published, timing: as_published }]
   for trip in copies.get(id) else [] {
-    found.push(Version { id: trip.id, published, calls: trip.calls, timing: trip.timing })
+    found.push(Version { id: trip.id, published, calls: trip.calls, timing: timings[trip.id] })
   }
 
   found
