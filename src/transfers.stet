@@ -11,11 +11,12 @@ pub data Vehicle { stop: StopId, station: StopId, route: Str, trip: Str, timing:
 pub data Side { place: StopId, is_platform: Bool, route: Text, trip: Text }
 
 // `need` is what it says of the published timetable.
-pub data Rule { from: Side, to: Side, need: Need, is_timed: Bool }
+pub data Rule { from: Side, to: Side, need: Need }
 
 // What a rule says about the time that a change takes.
 pub type Need =
-  | no_time       // The next vehicle waits, or is the same one.
+  | next_waits    // It's a timed transfer.
+  | same_vehicle  // Fans stay in their seats.
   | unstated      // The change can be made, but the rule doesn't say how quickly.
   | stated(Size)  // The rule's min_transfer_time.
   | impossible
@@ -47,7 +48,7 @@ pub fn Transfers.required_seconds(self, from: Vehicle, to: Vehicle) -> Size? {
   claim if rules.any(rule => rule.applies(from, to)) {
     any chosen in rules {
       is_highest(chosen, rules, from, to, only_stated: false) and match chosen.need_for(from, to) {
-        :no_time => result == 0
+        :next_waits | :same_vehicle => result == 0
         :unstated => result == @stated_or_usual_seconds(from, to)
         :stated(seconds) => result == seconds
         :impossible => result is none
@@ -61,7 +62,8 @@ pub fn Transfers.required_seconds(self, from: Vehicle, to: Vehicle) -> Size? {
       seconds >= minimum or any other in rules {
         other.applies(from, to)
           and other.specificity() > rule.specificity()
-          and (other.need_for(from, to) is :no_time or other.need == :stated(seconds))
+          and (other.need_for(from, to) is :next_waits | :same_vehicle
+            or other.need == :stated(seconds))
       }
     }
   }
@@ -79,11 +81,11 @@ pub fn Transfers.required_seconds(self, from: Vehicle, to: Vehicle) -> Size? {
   // timed transfer that the plan hasn't undone.
   claim if rules.any(rule => rule.applies(from, to)) and result is some(seconds) {
     seconds == @stated_or_usual_seconds(from, to) or any rule in rules {
-      rule.applies(from, to)
-        and rule.need is :no_time
-        and if rule.is_timed {
-          stays_timed(from.timing, rule.from.place, to.timing, rule.to.place)
-        }
+      rule.applies(from, to) and match rule.need {
+        :same_vehicle => true
+        :next_waits => stays_timed(from.timing, rule.from.place, to.timing, rule.to.place)
+        :unstated | :stated(_) | :impossible => false
+      }
     }
   }
 
@@ -97,7 +99,7 @@ pub fn Transfers.required_seconds(self, from: Vehicle, to: Vehicle) -> Size? {
   }
 
   match rule.need_for(from, to) {
-    :no_time => 0
+    :next_waits | :same_vehicle => 0
     :unstated => @stated_or_usual_seconds(from, to)
     :stated(seconds) => seconds
     :impossible => none
@@ -209,8 +211,7 @@ fn Side.matches(self, vehicle: Vehicle) -> Bool {
 
 // A timed transfer that can't be counted on is read as a recommended one.
 fn Rule.need_for(self, from: Vehicle, to: Vehicle) -> Need {
-  is_a_wait = @is_timed and @need is :no_time
-  if is_a_wait and not stays_timed(from.timing, @from.place, to.timing, @to.place) {
+  if @need is :next_waits and not stays_timed(from.timing, @from.place, to.timing, @to.place) {
     return :unstated
   }
 
@@ -225,7 +226,7 @@ fn Rule.outranks(self, other: Rule, from: Vehicle, to: Vehicle) -> Bool {
 
 fn Need.strictness(self) -> Int {
   match self {
-    :no_time => -2
+    :next_waits | :same_vehicle => -2
     :unstated => -1
     :stated(seconds) => seconds
     :impossible => Int.max_value()
@@ -258,7 +259,8 @@ fn Terms.need(self) -> Need? {
   given = @seconds.map(seconds => Need.stated(seconds))
   match @kind {
     :recommended | :minimum_time => given else :unstated
-    :timed | :stay_seated => given else :no_time
+    :timed => given else :next_waits
+    :stay_seated => given else :same_vehicle
     :impossible => :impossible
     :leave_seat => none
   }
@@ -319,7 +321,6 @@ fn read_rule(row: Row, timetable: Timetable) -> Rule? {
     from: read_side(row, timetable, "from", from),
     to: read_side(row, timetable, "to", to),
     need,
-    is_timed: terms.kind is :timed,
   }
 }
 
