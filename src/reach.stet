@@ -7,7 +7,7 @@ import ./search { Journey, Network, has_as_good, last_journeys, never_turns_back
 import ./service_time { minute }
 import ./timed_transfer { Timing }
 import ./timetable { StopId, Timetable }
-import ./transfers { read_transfers }
+import ./transfer_rows { read_transfers }
 
 // The last journey to a station doesn't depend on the whistle, so one search serves them all.
 // `stadium` has the stadium's own stations, which aren't destinations.

@@ -6,6 +6,7 @@ import ./calendar { Service }
 import ./feed { Feed, FeedError, Row }
 import ./references
 import ./service_time { ServiceTime }
+import ./transfer_terms { read_kind }
 
 pub data Timetable {
   zone: Zone,
@@ -217,12 +218,11 @@ fn Timetable.add_headway(edit self, row: Row) {
   @trip_in(row).headways.push(headway)
 }
 
-// Whether a row of transfers.txt says that one vehicle runs both of its trips.
-pub fn is_link(row: Row) -> Bool { row.cell("transfer_type").trim().to_int() is some(4 | 5) }
-
 fn Timetable.add_link(edit self, row: Row) {
+  // A type that can't be read is refused later, along with the rest of its rule.
+  kind = read_kind(row) catch _ { return }
   (from, to) = (row.cell("from_trip_id"), row.cell("to_trip_id"))
-  if is_link(row) and not from.is_empty() and not to.is_empty() {
+  if kind.is_link() and not from.is_empty() and not to.is_empty() {
     @links.get_or_insert(from, []).push(to)
   }
 }

@@ -1,8 +1,8 @@
 // How long it takes to change from one vehicle to another, by transfers.txt and the plan.
-import ./feed { Feed, Row }
 import ./footpaths { Footpaths, Walk }
 import ./timed_transfer { Timing, stays_timed }
-import ./timetable { Call, StopId, Timetable }
+import ./timetable { StopId }
+import ./transfer_terms { Need }
 
 // One of the two vehicles in a change, and where it's standing.
 pub data Vehicle { stop: StopId, station: StopId, route: Str, trip: Str, timing: read Timing }
@@ -12,14 +12,6 @@ pub data Side { place: StopId, is_platform: Bool, route: Text, trip: Text }
 
 // `need` is what it says of the published timetable.
 pub data Rule { from: Side, to: Side, need: Need }
-
-// What a rule says about the time that a change takes.
-pub type Need =
-  | next_waits    // It's a timed transfer.
-  | same_vehicle  // Fans stay in their seats.
-  | unstated      // The change can be made, but the rule doesn't say how quickly.
-  | stated(Size)  // The rule's min_transfer_time.
-  | impossible
 
 // `rules` is keyed by the stations that a rule leads from and to. `footpaths` is none if the plan
 // has no walking.
@@ -221,11 +213,11 @@ fn Rule.need_for(self, from: Vehicle, to: Vehicle) -> Need {
 // The more specific rule wins. GTFS doesn't settle a tie, so then it's the stricter one.
 fn Rule.outranks(self, other: Rule, from: Vehicle, to: Vehicle) -> Bool {
   if @specificity() != other.specificity() { return @specificity() > other.specificity() }
-  @need_for(from, to).strictness() > other.need_for(from, to).strictness()
+  strictness(@need_for(from, to)) > strictness(other.need_for(from, to))
 }
 
-fn Need.strictness(self) -> Int {
-  match self {
+fn strictness(need: Need) -> Int {
+  match need {
     :next_waits | :same_vehicle => -2
     :unstated => -1
     :stated(seconds) => seconds
@@ -239,106 +231,4 @@ fn Rule.specificity(self) -> Int { @from.specificity() + @to.specificity() }
 fn Side.specificity(self) -> Int {
   vehicles = if not @trip.is_empty() { 9 } else if not @route.is_empty() { 3 } else { 0 }
   vehicles + if @is_platform { 1 } else { 0 }
-}
-
-// In the order of transfer_type's values.
-pub type Kind = recommended | timed | minimum_time | impossible | stay_seated | leave_seat
-
-// A row's transfer_type and min_transfer_time.
-pub data Terms { kind: Kind, seconds: Size? }
-
-// A timed row's 0 says only that the next vehicle waits, and not how long the change takes.
-pub fn read_terms(row: Row) -> Terms {
-  kind = Kind.all[row.number("transfer_type", 0, Kind.all.size - 1) else 0]
-  seconds = row.number("min_transfer_time", 0, Size.largest()).map(number => Size(number))
-  Terms { kind, seconds: if kind is :timed and seconds == 0 { none } else { seconds } }
-}
-
-// Returns none for terms that say nothing about whether a change can be made.
-fn Terms.need(self) -> Need? {
-  given = @seconds.map(seconds => Need.stated(seconds))
-  match @kind {
-    :recommended | :minimum_time => given else :unstated
-    :timed => given else :next_waits
-    :stay_seated => given else :same_vehicle
-    :impossible => :impossible
-    :leave_seat => none
-  }
-}
-
-// The type of the row that an extra trip gets from its original's, or none if it gets no row.
-pub fn Terms.kind_for_extra_trip(self) -> Kind? {
-  // It's bound by every ban and stated time. A link is about the original's own vehicle.
-  claim (result is not none)
-    == (@need() is some(:impossible | :stated(_)) and @kind != :stay_seated)
-  claim if result is some(kind) { (Terms { ..self, kind }).need() == @need() }
-
-  // Nothing is promised to wait for it, or to be the same vehicle.
-  claim result is not some(:timed | :stay_seated | :leave_seat)
-
-  match @kind {
-    :impossible => :impossible
-    :stay_seated | :leave_seat => none
-    :timed => if @seconds is none { none } else { :recommended }
-    :recommended | :minimum_time => if @seconds is none { none } else { @kind }
-  }
-}
-
-pub fn read_transfers(
-  feed: Feed,
-  timetable: Timetable,
-  usual_seconds: Size,
-  take footpaths: Footpaths? = none,
-) -> Transfers {
-  var transfers = Transfers { usual_seconds, footpaths }
-  feed.each_row("transfers.txt", row => {
-    rule = read_rule(row, timetable) else return
-    from = timetable.stops[rule.from.place].station
-    to = timetable.stops[rule.to.place].station
-    transfers.rules.get_or_insert((from, to), []).push(rule)
-  })
-
-  transfers
-}
-
-// Returns none for a row that says nothing about whether a change can be made.
-fn read_rule(row: Row, timetable: Timetable) -> Rule? {
-  row.require_column("transfer_type")
-  terms = read_terms(row)
-  need = try terms.need()
-  var from = timetable.stop_in(row, "from_stop_id"), to = timetable.stop_in(row, "to_stop_id")
-  if terms.kind is :stay_seated {
-    from = try (from else calls_of(timetable, row, "from_trip_id").last()?.stop)
-    to = try (to else calls_of(timetable, row, "to_trip_id").first()?.stop)
-  }
-
-  // Some feeds recommend a change from one trip to another without saying where.
-  names_trips = not row.cell("from_trip_id").is_empty() and not row.cell("to_trip_id").is_empty()
-  is_plain_advice = terms.kind is :recommended and terms.seconds is none
-  if is_plain_advice and names_trips and from is none and to is none { return none }
-
-  Rule {
-    from: read_side(row, timetable, "from", from),
-    to: read_side(row, timetable, "to", to),
-    need,
-  }
-}
-
-fn calls_of(timetable: Timetable, row: Row, column: Str) -> [Call] {
-  timetable.trips[row.required(column)].calls
-}
-
-// `prefix` begins the side's columns. One that no vehicle could match is refused, since its rule
-// would otherwise be lost.
-fn read_side(row: Row, timetable: Timetable, prefix: Str, stop: StopId?) -> Side {
-  place = stop else fail row.error("{prefix}_stop_id is missing")
-  kind = timetable.stops[place].kind
-  if kind is not :platform | :station { fail row.invalid("{prefix}_stop_id", "a stop or station") }
-
-  (route, trip) = (row.cell("{prefix}_route_id"), row.cell("{prefix}_trip_id"))
-  if not route.is_empty() and not trip.is_empty() and timetable.trips[trip].route != route {
-    fail row.invalid("{prefix}_trip_id", "on the route \"{route}\"")
-  }
-
-  Side { place, is_platform: kind is :platform, route, trip }
 }

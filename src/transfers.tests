@@ -3,6 +3,7 @@ import ./fixtures { riverton }
 import ./footpaths { read_footpaths }
 import ./plan { Walking }
 import ./timetable { read_timetable }
+import ./transfer_rows { read_transfers }
 
 const header = "from_stop_id,to_stop_id,transfer_type,min_transfer_time,"
   + "from_route_id,to_route_id,from_trip_id,to_trip_id\n"

@@ -4,7 +4,7 @@ import ./feed { Feed, Record, Row }
 import ./handover { Handover }
 import ./timed_transfer { Timing, stays_timed }
 import ./timetable { Call, Timetable }
-import ./transfers { Kind, read_terms }
+import ./transfer_terms { Kind, Terms, read_terms }
 
 pub fn copy_trip_details(edit feed: Feed, timetable: Timetable, amendments: Amendments) {
   copies = amendments.copies()
@@ -86,7 +86,7 @@ fn inherited_kind(
   timings: Map<Text, Timing>,
 ) -> Kind? {
   terms = read_terms(row)
-  if arriving.timing is :added or leaving.timing is :added { return terms.kind_for_extra_trip() }
+  if arriving.timing is :added or leaving.timing is :added { return kind_for_extra_trip(terms) }
   match terms.kind {
     :timed if is_copy_timed(row, arriving, leaving, timetable, amendments, timings) => :timed
     :timed => :recommended
@@ -96,6 +96,24 @@ fn inherited_kind(
       if handover.is_broken_by(arriving.calls, leaving.calls) { none } else { terms.kind }
     }
     :recommended | :minimum_time | :impossible => terms.kind
+  }
+}
+
+// The type of the row that an extra trip gets from its original's, or none if it gets no row.
+fn kind_for_extra_trip(terms: Terms) -> Kind? {
+  // It's bound by every ban and stated time. A link is about the original's own vehicle.
+  claim (result is not none)
+    == (terms.need() is some(:impossible | :stated(_)) and terms.kind != :stay_seated)
+  claim if result is some(kind) { (Terms { ..terms, kind }).need() == terms.need() }
+
+  // Nothing is promised to wait for it, or to be the same vehicle.
+  claim result is not some(:timed | :stay_seated | :leave_seat)
+
+  match terms.kind {
+    :impossible => :impossible
+    :stay_seated | :leave_seat => none
+    :timed => if terms.seconds is none { none } else { :recommended }
+    :recommended | :minimum_time => if terms.seconds is none { none } else { terms.kind }
   }
 }
 
