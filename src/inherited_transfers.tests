@@ -1,5 +1,5 @@
 // The rows of transfers.txt that a copied trip gets. Timed ones are in timed_transfer.tests, and
-// links in handover.tests.
+// links between two trips in handover.tests.
 import server/scenarios
 import ./fixtures { loops, new_lines, riverton, small_feed }
 import ./main { expect_printed, with_feed }
@@ -111,4 +111,10 @@ test "a ban between two trips holds between their extra trips" with scenarios {
     Millbrook [MILL]  22:50     23:00    23:45    Metro [M_2300_20270316] from Stadium, then Rail [R2_2330_20270316] from Central rail at 23:30
     """
   with_feed(feed, () => { expect_printed(report, fields) })
+}
+
+test "a link that doesn't name both trips is copied, however late the one that it names is" {
+  fields = `"delays":[{"trip":"M","minutes":60}]`
+  expect new_lines(loops("HILL,C2,M,,4,\nAIR,ST,,M,5,\n"), fields, "transfers.txt")
+    == ["HILL,C2,M_20270316,,4,", "AIR,ST,,M_20270316,5,"]
 }

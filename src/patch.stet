@@ -6,6 +6,7 @@
 import ./calendar { date_for_feed }
 import ./amendments { Amendments, NewRoute }
 import ./feed { Feed, Record }
+import ./inherited_transfers { inherited_transfers }
 import ./references
 import ./service_time
 import ./timetable { Call, Timetable }
@@ -22,7 +23,8 @@ pub fn patched_files(original: Feed, timetable: Timetable, amendments: Amendment
   feed.append("routes.txt", amendments.routes.map(route => route_record(original, route)))
   feed.append("trips.txt", trip_records(original, amendments, night_service))
   feed.append("stop_times.txt", call_records(original, timetable, amendments))
-  copy_trip_details(edit feed, timetable, amendments)
+  copy_trip_details(edit feed, amendments.copies())
+  feed.append("transfers.txt", inherited_transfers(original, timetable, amendments))
   feed
 }
 
