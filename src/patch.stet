@@ -5,7 +5,7 @@
 // alone.
 import ./calendar { date_for_feed }
 import ./amendments { Amendments, NewRoute }
-import ./feed { Feed, Record }
+import ./feed { Feed, FeedError, Record, Row }
 import ./inherited_transfers { inherited_transfers }
 import ./references
 import ./service_time
@@ -59,39 +59,54 @@ fn withdraw_delayed_trips(
     service_of_trip[original] = copy_of_service[service]
   }
 
-  for file in ["calendar.txt", "calendar_dates.txt"] {
-    feed.append(file, services_without_date(feed, file, copy_of_service, amendments))
-  }
-
+  if copy_of_service.is_empty() { return }
+  feed.append("calendar.txt", copied_weeks(feed, copy_of_service))
+  feed.append("calendar_dates.txt", copied_exceptions(feed, copy_of_service, amendments))
   feed.set_cells("trips.txt", "trip_id", "service_id", service_of_trip)
 }
 
-// The rows of a calendar file for each service's copy. The file may be huge, so it's read just
-// once.
-fn services_without_date(
+// Each service's copy has its weekly pattern.
+fn copied_weeks(feed: Feed, copy_of_service: Map<Text, Text>) -> List<Record> {
+  service_rows(feed, "calendar.txt", copy_of_service, _ => true).values().flat_map(rows => rows)
+}
+
+// It has its exceptions on other dates too, and then one that skips match night.
+fn copied_exceptions(
   feed: Feed,
-  file: Str,
   copy_of_service: Map<Text, Text>,
   amendments: Amendments,
 ) -> List<Record> {
-  if copy_of_service.is_empty() { return [] }
-  has_dates = file == "calendar_dates.txt"
-  var rows = Map.of(copy_of_service.values(), id => (id, List<Record>()))
-  feed.each_row(file, row => {
-    id = copy_of_service.get(row.cell("service_id")) else return
-    if has_dates and calendar.read_date(row, "date") == amendments.date { return }
-    var record = row.record()
-    record["service_id"] = id
-    rows[id].push(record)
+  rows = service_rows(feed, "calendar_dates.txt", copy_of_service, row => {
+    calendar.read_date(row, "date") != amendments.date
   })
 
   var records = List<Record>()
   for id, copied in take rows {
     records.append(copied)
-    if has_dates { records.push(exception(id, amendments, calendar.removed)) }
+    records.push(exception(id, amendments, calendar.removed))
   }
 
   records
+}
+
+// The rows that each service's copy keeps of a calendar file, by the copy's id. The file may be
+// huge, so it's read just once.
+fn service_rows(
+  feed: Feed,
+  file: Str,
+  copy_of_service: Map<Text, Text>,
+  is_kept: fn(Row) -> Bool fails FeedError,
+) -> Map<Text, List<Record>> {
+  var rows = Map.of(copy_of_service.values(), id => (id, List<Record>()))
+  feed.each_row(file, row => {
+    id = copy_of_service.get(row.cell("service_id")) else return
+    if not is_kept(row) { return }
+    var record = row.record()
+    record["service_id"] = id
+    rows[id].push(record)
+  })
+
+  rows
 }
 
 const bus_route_type = "3"
