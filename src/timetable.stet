@@ -158,7 +158,7 @@ fn Timetable.add_trip(edit self, row: Row) {
 }
 
 // The value of pickup_type or drop_off_type for a stop that isn't served.
-pub const not_served = 1
+const not_served = 1
 
 fn Timetable.add_call(edit self, row: Row) {
   call = Call {
