@@ -25,6 +25,14 @@ diff "$example/report.txt" out
 expect_text new/stop_times.txt 'M1-2230_20270316,22:30:00,22:45:00,STADIUM_1,1'
 cmp "$example/feed/stops.txt" new/stops.txt
 
+# README.md shows this very plan and report.
+for shown in plan.json report.txt; do
+  case $(cat "$example/../README.md") in
+    *"$(cat "$example/$shown")"*) ;;
+    *) echo "README.md doesn't show example/$shown"; exit 1 ;;
+  esac
+done
+
 expect_exit 3 "$PROGRAM" "$example/feed" "$example/plan.json" --out new
 expect_text err 'already exists'
 
