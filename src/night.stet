@@ -127,8 +127,8 @@ fn span(trip: Trip) -> (Int, Int)? {
   (first.departure, last.departure)
 }
 
-// When each of a trip's vehicles starts, and how much later it may turn out to. Where the feed
-// gives just a headway, fans may have to wait for all of it, and the service may end before then.
+// When each of a trip's vehicles starts, and the uncertainty of that time. Where the feed gives
+// just a headway, fans may have to wait for all of it, and the service may end before then.
 fn starts(trip: Trip, first_departure: Int) -> List<(Int, Int)> {
   // Fans who come for a vehicle find one: it's on time, or the service lasts for their whole wait,
   // or it's only just beginning.
